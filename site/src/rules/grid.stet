@@ -1,0 +1,18 @@
+// The tile is a square grid of cells. What leaves by one edge comes back in by the opposite one.
+
+pub const side = 256
+
+pub type Position = Int where 0 <= it < side
+pub data Cell { x: Position, y: Position }
+
+// A shape reaches less than half a tile from its middle, so it can't meet its own next repeat.
+pub type Reach = Int where -side / 2 < it < side / 2
+pub data Offset { x: Reach, y: Reach }
+
+pub fn wrap(position: Int) -> Position { position.floor_mod(side) }
+
+pub fn Cell.plus(self, offset: Offset) -> Cell {
+  Cell { x: wrap(@x + offset.x), y: wrap(@y + offset.y) }
+}
+
+expect Cell { x: 255, y: 0 }.plus(Offset { x: 2, y: -1 }) == Cell { x: 1, y: 255 }

@@ -1,0 +1,12 @@
+// The fillers are listed from the hardest to fit to the easiest.
+pub table Filler | label: Str {
+  bone           | "Bones"
+  sock           | "Socks"
+  ball           | "Balls"
+}
+
+// What a shape is a picture of. A dog's pose is its position among the poses that were chosen.
+pub type Motif = dog(pose: Size) | filler(Filler)
+
+// A motif is mirrored first, and then turned clockwise about its middle.
+pub data Turn { degrees: Int = 0, is_mirrored: Bool = false }

@@ -1,0 +1,88 @@
+// The first rule: no two shapes overlap, even across the tile's edges.
+import ./grid { Cell, Offset, side }
+import ./motif { Motif, Turn }
+
+// A motif at one turn. Its footprint is every cell that it touches, counted from its middle.
+pub data Stamp { motif: Motif, turn: Turn, footprint: List<Offset> }
+
+pub data Piece { stamp: Stamp, middle: Cell }
+
+pub spec fn covers(piece: Piece, cell: Cell) -> Bool {
+  any offset in piece.stamp.footprint { piece.middle.plus(offset) == cell }
+}
+
+pub type Tile { pub readonly pieces: List<Piece>, taken: [[Bool; side]; side] }
+  claim every cell: Cell {
+    @taken[cell.y][cell.x] == any piece in @pieces { covers(piece, cell) }
+  }
+  claim every later in 0..@pieces.size {
+    every earlier in 0..later {
+      every cell: Cell {
+        not (covers(@pieces[earlier], cell) and covers(@pieces[later], cell))
+      }
+    }
+  }
+
+pub fn Tile.new() -> Tile {
+  claim result.pieces.is_empty()
+
+  Tile { pieces: [], taken: [[false; side]; side] }
+}
+
+pub fn Tile.is_taken(self, cell: Cell) -> Bool { @taken[cell.y][cell.x] }
+
+pub fn Tile.has_room(self, stamp: Stamp, middle: Cell) -> Bool {
+  stamp.footprint.all(offset => not @is_taken(middle.plus(offset)))
+}
+
+// This is the only way onto a tile. It returns false if the stamp would overlap another shape.
+pub fn Tile.add(edit self, stamp: Stamp, middle: Cell) -> Bool {
+  claim result == (old self).has_room(stamp, middle)
+  claim if result { @pieces == old @pieces + [Piece { stamp, middle }] }
+  claim if not result { identical(self, old self) }
+
+  if not @has_room(stamp, middle) { return false }
+  piece = Piece { stamp, middle }
+  mark(edit @taken, piece)
+  @pieces.push(piece)
+  true
+}
+
+fn mark(edit taken: [[Bool; side]; side], piece: Piece) {
+  claim every cell: Cell {
+    taken[cell.y][cell.x] == ((old taken)[cell.y][cell.x] or covers(piece, cell))
+  }
+
+  for done, offset in piece.stamp.footprint {
+    invariant every cell: Cell {
+      taken[cell.y][cell.x]
+        == ((old taken)[cell.y][cell.x]
+          or any i in 0..done { piece.middle.plus(piece.stamp.footprint[i]) == cell })
+    }
+
+    covered = piece.middle.plus(offset)
+    taken[covered.y][covered.x] = true
+  }
+}
+
+// This states the rule for the printed cloth, with no wrapping. Shift a shape by any number of
+// whole tiles. If it then shares a cell with some shape, that's itself, and it hasn't moved.
+pub proof fn nothing_overlaps_on_the_cloth(
+  tile: Tile,
+  first: Size,
+  second: Size,
+  a: Offset,
+  b: Offset,
+  across: Int,
+  down: Int,
+) {
+  require first < tile.pieces.size and tile.pieces[first].stamp.footprint.has(a)
+  require second < tile.pieces.size and tile.pieces[second].stamp.footprint.has(b)
+  require tile.pieces[first].middle.x + a.x + across * side == tile.pieces[second].middle.x + b.x
+  require tile.pieces[first].middle.y + a.y + down * side == tile.pieces[second].middle.y + b.y
+  claim first == second and across == 0 and down == 0
+
+  shared = tile.pieces[first].middle.plus(a)
+  prove shared == tile.pieces[second].middle.plus(b)
+  prove covers(tile.pieces[first], shared) and covers(tile.pieces[second], shared)
+}
