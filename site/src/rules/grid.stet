@@ -16,3 +16,11 @@ pub fn Cell.plus(self, offset: Offset) -> Cell {
 }
 
 expect Cell { x: 255, y: 0 }.plus(Offset { x: 2, y: -1 }) == Cell { x: 1, y: 255 }
+
+// How far apart two positions are, by the shorter way round the tile.
+pub fn distance(from: Position, to: Position) -> Int {
+  direct = (from - to).abs()
+  min(direct, side - direct)
+}
+
+expect distance(3, 10) == 7 and distance(250, 3) == 9
