@@ -1,0 +1,78 @@
+// A ribbon is a line with flesh on each side. Every part of a dog is one.
+import ./curve { Curve }
+import ./point { Disc, Point }
+
+// A point on the line, and how far the ribbon reaches to the left and right of it.
+pub data Station { at: Point, left: F64, right: F64 }
+
+pub fn Station.new(at: Point, left: F64, right: F64) -> Station { Station { at, left, right } }
+
+data Rung { left: Point, right: Point }
+
+pub type Ribbon { rungs: List<Rung> } where rungs.size >= 2
+
+pub fn Ribbon.new(stations: [Station]) -> Ribbon {
+  line = curve.open(stations.map(station => station.at))
+  var rungs = List<Rung>()
+  for index, station in stations {
+    leftward = line.direction(index).turned(Point(0.0, -1.0))
+    rungs.push(Rung {
+      left: station.at + leftward * station.left,
+      right: station.at - leftward * station.right,
+    })
+  }
+
+  Ribbon { rungs }
+}
+
+// The value of `along` at the last station.
+pub fn Ribbon.end(self) -> F64 { F64(@rungs.size - 1) }
+
+// `along` counts stations, and `across` runs from -1 at the left edge to 1 at the right. Either may
+// go past the edge. Markings are placed this way, so that they bend with the dog.
+pub fn Ribbon.at(self, along: F64, across: F64) -> Point {
+  index = along.floor().to_int_clamped(0, @rungs.size - 2)
+  (from, to, share) = (@rungs[index], @rungs[index + 1], along - F64(index))
+  from.left.toward(to.left, share).toward(from.right.toward(to.right, share), (across + 1.0) / 2.0)
+}
+
+// The outline without its first end, for a limb that grows out of the body.
+pub fn Ribbon.sides(self) -> Curve {
+  last = @rungs[@rungs.size - 1]
+  curve.open(
+    @rungs.map(rung => rung.left)
+      + [tip(last.left, last.right)]
+      + @rungs.map(rung => rung.right).reversed()
+  )
+}
+
+pub fn Ribbon.outline(self) -> Curve {
+  curve.closed(@sides().points + [tip(@rungs[0].right, @rungs[0].left)])
+}
+
+fn tip(left: Point, right: Point) -> Point {
+  left.toward(right, 0.5) + (left - right).turned(Point(0.0, 0.42))
+}
+
+// Discs that roughly fill the ribbon, with their centers at most `step` apart.
+pub fn Ribbon.discs(self, step: F64) -> List<Disc> {
+  var discs: List<Disc> = [@disc(0.0)]
+  for index in 1..@rungs.size {
+    start = F64(index - 1)
+    count = ((@at(start + 1.0, 0.0) - @at(start, 0.0)).length() / step).ceil().to_int_clamped(1)
+    for done in 1..=count { discs.push(@disc(start + F64(done) / F64(count))) }
+  }
+
+  discs
+}
+
+fn Ribbon.disc(self, along: F64) -> Disc {
+  center = @at(along, 0.0)
+  Disc { center, radius: (@at(along, 1.0) - center).length() }
+}
+
+test "a ribbon that runs to the right has its left side on top" {
+  ribbon = Ribbon([Station(Point(0.0, 0.0), 2.0, 4.0), Station(Point(10.0, 0.0), 2.0, 4.0)])
+  expect ribbon.at(0.5, -1.0) == Point(5.0, -2.0) and ribbon.at(2.0, 1.0) == Point(20.0, 4.0)
+  expect ribbon.discs(5.0) == [0.0, 5.0, 10.0].map(x => Disc { center: Point(x, 1.0), radius: 3.0 })
+}
