@@ -1,20 +1,30 @@
+import ./art/dog_picture
 import ./dog/build { Breed }
+import ./dog/coat { Coloring }
 import ./dog/figure { Figure }
 import ./dog/pose { Nap }
+import ./views/drawing { Drawing }
+
+const dogs: List<(Breed, Coloring)> = [
+  (:greyhound, :brindle), (:whippet, :cow), (:podenco, :red), (:dachshund, :tuxedo),
+]
 
 view Page() {
   <main>
-    for breed in Breed.all {
+    for (breed, coloring) in dogs key breed {
       for nap in Nap.all {
         <svg
-          viewBox="-100 -70 190 140"
-          width="420"
+          viewBox="-105 -65 190 130"
+          width="520"
           role="img"
           aria-label="{breed.label}: {nap.label}"
         >
-          for index, outline in Figure(breed.build, nap.pose()).outlines() key index {
-            <path d={outline.path()} fill="tan" stroke="black" stroke-width="0.4"/>
-          }
+          <rect x="-105" y="-65" width="190" height="130" fill="#9bb8ad"/>
+          <Drawing
+            group="dog"
+            number={Int(breed) * 6 + Int(nap)}
+            picture={dog_picture.paint(Figure(breed.build, nap.pose()), coloring.coat)}
+          />
         </svg>
       }
     }

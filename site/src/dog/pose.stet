@@ -52,13 +52,13 @@ pub fn Pose.bent(self, joint: Joint, degrees: Int) -> Pose {
 }
 
 // The poses to start from. Their angles are in Joint's order.
-pub table Nap  | label: Str     | body: [Int; 5]          | forelegs: [Int; 6]            | hind_legs: [Int; 6] {
-  flat_out     | "Flat out"     | [30, -5, 35, -45, 80]   | [15, -50, 25, -5, -55, 20]    | [-42, 60, -55, -12, 55, -45]
-  roach        | "Roach"        | [-30, -30, 10, 10, -90] | [25, -115, 110, -20, -10, 45] | [-55, 90, -70, 5, 65, -50]
-  bagel        | "Bagel"        | [140, 95, 50, -65, -95] | [45, -100, 100, 30, -80, 90]  | [-45, 110, -110, -35, 105, -100]
-  chin_on_paws | "Chin on paws" | [15, 20, -10, -55, 130] | [25, -118, 0, 5, -105, 0]     | [-55, 125, -125, -65, 120, -125]
-  big_stretch  | "Big stretch"  | [-20, -15, 15, 5, 70]   | [-50, -15, 15, -30, -20, 25]  | [40, 30, -15, 18, 35, -20]
-  shrimp       | "Shrimp"       | [80, 35, 50, -60, -60]  | [35, -95, 110, 15, -75, 70]   | [-40, 85, -85, -18, 70, -70]
+pub table Nap  | label: Str     | body: [Int; 5]            | forelegs: [Int; 6]           | hind_legs: [Int; 6] {
+  flat_out     | "Flat out"     | [12, -12, 40, -50, 90]    | [12, -48, 50, 0, -58, 45]    | [-22, 50, -50, -38, 52, -50]
+  roach        | "Roach"        | [-30, -30, 10, 10, -90]   | [-5, -75, 105, 5, -10, 55]   | [-55, 90, -70, 5, 65, -50]
+  bagel        | "Bagel"        | [112, 100, 50, -62, -105] | [35, -35, 30, 25, -40, 20]   | [-8, 62, -100, -15, 65, -100]
+  chin_on_paws | "Chin on paws" | [12, 14, -2, -55, 130]    | [12, -104, 0, -8, -82, 0]    | [-42, 112, -125, -58, 112, -125]
+  big_stretch  | "Big stretch"  | [-25, -25, 22, -5, -60]   | [-55, -15, 35, -38, -22, 35] | [32, 30, -15, 16, 35, -15]
+  shrimp       | "Shrimp"       | [62, 22, 55, -58, -60]    | [22, -80, 100, 0, -75, 80]   | [-25, 72, -75, -8, 65, -70]
 }
 
 pub fn Nap.pose(self) -> Pose {

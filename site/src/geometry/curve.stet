@@ -65,12 +65,18 @@ pub fn Curve.trace(self, step: F64) -> List<Point> {
 
 // The curve as an SVG path's data.
 pub fn Curve.path(self) -> Text {
-  var text = "M{written(@points[0])}"
-  for arc in @arcs() {
+  path_of(@arcs()) + if @is_closed { "Z" } else { "" }
+}
+
+// The part of that path that runs from one of the curve's points to a later one.
+pub fn Curve.path_between(self, from: Int, to: Int) -> Text { path_of(@arcs()[from..to]) }
+
+fn path_of(arcs: [Arc]) -> Text {
+  var text = "M{written(arcs[0].start)}"
+  for arc in arcs {
     text.add("C{written(arc.leaving)} {written(arc.arriving)} {written(arc.end)}")
   }
 
-  if @is_closed { text.add("Z") }
   text
 }
 

@@ -9,6 +9,8 @@ pub fn heading(degrees: F64) -> Point {
   Point(degrees.to_radians().cos(), degrees.to_radians().sin())
 }
 
+pub fn Point.dot(self, other: Point) -> F64 { @x * other.x + @y * other.y }
+
 pub fn Point.length(self) -> F64 { (@x * @x + @y * @y).sqrt() }
 
 // The same direction with a length of 1. Zero has no direction, and stays zero.

@@ -15,7 +15,10 @@ pub fn Ribbon.new(stations: [Station]) -> Ribbon {
   line = curve.open(stations.map(station => station.at))
   var rungs = List<Rung>()
   for index, station in stations {
-    leftward = line.direction(index).turned(Point(0.0, -1.0))
+    // A rung lies aslant at a bend, so it's stretched to keep the ribbon from pinching there.
+    onward = line.direction(index)
+    arriving = if index == 0 { onward } else { (station.at - stations[index - 1].at).unit() }
+    leftward = onward.turned(Point(0.0, -1.0 / max(onward.dot(arriving), 0.7)))
     rungs.push(Rung {
       left: station.at + leftward * station.left,
       right: station.at - leftward * station.right,
@@ -36,18 +39,16 @@ pub fn Ribbon.at(self, along: F64, across: F64) -> Point {
   from.left.toward(to.left, share).toward(from.right.toward(to.right, share), (across + 1.0) / 2.0)
 }
 
-// The outline without its first end, for a limb that grows out of the body.
-pub fn Ribbon.sides(self) -> Curve {
-  last = @rungs[@rungs.size - 1]
-  curve.open(
-    @rungs.map(rung => rung.left)
-      + [tip(last.left, last.right)]
-      + @rungs.map(rung => rung.right).reversed()
-  )
+pub fn Ribbon.outline(self) -> Curve {
+  (first, last) = (@rungs[0], @rungs[@rungs.size - 1])
+  outward = @rungs.map(rung => rung.left) + [tip(last.left, last.right)]
+  back = @rungs.map(rung => rung.right).reversed() + [tip(first.right, first.left)]
+  curve.closed(outward + back)
 }
 
-pub fn Ribbon.outline(self) -> Curve {
-  curve.closed(@sides().points + [tip(@rungs[0].right, @rungs[0].left)])
+// The outline's path from this station onward, for a limb that grows out of the body.
+pub fn Ribbon.path_beyond(self, station: Int) -> Text {
+  @outline().path_between(station, 2 * @rungs.size - station)
 }
 
 fn tip(left: Point, right: Point) -> Point {
