@@ -1,0 +1,106 @@
+// Looks for the two kinds of accidental stripe that show up once a tile is repeated.
+import ../geometry/point { Disc, Point }
+import ../rules/grid
+import ../rules/motif { Motif }
+
+const side = F64(grid.side)
+const root_two = 1.4142135623730951
+
+// The lines that run one way are told apart by their offset, which is `x * per_x + y * per_y` at
+// every point on them. Offsets repeat with the tile, and `stretch` of them make a cell's width.
+pub table Direction | label: Str        | per_x: F64 | per_y: F64 | stretch: F64 {
+  level             | "side to side"    | 0.0        | 1.0        | 1.0
+  upright           | "top to bottom"   | 1.0        | 0.0        | 1.0
+  rising            | "diagonally up"   | 1.0        | 1.0        | root_two
+  falling           | "diagonally down" | 1.0        | -1.0       | root_two
+}
+
+pub fn Direction.offset(self, at: Point) -> F64 { at.x * @per_x + at.y * @per_y }
+
+// The offsets from `start`, which is within the tile, to `end`, which may be past it.
+pub data Band { start: F64, end: F64 }
+
+fn Band.new(from: F64, to: F64) -> Band {
+  start = from.floor_mod(side)
+  Band { start, end: start + to - from }
+}
+
+pub type Kind = lane | row(pose: Size, dogs: Int)
+
+pub data Stripe { kind: Kind, direction: Direction, band: Band }
+
+pub fn Stripe.width(self) -> F64 { (@band.end - @band.start) / @direction.stretch }
+
+// Where a shape lies, and the band that it blocks in each direction.
+pub type Sighting { motif: Motif, middle: Point, shadows: List<Band> }
+
+// The discs are measured from the shape's middle.
+pub fn Sighting.new(motif: Motif, middle: Point, discs: [Disc]) -> Sighting {
+  shadows = Direction.all.map(direction => {
+    var low = F64.infinity(), high = -F64.infinity()
+    for disc in discs {
+      offset = direction.offset(middle + disc.center)
+      low = min(low, offset - disc.radius * direction.stretch)
+      high = max(high, offset + disc.radius * direction.stretch)
+    }
+
+    Band(low, high)
+  })
+
+  Sighting { motif, middle, shadows }
+}
+
+// The eye judges a stripe against the size of the dogs, so both searches do too.
+pub fn find(shapes: [Sighting], poses: Size, dog_length: F64) -> List<Stripe> {
+  var found = List<Stripe>()
+  for direction in Direction.all {
+    found.append(lanes(shapes, direction, dog_length))
+    for pose in 0..poses { found.append(rows(shapes, pose, direction, dog_length)) }
+  }
+
+  found
+}
+
+// A lane runs right across the cloth, touches nothing, and is a twentieth of a dog wide or more.
+fn lanes(shapes: [Sighting], direction: Direction, dog_length: F64) -> List<Stripe> {
+  shadows = shapes.map(shape => shape.shadows[Int(direction)]).sorted_by(shadow => shadow.start)
+  last_end = shadows.map(shadow => shadow.end).max() else return []
+  var found = List<Stripe>(), blocked_to = last_end - side
+  for shadow in shadows {
+    if shadow.start - blocked_to >= dog_length / 20.0 * direction.stretch {
+      found.push(Stripe { kind: :lane, direction, band: Band(blocked_to, shadow.start) })
+    }
+
+    blocked_to = max(blocked_to, shadow.end)
+  }
+
+  found
+}
+
+// A row is two or more dogs in one pose, whose middles lie in a band a quarter of a dog wide, and
+// which would fill at least half of that band if they were laid nose to rump.
+fn rows(shapes: [Sighting], pose: Size, direction: Direction, dog_length: F64) -> List<Stripe> {
+  var offsets = List<F64>()
+  for shape in shapes {
+    if shape.motif == :dog(pose) { offsets.push(direction.offset(shape.middle)) }
+  }
+
+  breadth = dog_length / 4.0 * direction.stretch
+  var found = List<Stripe>()
+  while offsets.max_by(from => count_within(offsets, from, breadth)) is some(start) {
+    dogs = count_within(offsets, start, breadth)
+    if dogs < 2 or F64(dogs) * dog_length < side * direction.stretch / 2.0 { break }
+    found.push(Stripe { kind: :row(pose, dogs), direction, band: Band(start, start + breadth) })
+    offsets.retain(offset => not is_within(offset, start, breadth))
+  }
+
+  found
+}
+
+fn count_within(offsets: [F64], start: F64, breadth: F64) -> Int {
+  offsets.count(offset => is_within(offset, start, breadth))
+}
+
+fn is_within(offset: F64, start: F64, breadth: F64) -> Bool {
+  (offset - start).floor_mod(side) <= breadth
+}
