@@ -1,0 +1,179 @@
+// Jostles soft dogs until they nest, evenly spaced. This only proposes places, and may leave dogs
+// overlapping. The tile has the last word.
+import random { Rng }
+import ../geometry/point { Disc, Point, heading }
+import ../rules/grid
+import ../rules/motif { Turn }
+import ./cushion { Cushion }
+import ./stripes { Sighting }
+
+const side = F64(grid.side)
+
+// Dogs start to feel each other this many units before they touch.
+const personal_space = 12.0
+
+// Where a dog lies, in cells.
+pub data Sleeper { pose: Size, middle: Point, turn: Turn, direction: Point }
+
+fn Sleeper.new(pose: Size, at: Point, turn: Turn) -> Sleeper {
+  middle = Point(at.x.round().floor_mod(side), at.y.round().floor_mod(side))
+  Sleeper { pose, middle, turn, direction: heading(F64(turn.degrees)) }
+}
+
+fn Sleeper.to_tile(self, at: Point) -> Point {
+  at.mirrored_if(@turn.is_mirrored).turned(@direction)
+}
+
+fn Sleeper.from_tile(self, at: Point) -> Point {
+  at.turned(Point(@direction.x, -@direction.y)).mirrored_if(@turn.is_mirrored)
+}
+
+pub type Crowd {
+  pub readonly sleepers: List<Sleeper>,
+  cushions: List<Cushion>,
+  // How many cells there are to each of a dog's units.
+  scale: F64,
+  // Dogs touch if they're fewer than this many units apart.
+  spacing: F64,
+  minds_stripes: Bool = false,
+  rng: Rng,
+}
+
+// Drops dogs at random, taking the poses in turn. They start small, so that their legs can slip
+// past each other, and settle as they grow.
+pub fn Crowd.toss(cushions: [Cushion], dogs: Size, scale: F64, spacing: F64, seed: Int) -> Crowd {
+  require not cushions.is_empty()
+
+  var rng = random.new(seed)
+  sleepers = List.filled_by(dogs, index => anywhere(index % cushions.size, edit rng))
+  var crowd = Crowd { sleepers, cushions, scale, spacing, rng }
+  for percent in 70..=100 by 2 {
+    crowd.scale = scale * F64(percent) / 100.0
+    crowd.settle(3)
+  }
+
+  crowd.settle(10)
+  crowd.thin_out()
+  crowd
+}
+
+// Jostles the dogs again, this time out of line as well as apart.
+pub fn Crowd.break_up_stripes(edit self) {
+  @minds_stripes = true
+  @settle(12)
+}
+
+// While dogs still touch after a good try at parting them, the most cramped one has to go.
+fn Crowd.thin_out(edit self) {
+  var tries = 0
+  while @most_cramped() is some(index) {
+    tries += 1
+    if tries % 4 == 0 { _ = @sleepers.remove(index) } else { @jostle(index, 200) }
+    @settle(2)
+  }
+}
+
+fn Crowd.most_cramped(self) -> Size? {
+  overlaps = List.filled_by(@sleepers.size, index => @contact(index).overlap)
+  worst = try overlaps.max()
+  if worst > 1.0 { overlaps.find(worst) } else { none }
+}
+
+fn Crowd.settle(edit self, rounds: Int) {
+  for _ in 0..rounds {
+    for index in 0..@sleepers.size { @jostle(index, 24) }
+  }
+}
+
+// Tries random moves of one dog, and keeps each that makes it more comfortable.
+fn Crowd.jostle(edit self, index: Size, moves: Int) {
+  var least = @contact(index).discomfort() + @stripiness()
+  for _ in 0..moves {
+    moved = random_move(@sleepers[index], edit @rng)
+    before = replace(edit @sleepers[index], moved)
+    var discomfort = @contact(index).discomfort()
+    if discomfort < least { discomfort += @stripiness() }
+    if discomfort < least { least = discomfort } else { @sleepers[index] = before }
+  }
+}
+
+fn anywhere(pose: Size, edit rng: Rng) -> Sleeper {
+  turn = Turn { degrees: rng.below(360), is_mirrored: rng.chance(0.5) }
+  Sleeper(pose, Point(rng.float(), rng.float()) * side, turn)
+}
+
+// Most moves are small, and a few go right across the tile.
+fn random_move(sleeper: Sleeper, edit rng: Rng) -> Sleeper {
+  boldness = rng.float()
+  if boldness > 0.8 { return anywhere(sleeper.pose, edit rng) }
+  stride = 40.0.pow(boldness)
+  twist = ((rng.float() - 0.5) * 8.0 * stride).round().to_int_clamped()
+  turn = Turn { ..sleeper.turn, degrees: (sleeper.turn.degrees + twist).floor_mod(360) }
+  Sleeper(sleeper.pose, sleeper.middle + heading(360.0 * rng.float()) * stride, turn)
+}
+
+// `overlap` adds up how far a dog's discs sink into other dogs, and `nearness` how close they come.
+data Contact { overlap: F64 = 0.0, nearness: F64 = 0.0 }
+
+fn Contact.discomfort(self) -> F64 { @nearness + 3.0 * @overlap }
+
+fn Crowd.contact(self, index: Size) -> Contact {
+  sleeper = @sleepers[index]
+  var contact = Contact {}
+  for other_index, other in @sleepers {
+    if other_index == index { continue }
+    reach = @cushions[sleeper.pose].radius + @cushions[other.pose].radius + cushion.range
+    (across, down) =
+      (both_ways(sleeper.middle.x - other.middle.x), both_ways(sleeper.middle.y - other.middle.y))
+    for x in across {
+      for y in down {
+        apart = Point(x / @scale, y / @scale)
+
+        // A faint push from afar spreads a thin crowd, and keeps twins from lying side by side.
+        push = if sleeper.pose == other.pose { 9000.0 } else { 3000.0 }
+        contact.nearness += push / (apart.dot(apart) + 100.0)
+        if apart.length() > reach { continue }
+        @feel(sleeper, other, apart, edit contact)
+        @feel(other, sleeper, apart * -1.0, edit contact)
+      }
+    }
+  }
+
+  contact
+}
+
+// On a tile that wraps, a neighbor lies to both sides.
+fn both_ways(difference: F64) -> [F64; 2] { [difference, difference - side.copysign(difference)] }
+
+fn Crowd.feel(self, sleeper: Sleeper, other: Sleeper, apart: Point, edit contact: Contact) {
+  origin = other.from_tile(apart)
+  x_axis = other.from_tile(sleeper.to_tile(Point(1.0, 0.0)))
+  y_axis = other.from_tile(sleeper.to_tile(Point(0.0, 1.0)))
+  surface = @cushions[other.pose]
+  for disc in @cushions[sleeper.pose].discs {
+    gap = surface.distance(origin + x_axis * disc.center.x + y_axis * disc.center.y)
+      - disc.radius
+      - @spacing
+    if gap >= personal_space { continue }
+    closeness = 1.0 - max(gap, 0.0) / personal_space
+    contact.nearness += closeness * closeness * closeness
+    contact.overlap += max(-gap, 0.0)
+  }
+}
+
+fn Crowd.stripiness(self) -> F64 {
+  if not @minds_stripes { return 0.0 }
+  sightings = @sleepers.map(sleeper => {
+    discs = @cushions[sleeper.pose].discs.map(disc => Disc {
+      center: sleeper.to_tile(disc.center) * @scale,
+      radius: disc.radius * @scale,
+    })
+
+    Sighting(:dog(sleeper.pose), sleeper.middle, discs)
+  })
+
+  stripes.find(sightings, @cushions.size, 100.0 * @scale).sum(stripe => match stripe.kind {
+    :lane => 4.0 + (stripe.width() / @scale).pow(1.5) / 4.0
+    :row(_, dogs) => 8.0 * F64(dogs)
+  })
+}

@@ -1,0 +1,41 @@
+// Round dogs, 30 units in radius, make it easy to tell whether two of them touch.
+fn round_dogs(count: Size, seed: Int) -> Crowd {
+  rim = List.filled_by(12, hour => Disc { center: heading(F64(hour) * 30.0) * 15.0, radius: 15.0 })
+  Crowd.toss([Cushion(rim, rim)], count, 1.0, 2.0, seed)
+}
+
+fn closest_pair(crowd: Crowd) -> F64 {
+  var closest = F64.infinity()
+  for index, one in crowd.sleepers {
+    for other in crowd.sleepers[..index] {
+      (x, y) = ((one.middle.x - other.middle.x).abs(), (one.middle.y - other.middle.y).abs())
+      closest = min(closest, min(x, 256.0 - x).hypot(min(y, 256.0 - y)))
+    }
+  }
+
+  closest
+}
+
+test "a thin crowd spreads out over the whole tile" {
+  crowd = round_dogs(4, each(1, 2))
+  expect crowd.sleepers.size == 4 and closest_pair(crowd) > 120.0
+}
+
+test "too thick a crowd is thinned until no dogs touch, and is still closely packed" {
+  crowd = round_dogs(22, 1)
+  expect closest_pair(crowd) >= 59.0
+  expect crowd.sleepers.size >= 15
+}
+
+test "dogs that settled into stripes are jostled out of them" {
+  var crowd = round_dogs(5, 1)
+  crowd.sleepers = List.filled_by(
+    5,
+    index => Sleeper(0, Point(F64(index) * 64.0, F64(index / 4) * 128.0), Turn {}),
+  )
+  crowd.minds_stripes = true
+  before = crowd.stripiness()
+  crowd.break_up_stripes()
+  expect crowd.stripiness() < before / 10.0
+  expect crowd.sleepers.size == 5 and closest_pair(crowd) >= 59.0
+}
