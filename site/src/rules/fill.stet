@@ -1,0 +1,47 @@
+// The second rule: a tile holds exactly the dogs that were asked for, or says how many didn't fit.
+// The dogs go in first and the fillers last, so a filler never takes a dog's place.
+import ./gaps { GapSize }
+import ./tile { Piece, Stamp, Tile }
+import ./tuck { is_full }
+
+pub fn dog_count(tile: Tile) -> Int { tile.pieces.count(piece => piece.stamp.motif is :dog(_)) }
+
+// Starts a tile with those of the proposed dogs that really fit.
+pub fn lay_out(proposed: [Piece], wanted: Size) -> Tile {
+  claim dog_count(result) <= wanted
+
+  var tile = Tile()
+  for piece in proposed {
+    invariant dog_count(tile) <= wanted
+
+    if dog_count(tile) < wanted { _ = tile.add(piece.stamp, piece.middle) }
+  }
+
+  tile
+}
+
+// Adds dogs until there are enough, and returns how many didn't fit.
+pub fn top_up(edit tile: Tile, wanted: Size, dogs: [Stamp]) -> Size {
+  proved require dog_count(tile) <= wanted
+  require every stamp in dogs { stamp.motif is :dog(_) }
+  claim dog_count(tile) + result == wanted
+
+  // Nobody is told that a dog didn't fit while there's still room for one.
+  claim result == 0 or is_full(tile, dogs)
+
+  while dog_count(tile) < wanted {
+    invariant dog_count(tile) <= wanted
+
+    if tuck.tuck(edit tile, dogs) is none { break }
+  }
+
+  wanted - dog_count(tile)
+}
+
+// Returns the size of the gap that the filler went into, or none if no gap can take it.
+pub fn add_filler(edit tile: Tile, turns: [Stamp]) -> GapSize? {
+  require every stamp in turns { stamp.motif is :filler(_) }
+  claim dog_count(tile) == dog_count(old tile)
+
+  tuck.tuck(edit tile, turns)?.size
+}
