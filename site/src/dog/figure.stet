@@ -1,7 +1,7 @@
 // Puts flesh on a pose. A greyhound is about 100 units from its nose to its rump, and the origin is
 // at its shoulders.
 import ../geometry/curve { Curve }
-import ../geometry/point { Point, heading }
+import ../geometry/point { Disc, Point, heading }
 import ../geometry/ribbon { Ribbon, Station }
 import ./build { Build, Ears, blend }
 import ./pose { Limb, Pose }
@@ -31,6 +31,26 @@ pub fn Figure.ribbon(self, part: Part) -> read Ribbon { @ribbons[Int(part)] }
 
 pub fn Figure.outlines(self) -> List<Curve> { @ribbons.map(ribbon => ribbon.outline()) }
 
+pub fn Figure.discs(self, step: F64) -> List<Disc> {
+  @ribbons.flat_map(ribbon => ribbon.discs(step))
+}
+
+// The center of the box around the dog.
+pub fn Figure.middle(self) -> Point {
+  var low = Point {}, high = Point {}
+  for at in @outlines().flat_map(outline => outline.points) {
+    low = Point(min(low.x, at.x), min(low.y, at.y))
+    high = Point(max(high.x, at.x), max(high.y, at.y))
+  }
+
+  low.toward(high, 0.5)
+}
+
+pub fn Figure.centered(self) -> Figure {
+  shift = @middle() * -1.0
+  Figure { ribbons: @ribbons.map(ribbon => ribbon.moved(shift)) }
+}
+
 // The end of a bone, and the way that it points.
 data Bone { end: Point, degrees: F64 }
 
@@ -52,7 +72,7 @@ data Spine {
 fn Spine.new(build: Build, pose: Pose) -> Spine {
   (curl, nod) = (pose.angle(:spine), pose.angle(:neck))
   neck_bone = blend(build.neck, 6.0, 11.5)
-  shoulders = Bone { end: Point {}, degrees: if pose.is_belly_up { 180.0 } else { 0.0 } }
+  shoulders = Bone { end: Point {}, degrees: if pose.nap == :roach { 180.0 } else { 0.0 } }
   ribs = shoulders.then(180.0 - curl * 0.15, 14.0)
   waist = ribs.then(-curl * 0.33, 17.0)
   hips = waist.then(-curl * 0.35 - 6.0, 12.0)

@@ -33,8 +33,8 @@ pub table Joint | limb: Limb | least: Int | most: Int {
   far_hock      | :far_hind  | -125       | 0
 }
 
-// No pose bends a joint farther than it goes.
-pub data Pose { angles: List<Int>, is_belly_up: Bool = false }
+// A pose is a nap that may have been adjusted. No pose bends a joint farther than it goes.
+pub data Pose { nap: Nap, angles: List<Int> }
   where angles.size == Joint.all.size
     and every joint in Joint.all { joint.least <= angles[Int(joint)] <= joint.most }
 
@@ -61,8 +61,10 @@ pub table Nap  | label: Str     | body: [Int; 5]            | forelegs: [Int; 6]
   shrimp       | "Shrimp"       | [62, 22, 55, -58, -60]    | [22, -80, 100, 0, -75, 80]   | [-25, 72, -75, -8, 65, -70]
 }
 
+pub Nap is Json
+
 pub fn Nap.pose(self) -> Pose {
-  Pose { angles: @body[..] + @forelegs[..] + @hind_legs[..], is_belly_up: self == :roach }
+  Pose { nap: self, angles: @body[..] + @forelegs[..] + @hind_legs[..] }
 }
 
 expect Nap.flat_out.pose().bent(:spine, 500).angle(:spine) == 150.0

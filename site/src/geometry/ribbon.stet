@@ -28,6 +28,10 @@ pub fn Ribbon.new(stations: [Station]) -> Ribbon {
   Ribbon { rungs }
 }
 
+pub fn Ribbon.moved(self, shift: Point) -> Ribbon {
+  Ribbon { rungs: @rungs.map(rung => Rung { left: rung.left + shift, right: rung.right + shift }) }
+}
+
 // The value of `along` at the last station.
 pub fn Ribbon.end(self) -> F64 { F64(@rungs.size - 1) }
 

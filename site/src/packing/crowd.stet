@@ -39,28 +39,34 @@ pub type Crowd {
   rng: Rng,
 }
 
-// Drops dogs at random, taking the poses in turn. They start small, so that their legs can slip
-// past each other, and settle as they grow.
+// Drops dogs at random, taking the poses in turn.
 pub fn Crowd.toss(cushions: [Cushion], dogs: Size, scale: F64, spacing: F64, seed: Int) -> Crowd {
   require not cushions.is_empty()
 
   var rng = random.new(seed)
   sleepers = List.filled_by(dogs, index => anywhere(index % cushions.size, edit rng))
   var crowd = Crowd { sleepers, cushions, scale, spacing, rng }
-  for percent in 70..=100 by 2 {
-    crowd.scale = scale * F64(percent) / 100.0
-    crowd.settle(3)
-  }
-
-  crowd.settle(10)
-  crowd.thin_out()
+  crowd.grow_from(64)
   crowd
 }
 
-// Jostles the dogs again, this time out of line as well as apart.
+// Loosens the dogs and settles them again, this time out of line as well as apart.
 pub fn Crowd.break_up_stripes(edit self) {
   @minds_stripes = true
-  @settle(12)
+  @grow_from(70)
+}
+
+// The dogs start at a percentage of their size, so that their legs can slip past each other.
+fn Crowd.grow_from(edit self, first_percent: Int) {
+  full_scale = @scale
+  for percent in first_percent..100 by 2 {
+    @scale = full_scale * F64(percent) / 100.0
+    @settle(3)
+  }
+
+  @scale = full_scale
+  @settle(8)
+  @thin_out()
 }
 
 // While dogs still touch after a good try at parting them, the most cramped one has to go.

@@ -13,7 +13,7 @@ const trace_step = 0.5
 pub const allowance = 1.0
 
 // A motif's outlines, measured in cells, and how much room it keeps clear around them.
-pub type Silhouette { motif: Motif, pub readonly loops: List<List<Point>>, margin: F64 }
+pub type Silhouette { motif: Motif, loops: List<List<Point>>, margin: F64 }
 
 // `scale` is how many cells there are to each unit of the outlines, and `margin` is in cells.
 pub fn Silhouette.new(motif: Motif, outlines: [Curve], scale: F64, margin: F64) -> Silhouette {
@@ -21,13 +21,17 @@ pub fn Silhouette.new(motif: Motif, outlines: [Curve], scale: F64, margin: F64) 
   Silhouette { motif, loops, margin }
 }
 
-pub fn Silhouette.stamp(self, turn: Turn) -> Stamp {
+// Points along each outline, once the motif has been turned.
+pub fn Silhouette.turned(self, turn: Turn) -> List<List<Point>> {
   direction = heading(F64(turn.degrees))
+  @loops.map(points => points.map(at => at.mirrored_if(turn.is_mirrored).turned(direction)))
+}
+
+pub fn Silhouette.stamp(self, turn: Turn) -> Stamp {
   var sheet = Sheet(rounded_up(@radius() + @margin + allowance))
-  for points in @loops {
-    turned = points.map(at => at.mirrored_if(turn.is_mirrored).turned(direction))
-    for at in turned { sheet.mark_around(at, @margin + allowance) }
-    sheet.mark_inside(turned)
+  for points in @turned(turn) {
+    for at in points { sheet.mark_around(at, @margin + allowance) }
+    sheet.mark_inside(points)
   }
 
   // With its cells in no order, a stamp that doesn't fit is found out after only a few.
@@ -36,7 +40,7 @@ pub fn Silhouette.stamp(self, turn: Turn) -> Stamp {
   Stamp { motif: @motif, turn, footprint }
 }
 
-pub fn Silhouette.radius(self) -> F64 {
+fn Silhouette.radius(self) -> F64 {
   var farthest = 0.0
   for points in @loops {
     for at in points { farthest = max(farthest, at.length()) }

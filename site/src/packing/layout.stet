@@ -1,0 +1,26 @@
+// A finished tile, without the cells that it was packed by.
+import ../rules/gaps { GapSize }
+import ../rules/grid { Cell }
+import ../rules/motif { Motif, Turn }
+import ./order { Order }
+import ./stripes { Stripe }
+
+pub data Placement { motif: Motif, turn: Turn, middle: Cell }
+
+pub data Layout {
+  order: Order,
+  // The dogs, and then the fillers in the order that they went in.
+  placements: List<Placement>,
+  dogs_left_out: Size,
+  // The size of the gap that each filler went into.
+  gaps: List<GapSize>,
+  stripes: List<Stripe>,
+  // The stripes that there were before any were broken up.
+  first_stripes: List<Stripe>,
+}
+
+pub fn Layout.dog_count(self) -> Int { @placements.count(placement => placement.motif is :dog(_)) }
+
+pub fn Layout.count(self, motif: Motif) -> Int {
+  @placements.count(placement => placement.motif == motif)
+}

@@ -1,0 +1,54 @@
+// Everything that decides where the shapes go. Colors don't, so changing them moves nothing.
+import json { Json }
+import ../dog/build { Build }
+import ../dog/pose { Pose }
+import ../rules/grid
+import ../rules/motif { Filler, Motif }
+
+pub type DogCount = Int where 1 <= it <= 40
+pub type FillerCount = Int where 0 <= it <= 40
+
+// A greyhound's length from nose to rump, as a percentage of the tile's width. At more than half, a
+// stretched dog could meet its own next repeat.
+pub type DogSize = Int where 20 <= it <= 50
+
+// The least room between two shapes, as a percentage of a dog's length.
+pub type Spacing = Int where 0 <= it <= 10
+
+// A percentage of a filler's usual size beside a dog.
+pub type FillerSize = Int where 60 <= it <= 150
+
+pub type TossNumber = Int where 1 <= it <= 9999
+
+pub data Toss {
+  number: TossNumber = 1,
+  dogs: DogCount = 15,
+  dog_size: DogSize = 30,
+  spacing: Spacing = 1,
+  bones: FillerCount = 12,
+  socks: FillerCount = 10,
+  balls: FillerCount = 20,
+  filler_size: FillerSize = 90,
+  breaks_stripes: Bool = true,
+}
+
+pub Toss is Json
+
+pub fn Toss.wanted(self, filler: Filler) -> FillerCount {
+  match filler {
+    :bone => @bones
+    :sock => @socks
+    :ball => @balls
+  }
+}
+
+// In cells.
+pub fn Toss.dog_length(self) -> F64 { F64(grid.side * @dog_size) / 100.0 }
+
+// How many cells there are to each unit that a motif is drawn in.
+pub fn Toss.scale(self, motif: Motif) -> F64 {
+  percent = if motif is :dog(_) { 100 } else { @filler_size }
+  @dog_length() / 100.0 * F64(percent) / 100.0
+}
+
+pub data Order { build: Build, poses: List<Pose>, toss: Toss } where not poses.is_empty()

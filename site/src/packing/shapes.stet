@@ -1,0 +1,38 @@
+// An order's dogs and fillers, in the forms that packing needs.
+import ../art/filler_picture
+import ../art/picture { edge_width }
+import ../dog/figure { Figure }
+import ../geometry/curve { Curve }
+import ../rules/motif { Filler, Motif }
+import ./cushion { Cushion }
+import ./footprint { Silhouette }
+import ./order { Order, Toss }
+
+pub data Shapes { dogs: List<Silhouette>, fillers: List<Silhouette>, cushions: List<Cushion> }
+
+pub fn Shapes.new(order: Order) -> Shapes {
+  figures = order.poses.map(pose => Figure(order.build, pose).centered())
+  Shapes {
+    dogs: List.filled_by(
+      figures.size,
+      pose => silhouette(order.toss, :dog(pose), figures[pose].outlines()),
+    ),
+    fillers: Filler.all.map(filler => silhouette(order.toss, :filler(filler), [
+      filler_picture.outline(filler),
+    ])),
+    cushions: figures.map(figure => Cushion(figure.discs(8.0), figure.discs(3.5))),
+  }
+}
+
+pub fn Shapes.silhouette(self, motif: Motif) -> read Silhouette {
+  match motif {
+    :dog(pose) => @dogs[pose]
+    :filler(filler) => @fillers[Int(filler)]
+  }
+}
+
+// Each shape keeps clear its own inked edge, and half of the room between it and a neighbor.
+fn silhouette(toss: Toss, motif: Motif, outlines: [Curve]) -> Silhouette {
+  margin = edge_width * toss.scale(motif) + toss.dog_length() * F64(toss.spacing) / 200.0
+  Silhouette(motif, outlines, toss.scale(motif), margin)
+}
