@@ -1,32 +1,66 @@
-import ./art/dog_picture
-import ./dog/build { Breed }
-import ./dog/coat { Coloring }
-import ./dog/figure { Figure }
-import ./dog/pose { Nap }
-import ./views/drawing { Drawing }
+import icons { Icon }
+import site
+import worker
+import ./cloth/artwork { Artwork }
+import ./design { Design }
+import ./packing/layout { Layout }
+import ./packing/order { TossNumber }
+import ./packing/pack
+import ./views/stage { Stage }
 
-const dogs: List<(Breed, Coloring)> = [
-  (:greyhound, :brindle), (:whippet, :cow), (:podenco, :red), (:dachshund, :tuxedo),
-]
+const config = site.Config { base: "./" }
+
+var design = Design {}
+live order = @design.order()
+
+// The latest tile to be packed. It stays on show while the next one is being packed.
+var layout: Layout? = none
+live is_packing = @layout?.order != @order
+
+live coat = @design.coat
+live colorway = @design.colorway
+live artwork = @layout.map(layout => Artwork(layout, @coat, @colorway))
+
+task repack {
+  restart on @order
+
+  // A slider that's being dragged changes the order many times a second.
+  if @layout is not none { await sleep(120ms) }
+  wanted = @order
+  @layout = await worker.run(() => pack.pack(wanted)) else pack.pack(wanted)
+}
 
 view Page() {
-  <main>
-    for (breed, coloring) in dogs key breed {
-      for nap in Nap.all {
-        <svg
-          viewBox="-105 -65 190 130"
-          width="520"
-          role="img"
-          aria-label="{breed.label}: {nap.label}"
-        >
-          <rect x="-105" y="-65" width="190" height="130" fill="#9bb8ad"/>
-          <Drawing
-            group="dog"
-            number={Int(breed) * 6 + Int(nap)}
-            picture={dog_picture.paint(Figure(breed.build, nap.pose()), coloring.coat)}
-          />
-        </svg>
+  <div class="studio">
+    <header>
+      <hgroup><h1>"Sleeping Dogs"</h1><p>"Your own hound, by the yard"</p></hgroup>
+      <TossButtons number={edit @design.toss.number}/>
+    </header>
+    <main class="stage">
+      if @layout is some(layout) and @artwork is some(artwork) {
+        <Stage layout={layout} artwork={artwork}/>
       }
-    }
-  </main>
+      if @is_packing {
+        <p class="packing"><span class="spinner"></span>"Settling the dogs…"</p>
+      }
+    </main>
+  </div>
+}
+
+// A toss's number is its seed, so going back brings back the same tile.
+view TossButtons(edit number: TossNumber) {
+  <div class="row">
+    <button
+      class="ghost icon"
+      aria-label="Previous toss"
+      disabled={@number == 1}
+      on.click={@number -= 1}
+    >
+      <Icon name={icons.undo_2}/>
+    </button>
+    <span class="muted number">"Toss {@number}"</span>
+    <button class="primary" on.click={@number = TossNumber.of(@number + 1) else 1}>
+      <Icon name={icons.shuffle}/>"Toss again"
+    </button>
+  </div>
 }

@@ -1,0 +1,62 @@
+// One tile, ready to draw, in a square that's `side` wide. The previews and the exports all show
+// this.
+import ../art/dog_picture
+import ../art/dye { Dye }
+import ../art/filler_picture
+import ../art/picture { Picture, edge_width }
+import ../dog/coat { Coat }
+import ../dog/figure { Figure }
+import ../geometry/curve { Curve }
+import ../packing/layout { Layout, Placement }
+import ../rules/grid { side }
+import ../rules/motif { Filler, Motif }
+import ./colorway { Colorway }
+
+// A motif's picture, and an SVG transform for each place where it's drawn.
+pub data Plate { motif: Motif, picture: Picture, transforms: List<Text> }
+
+pub data Artwork { ground: Dye, plates: List<Plate> }
+
+// The dogs take their shapes from the layout's own order, since a newer one might not fit it.
+pub fn Artwork.new(layout: Layout, coat: Coat, colorway: Colorway) -> Artwork {
+  var plates = List<Plate>()
+  for index, pose in layout.order.poses {
+    figure = Figure(layout.order.build, pose).centered()
+    plates.push(plate(layout, :dog(index), dog_picture.paint(figure, coat), figure.outlines()))
+  }
+
+  for filler in Filler.all {
+    painted = filler_picture.paint(filler, colorway.dye(filler))
+    plates.push(plate(layout, :filler(filler), painted, [filler_picture.outline(filler)]))
+  }
+
+  Artwork { ground: colorway.ground, plates }
+}
+
+fn plate(layout: Layout, motif: Motif, picture: Picture, outlines: [Curve]) -> Plate {
+  scale = layout.order.toss.scale(motif)
+  farthest = outlines.flat_map(outline => outline.trace(2.0)).map(at => at.length()).max() else 0.0
+  radius = ((farthest + 1.0 + edge_width) * scale).ceil().to_int_clamped()
+  placements = layout.placements.filter(placement => placement.motif == motif)
+  Plate {
+    motif,
+    picture,
+    transforms: placements.flat_map(placement => repeats(placement, scale, radius)),
+  }
+}
+
+// A shape that may cross an edge is drawn again a tile away, so that it comes in at the other side.
+fn repeats(placement: Placement, scale: F64, radius: Int) -> List<Text> {
+  x_scale = if placement.turn.is_mirrored { -scale } else { scale }
+  turn = "rotate({placement.turn.degrees}) scale({x_scale.to_fixed(6)} {scale.to_fixed(6)})"
+  reaching_tile(placement.middle.y, radius).flat_map(y => {
+    reaching_tile(placement.middle.x, radius).map(x => "translate({x} {y}) {turn}")
+  })
+}
+
+fn reaching_tile(middle: Int, radius: Int) -> List<Int> {
+  [middle, middle - side, middle + side].filter(at => -radius < at < side + radius)
+}
+
+expect reaching_tile(100, 30) == [100]
+expect reaching_tile(10, 30) == [10, 266] and reaching_tile(250, 30) == [250, -6]

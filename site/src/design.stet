@@ -1,0 +1,17 @@
+// Everything that a person has chosen.
+import ./cloth/colorway { Colorway, Scheme }
+import ./dog/build { Breed, Build }
+import ./dog/coat { Coat, Coloring }
+import ./dog/pose { Nap }
+import ./packing/order { Order, Toss }
+
+pub data Design {
+  build: Build = Breed.greyhound.build,
+  coat: Coat = Coloring.brindle.coat,
+  toss: Toss = Toss {},
+  colorway: Colorway = Scheme.teal.colorway,
+}
+
+pub fn Design.order(self) -> Order {
+  Order { build: @build, poses: Nap.all.map(nap => nap.pose()), toss: @toss }
+}

@@ -1,0 +1,39 @@
+import test_tabs { BrowserTab, becomes_true, css, open_tab }
+
+pub fn open_studio() -> BrowserTab {
+  tab = open_tab("/")
+  settle(tab)
+  tab
+}
+
+pub fn settle(tab: BrowserTab) {
+  expect becomes_true(5s, () => tab.count(css(".packing")) == 0)
+}
+
+pub fn headlines(tab: BrowserTab) -> List<Text> { tab.texts(css(".findings .headline")) }
+pub fn details(tab: BrowserTab) -> List<Text> { tab.texts(css(".findings .detail")) }
+
+pub fn attribute(tab: BrowserTab, selector: Str, name: Str) -> Text {
+  tab.attribute(css(selector), name) else panic("the attribute is missing")
+}
+
+// Each shape that the preview's tile draws, as its plate and its transform.
+pub fn drawn(tab: BrowserTab) -> List<(Text, Text)> {
+  List.filled_by(tab.count(css("#repeat use")), index => {
+    selector = "#repeat use:nth-child({index + 1})"
+    (attribute(tab, selector, "href"), attribute(tab, selector, "transform"))
+  })
+}
+
+// How many shapes of each plate have their middles inside the tile.
+pub fn drawn_counts(tab: BrowserTab) -> List<Int> {
+  var counts = Map<Text, Int>()
+  for (plate, transform) in drawn(tab) {
+    (middle, _) = transform["translate(".size..].cut(')')
+    if middle.words().list().all(word => 0 <= (word.to_int() else -1) < 256) {
+      counts.get_or_insert(plate, 0) += 1
+    }
+  }
+
+  counts.values()
+}

@@ -1,0 +1,94 @@
+// What the page says about a tile.
+import ./packing/layout { Layout }
+import ./packing/stripes { Stripe }
+import ./rules/motif { Filler }
+
+pub data Finding { key topic: Text, headline: Text, detail: Text, is_warning: Bool }
+
+pub fn findings(layout: Layout) -> List<Finding> {
+  [dogs(layout), fillers(layout), stripes(layout)]
+}
+
+fn dogs(layout: Layout) -> Finding {
+  is_warning = layout.dogs_left_out > 0
+  detail = if is_warning {
+    "{layout.dogs_left_out} didn't fit. Try smaller dogs, less spacing or another toss."
+  } else {
+    "Every dog fits, and nothing overlaps."
+  }
+
+  Finding {
+    topic: "Dogs",
+    headline: "{layout.dog_count()} of {layout.order.toss.dogs}",
+    detail,
+    is_warning,
+  }
+}
+
+fn fillers(layout: Layout) -> Finding {
+  toss = layout.order.toss
+  placed = Filler.all.sum(filler => layout.count(:filler(filler)))
+  wanted = Filler.all.sum(filler => toss.wanted(filler))
+  detail = if wanted == 0 {
+    "Add some under Toss."
+  } else if placed < wanted {
+    "No gap can take {tally(filler => toss.wanted(filler) - layout.count(:filler(filler)))}."
+  } else {
+    "{tally(filler => layout.count(:filler(filler)))}."
+  }
+
+  Finding {
+    topic: "Fillers",
+    headline: "{placed} of {wanted}",
+    detail,
+    is_warning: placed < wanted,
+  }
+}
+
+fn stripes(layout: Layout) -> Finding {
+  (found, left) = (layout.first_stripes, layout.stripes)
+  detail = if found.is_empty() {
+    "No empty lanes, and no rows of one pose."
+  } else if left.is_empty() {
+    "Broke up {kinds(found)}."
+  } else if layout.order.toss.breaks_stripes {
+    "Couldn't break up {kinds(left)}. {advice(left)}"
+  } else {
+    "Found {kinds(left)}."
+  }
+
+  headline = if left.is_empty() { "None" } else { "{left.size}" }
+  Finding { topic: "Stripes", headline, detail, is_warning: not left.is_empty() }
+}
+
+fn advice(left: [Stripe]) -> Str {
+  if left.any(stripe => stripe.kind == :lane) {
+    "Try more dogs or fillers."
+  } else {
+    "Try more poses, fewer dogs or another toss."
+  }
+}
+
+fn tally(count: fn(Filler) -> Int) -> Text {
+  listed(Filler.all.map(filler => (count(filler), "{filler.name}", "{filler.name}s")))
+}
+
+fn kinds(found: [Stripe]) -> Text {
+  lanes = found.count(stripe => stripe.kind == :lane)
+  listed([
+    (lanes, "empty lane", "empty lanes"),
+    (found.size - lanes, "row of one pose", "rows of one pose"),
+  ])
+}
+
+// Lists counts with their nouns, and leaves out the zeros.
+fn listed(counts: [(Int, Text, Text)]) -> Text {
+  var phrases = counts
+    .filter(((count, _, _)) => count > 0)
+    .map(((count, one, many)) => count.with_noun(one, many))
+  last = phrases.pop() else return ""
+  if phrases.is_empty() { last } else { "{phrases.join(", ")} and {last}" }
+}
+
+expect listed([(1, "bone", "bones"), (0, "sock", "socks"), (2, "ball", "balls")])
+  == "1 bone and 2 balls"
