@@ -8,7 +8,7 @@ import ./packing/order { TossNumber }
 import ./packing/pack
 import ./views/stage { Stage }
 
-const config = site.Config { base: "./" }
+const config = site.Config { base: "./", wasm: ["site/src/packing/pack"] }
 
 var design = Design {}
 live order = @design.order()

@@ -19,7 +19,7 @@ const most_coverage = 0.7
 
 const tries_at_stripes = 3
 
-pub fn pack(order: Order) -> Layout {
+export fn pack(order: Order) -> Layout {
   claim result.dog_count() + result.dogs_left_out == order.toss.dogs
   claim result.stripes.size <= result.first_stripes.size
 
