@@ -36,7 +36,6 @@ hgroup p { margin: 0; color: var(--muted-foreground) }
 /* The stage */
 
 .stage {
-  grid-column: 2;
   position: relative;
   display: grid;
   grid-template: minmax(0, 1fr) auto / minmax(0, 1fr);
@@ -84,3 +83,42 @@ hgroup p { margin: 0; color: var(--muted-foreground) }
 .findings dd { margin: 0 }
 .findings .headline { font: bold 1.25rem var(--font-heading) }
 .findings .detail { grid-column: 1 / -1; font-size: 0.82rem }
+
+/* The panels */
+
+.sidebar { display: flex; flex-direction: column; padding-top: 0.5rem }
+.sidebar [role="tablist"] { flex: none; margin-left: 1.25rem }
+.sidebar [role="tab"] { flex: 1; justify-content: center }
+
+.panel {
+  display: grid;
+  grid-template-columns: minmax(0, 1fr);
+  align-content: start;
+  gap: 1.1rem;
+  margin: 0;
+  padding: 0.75rem 0.25rem 1rem 1.25rem;
+  overflow-y: auto;
+}
+
+.panel section { display: grid; grid-template-columns: minmax(0, 1fr); gap: 0.65rem }
+.panel h2 { margin: 0; font-size: 1.15rem }
+.panel p { margin: 0; font-size: 0.82rem; color: var(--muted-foreground) }
+.panel .segmented { display: flex; width: 100% }
+.panel .segmented button { flex: auto; padding-inline: 0.3rem }
+
+.portrait { display: block; width: 100%; border-radius: var(--radius) }
+.pairs { display: grid; grid-template-columns: repeat(2, minmax(0, 1fr)); gap: 0.5rem 1rem }
+
+.slider { display: flex; align-items: center; gap: 0.5rem; --label-width: 5rem }
+.pairs .slider { --label-width: 3rem }
+.slider label { flex: 1; grid-template-columns: var(--label-width) minmax(0, 1fr); align-items: center }
+.slider input { width: 100% }
+.reading { width: 3.2rem; text-align: end; font-variant-numeric: tabular-nums }
+
+.dyes, .swatches { display: flex; flex-wrap: wrap; gap: 0.6rem 0.8rem }
+.dye { display: flex; align-items: center; gap: 0.35rem }
+.dye input { width: 2rem; height: 2rem; min-height: 0 }
+
+.swatch { width: 2.3rem; height: 2.3rem; padding: 0; border-radius: 50%; box-shadow: 0 0 0 1px var(--input) }
+.swatch svg { display: block; width: 100%; height: 100% }
+.swatch[aria-pressed="true"] { box-shadow: 0 0 0 2px var(--paper), 0 0 0 4px var(--primary) }
