@@ -111,7 +111,7 @@ hgroup p { margin: 0; color: var(--muted-foreground) }
 
 .slider { display: flex; align-items: center; gap: 0.5rem; --label-width: 5rem }
 .pairs .slider { --label-width: 3rem }
-.slider label { flex: 1; grid-template-columns: var(--label-width) minmax(0, 1fr); align-items: center }
+.slider label { flex: 1; display: grid; grid-template-columns: var(--label-width) minmax(0, 1fr); align-items: center }
 .slider input { width: 100% }
 .reading { width: 3.2rem; text-align: end; font-variant-numeric: tabular-nums }
 
@@ -122,3 +122,31 @@ hgroup p { margin: 0; color: var(--muted-foreground) }
 .swatch { width: 2.3rem; height: 2.3rem; padding: 0; border-radius: 50%; box-shadow: 0 0 0 1px var(--input) }
 .swatch svg { display: block; width: 100%; height: 100% }
 .swatch[aria-pressed="true"] { box-shadow: 0 0 0 2px var(--paper), 0 0 0 4px var(--primary) }
+
+/* Poses */
+
+.naps { display: grid; grid-template-columns: repeat(3, minmax(0, 1fr)); gap: 0.6rem }
+.nap { position: relative; display: grid; gap: 0.3rem; align-content: start }
+.nap button { display: block; width: 100%; padding: 0; border-radius: var(--radius) }
+.nap button[aria-pressed="true"] { box-shadow: 0 0 0 2px var(--paper), 0 0 0 4px var(--primary) }
+.nap label { gap: 0.3rem; font-size: 0.8rem }
+.nap.unused .portrait { opacity: 0.35 }
+
+.tally {
+  position: absolute;
+  top: 3px;
+  left: 3px;
+  padding: 0 0.3rem;
+  border-radius: 1rem;
+  background: var(--card);
+  font-size: 0.7rem;
+}
+
+.pose-editor { touch-action: none; user-select: none }
+.handle { fill: #ffd45e22; stroke: #ffd45e; stroke-width: 0.9; filter: drop-shadow(0 0 0.5px black); cursor: grab }
+.handle:hover, .handle:focus { fill: #ffd45eaa; outline: none }
+.handle:active { cursor: grabbing }
+
+@media (prefers-reduced-motion: no-preference) {
+  .pose-editor .centered { transition: translate 0.2s }
+}

@@ -6,7 +6,7 @@ import ./design { Design }
 import ./packing/layout { Layout }
 import ./packing/order { TossNumber }
 import ./packing/pack
-import ./views/dog_panel { DogPanel }
+import ./views/sidebar { Sidebar }
 import ./views/stage { Stage }
 
 const config = site.Config { base: "./", wasm: ["site/src/packing/pack"] }
@@ -37,7 +37,7 @@ view Page() {
       <hgroup><h1>"Sleeping Dogs"</h1><p>"Your own hound, by the yard"</p></hgroup>
       <TossButtons number={edit @design.toss.number}/>
     </header>
-    <aside class="sidebar"><div class="panel"><DogPanel design={edit @design}/></div></aside>
+    <Sidebar design={edit @design} layout={@layout}/>
     <main class="stage">
       if @layout is some(layout) and @artwork is some(artwork) {
         <Stage layout={layout} artwork={artwork}/>

@@ -2,16 +2,17 @@
 import ./cloth/colorway { Colorway, Scheme }
 import ./dog/build { Breed, Build }
 import ./dog/coat { Coat, Coloring }
-import ./dog/pose { Nap }
+import ./dog/repertoire { Repertoire }
 import ./packing/order { Order, Toss }
 
 pub data Design {
   build: Build = Breed.greyhound.build,
   coat: Coat = Coloring.brindle.coat,
+  poses: Repertoire = Repertoire(),
   toss: Toss = Toss {},
   colorway: Colorway = Scheme.teal.colorway,
 }
 
 pub fn Design.order(self) -> Order {
-  Order { build: @build, poses: Nap.all.map(nap => nap.pose()), toss: @toss }
+  Order { build: @build, poses: @poses.on_cloth(), toss: @toss }
 }

@@ -1,4 +1,5 @@
 // A finished tile, without the cells that it was packed by.
+import ../dog/pose { Nap }
 import ../rules/gaps { GapSize }
 import ../rules/grid { Cell }
 import ../rules/motif { Motif, Turn }
@@ -20,6 +21,11 @@ pub data Layout {
 }
 
 pub fn Layout.dog_count(self) -> Int { @placements.count(placement => placement.motif is :dog(_)) }
+
+pub fn Layout.dogs_in(self, nap: Nap) -> Int {
+  pose = @order.poses.find_where(chosen => chosen.nap == nap) else return 0
+  @count(:dog(pose))
+}
 
 pub fn Layout.count(self, motif: Motif) -> Int {
   @placements.count(placement => placement.motif == motif)

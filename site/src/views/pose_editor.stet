@@ -1,0 +1,77 @@
+import ../art/dog_picture
+import ../art/dye { color_of }
+import ../design { Design }
+import ../dog/figure { Figure }
+import ../dog/pose { Limb, Pose }
+import ../dog/posing
+import ../geometry/point { Point }
+import ./drawing { Drawing }
+
+const width = 176.0
+const height = 126.0
+
+// The picture stays centered on `middle` during a drag, or it would slide from under the pointer.
+data Drag { limb: Limb, middle: Point, before: Pose }
+
+table nudge(key: Str) -> Point? {
+  "ArrowLeft"  => Point(-4.0, 0.0)
+  "ArrowRight" => Point(4.0, 0.0)
+  "ArrowUp"    => Point(0.0, -4.0)
+  "ArrowDown"  => Point(0.0, 4.0)
+  else         => none
+}
+
+pub view PoseEditor(design: Design, pose: Pose, on.adjust: Pose) {
+  var drag: Drag? = none
+  live figure = Figure(design.build, pose)
+  live middle = @drag?.middle else @figure.middle()
+
+  fn follow(event: PointerEvent) {
+    held = @drag else return
+    target =
+      held.middle + Point(event.x, event.y) * (width / event.width) - Point(width, height) * 0.5
+    on.adjust(posing.pull(design.build, pose, held.limb, target))
+  }
+
+  fn cancel() {
+    if @drag.take() is some(held) { on.adjust(held.before) }
+  }
+
+  fn press(limb: Limb, event: KeyEvent) {
+    step = nudge(event.key) else return
+    event.prevent_default()
+    on.adjust(posing.pull(design.build, pose, limb, posing.handle(@figure, limb) + step))
+  }
+
+  <svg
+    class="portrait pose-editor"
+    viewBox="{-width / 2.0} {-height / 2.0} {width} {height}"
+    role="group"
+    aria-label="Pose editor"
+    style.background-color="{color_of(design.colorway.ground)}"
+    on.pointermove={follow(event)}
+    on.pointerup={@drag = none}
+    on.pointercancel={cancel()}
+    on.keydown.escape={cancel()}
+  >
+    <g class="centered" style.translate="{-@middle.x}px {-@middle.y}px">
+      <Drawing group="editor" number={0} picture={dog_picture.paint(@figure, design.coat)}/>
+      for limb in Limb.all {
+        at = posing.handle(@figure, limb)
+        <circle
+          class="handle"
+          cx={at.x}
+          cy={at.y}
+          r="4"
+          tabindex="0"
+          role="button"
+          aria-label={limb.label}
+          aria-describedby="posing-hint"
+          on.pointerdown={@drag = Drag { limb, middle: @middle, before: pose }}
+          on.pointermove={}
+          on.keydown={press(limb, event)}
+        />
+      }
+    </g>
+  </svg>
+}

@@ -1,0 +1,74 @@
+import test_tabs { BrowserTab, css }
+import ../helpers { attribute, drawn_counts, open_studio, settle }
+
+with test_tabs
+
+fn open_poses() -> BrowserTab {
+  tab = open_studio()
+  tab.set_reduced_motion(true)
+  tab.click("Poses")
+  tab
+}
+
+// The center of a handle, as it's laid out on the screen, in the editor's own units.
+fn handle_at(tab: BrowserTab, label: Str) -> (F64, F64) {
+  (ring, editor) = (tab.bounding_box(label), tab.bounding_box(css(".pose-editor")))
+  (x, y) = (ring.x + ring.width / 2.0 - editor.x, ring.y + ring.height / 2.0 - editor.y)
+  ((x / editor.width - 0.5) * 176.0, (y / editor.height - 0.5) * 126.0)
+}
+
+test "only ticked poses are on the cloth, and the last can't be unticked" {
+  set_time_limit(2m)
+  tab = open_poses()
+  for label in ["Flat out", "Roach", "Chin on paws", "Big stretch"] { tab.click(label) }
+  settle(tab)
+  expect tab.texts(css(".tally")) == ["×0", "×0", "×8", "×0", "×0", "×7"]
+  expect drawn_counts(tab) == [8, 7, 12, 10, 20]
+  expect attribute(tab, "#clip-plate-1-3 path", "d") == attribute(tab, "#clip-nap-5-3 path", "d")
+  tab.click("Bagel")
+  expect tab.is_disabled("Shrimp") and tab.is_checked("Shrimp")
+}
+
+test "a pose that's adjusted by the keys reaches the cloth, and can be reset" {
+  set_time_limit(2m)
+  tab = open_poses()
+  tail = attribute(tab, "#clip-plate-0-2 path", "d")
+  tab.click("Adjust Flat out")
+  tab.press_in("Tail", "up")
+  settle(tab)
+  expect attribute(tab, "#clip-plate-0-2 path", "d") != tail
+  tab.click("Adjust Bagel")
+  expect tab.is_disabled("Reset pose")
+  tab.click("Adjust Flat out")
+  tab.click("Reset pose")
+  settle(tab)
+  expect attribute(tab, "#clip-plate-0-2 path", "d") == tail
+}
+
+test "a paw follows the pointer until it's let go" {
+  set_time_limit(2m)
+  tab = open_poses()
+  (x, y) = handle_at(tab, "Upper hind paw")
+  tab.point_at(css(".pose-editor"), x, y)
+  tab.pointer_down()
+  tab.point_at(css(".pose-editor"), x - 14.0, y + 5.0)
+  (held_x, held_y) = handle_at(tab, "Upper hind paw")
+  expect held_x.is_near(x - 14.0, 1.4) and held_y.is_near(y + 5.0, 1.4)
+  tab.pointer_up()
+  dropped = tab.attribute("Upper hind paw", "cx")
+  tab.point_at(css(".pose-editor"), x + 10.0, y)
+  expect tab.attribute("Upper hind paw", "cx") == dropped and tab.is_enabled("Reset pose")
+}
+
+test "a drag that's interrupted is undone" {
+  set_time_limit(2m)
+  tab = open_poses()
+  (x, y) = handle_at(tab, "Nose")
+  tab.point_at(css(".pose-editor"), x, y)
+  tab.pointer_down()
+  tab.point_at(css(".pose-editor"), x, y - 14.0)
+  expect tab.is_enabled("Reset pose")
+  if each(true, false) { tab.press("escape") } else { tab.fire_event("Nose", "pointercancel") }
+  tab.point_at(css(".pose-editor"), x, y - 19.0)
+  expect tab.is_disabled("Reset pose")
+}
