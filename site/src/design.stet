@@ -1,5 +1,6 @@
 // Everything that a person has chosen.
 import ./cloth/colorway { Colorway, Scheme }
+import ./cloth/printing { Printing }
 import ./dog/build { Breed, Build }
 import ./dog/coat { Coat, Coloring }
 import ./dog/repertoire { Repertoire }
@@ -11,6 +12,7 @@ pub data Design {
   poses: Repertoire = Repertoire(),
   toss: Toss = Toss {},
   colorway: Colorway = Scheme.teal.colorway,
+  printing: Printing = Printing {},
 }
 
 pub fn Design.order(self) -> Order {

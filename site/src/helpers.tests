@@ -6,6 +6,15 @@ pub fn open_studio() -> BrowserTab {
   tab
 }
 
+// Opens the page, sets these sliders under Toss, and waits for the tile.
+pub fn toss_with(settings: [(Str, Int)]) -> BrowserTab {
+  tab = open_studio()
+  tab.click("Toss")
+  for (label, setting) in settings { tab.type(label, "{setting}") }
+  settle(tab)
+  tab
+}
+
 pub fn settle(tab: BrowserTab) {
   expect becomes_true(5s, () => tab.count(css(".packing")) == 0)
 }

@@ -32,7 +32,7 @@ fn fillers(layout: Layout) -> Finding {
   detail = if wanted == 0 {
     "Add some under Toss."
   } else if placed < wanted {
-    "No gap can take {tally(filler => toss.wanted(filler) - layout.count(:filler(filler)))}."
+    "No gap is left for {tally(filler => toss.wanted(filler) - layout.count(:filler(filler)))}."
   } else {
     "{tally(filler => layout.count(:filler(filler)))}."
   }

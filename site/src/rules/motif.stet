@@ -1,9 +1,5 @@
 // The fillers are listed from the hardest to fit to the easiest.
-pub table Filler | label: Str {
-  bone           | "Bones"
-  sock           | "Socks"
-  ball           | "Balls"
-}
+pub type Filler = bone | sock | ball
 
 // What a shape is a picture of. A dog's pose is its position among the poses that were chosen.
 pub type Motif = dog(pose: Size) | filler(Filler)

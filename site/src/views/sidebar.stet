@@ -3,10 +3,12 @@ import ../design { Design }
 import ../packing/layout { Layout }
 import ./dog_panel { DogPanel }
 import ./poses_panel { PosesPanel }
+import ./toss_panel { TossPanel }
 
 table Step | label: Str {
   dog      | "Dog"
   poses    | "Poses"
+  toss     | "Toss"
 }
 
 pub view Sidebar(edit design: Design, layout: Layout?) {
@@ -26,6 +28,7 @@ pub view Sidebar(edit design: Design, layout: Layout?) {
       match @step {
         :dog => <DogPanel design={edit @design}/>
         :poses => <PosesPanel design={edit @design} layout={layout}/>
+        :toss => <TossPanel toss={edit @design.toss} tile_inches={@design.printing.tile_inches}/>
       }
     </tabs.Panel>
   </aside>

@@ -1,0 +1,48 @@
+import ../packing/order { FillerCount, Toss }
+import ./fields { Slider }
+
+pub view TossPanel(edit toss: Toss, tile_inches: Int) {
+  live dog_inches = F64(tile_inches * @toss.dog_size) / 100.0
+  live spacing_inches = @dog_inches * F64(@toss.spacing) / 100.0
+
+  <section>
+    <h2>"Dogs in each tile"</h2>
+    <Slider label="How many" reading="{@toss.dogs}">
+      <input type="range" min="1" max="40" value={edit @toss.dogs}/>
+    </Slider>
+    <Slider label="Dog size" reading="{@dog_inches.to_fixed(1)} in">
+      <input type="range" min="20" max="50" value={edit @toss.dog_size}/>
+    </Slider>
+    <Slider label="Spacing" reading="{@spacing_inches.to_fixed(2)} in">
+      <input type="range" min="0" max="10" value={edit @toss.spacing}/>
+    </Slider>
+    <p>
+      "Size is a greyhound's length from nose to rump. No two shapes come closer than the spacing."
+    </p>
+  </section>
+  <section>
+    <h2>"Fillers"</h2>
+    <FillerSlider label="Bones" count={edit @toss.bones}/>
+    <FillerSlider label="Socks" count={edit @toss.socks}/>
+    <FillerSlider label="Balls" count={edit @toss.balls}/>
+    <Slider label="Filler size" reading="{@toss.filler_size}%">
+      <input type="range" min="60" max="150" step="5" value={edit @toss.filler_size}/>
+    </Slider>
+    <p>"They take turns, and each goes into the largest gap that's left and can take it."</p>
+  </section>
+  <section>
+    <h2>"Accidental stripes"</h2>
+    <label>
+      <input type="checkbox" role="switch" checked={edit @toss.breaks_stripes}/>"Break up stripes"
+    </label>
+    <p>
+      "An empty lane or a row of one pose is easy to miss in a tile, and hard to miss across a duvet."
+    </p>
+  </section>
+}
+
+view FillerSlider(label: Str, edit count: FillerCount) {
+  <Slider label={label} reading="{@count}">
+    <input type="range" min="0" max="40" value={edit @count}/>
+  </Slider>
+}

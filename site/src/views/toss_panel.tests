@@ -1,0 +1,47 @@
+import test_tabs { css }
+import ../helpers { details, drawn, drawn_counts, headlines, toss_with }
+
+with test_tabs
+
+test "dogs that don't fit are reported, and the rest are drawn" {
+  set_time_limit(2m)
+  tab = toss_with([("How many", 30), ("Dog size", 50), ("Bones", 0), ("Socks", 0), ("Balls", 0)])
+  dogs = drawn_counts(tab).sum()
+  expect 5 <= dogs <= 9
+  expect headlines(tab)[..2] == ["{dogs} of 30", "0 of 0"]
+  expect details(tab)[0]
+    == "{30 - dogs} didn't fit. Try smaller dogs, less spacing or another toss."
+}
+
+test "fillers that don't fit are reported by kind" {
+  set_time_limit(2m)
+  tab = toss_with([("Bones", 0), ("Socks", 40), ("Balls", 3), ("Filler size", 150)])
+  [.., socks, balls] = drawn_counts(tab) else panic("nothing is drawn")
+  expect balls == 3 and headlines(tab)[1] == "{socks + 3} of 43"
+  expect details(tab)[1] == "No gap is left for {40 - socks} socks."
+}
+
+test "sizes are given in inches, and the shapes are drawn at them" {
+  set_time_limit(2m)
+  tab = toss_with([("How many", 3), ("Dog size", 25), ("Spacing", 10), ("Filler size", 125)])
+  expect tab.texts(css(".reading")) == ["3", "4.5 in", "0.45 in", "12", "10", "20", "125%"]
+  for (plate, transform) in drawn(tab) {
+    expect transform.ends_with(if plate < "#plate-6" { " 0.640000)" } else { " 0.800000)" })
+  }
+}
+
+test "the stripes that were broken up come back when that's switched off" {
+  set_time_limit(2m)
+  tab = toss_with([])
+  broken = details(tab)[2].strip_prefix("Broke up ") else panic("the first toss has a stripe")
+  tab.click("Break up stripes")
+  helpers.settle(tab)
+  expect details(tab)[2] == "Found {broken}" and headlines(tab)[2] != "None"
+}
+
+test "one dog alone leaves lanes that can't be broken up" {
+  set_time_limit(2m)
+  tab = toss_with([("How many", 1), ("Bones", 0), ("Socks", 0), ("Balls", 0)])
+  expect headlines(tab) == ["1 of 1", "0 of 0", "4"]
+  expect details(tab)[2] == "Couldn't break up 4 empty lanes. Try more dogs or fillers."
+}
