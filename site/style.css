@@ -38,15 +38,29 @@ hgroup p { margin: 0; color: var(--muted-foreground) }
 .stage {
   position: relative;
   display: grid;
-  grid-template: minmax(0, 1fr) auto / minmax(0, 1fr);
+  grid-template: auto minmax(0, 1fr) auto / minmax(0, 1fr);
   gap: 0.75rem;
   padding: 0.5rem 1.25rem 1rem;
 }
 
-.preview { min-height: 0; border-radius: var(--radius); overflow: hidden }
-.tile-preview { display: block; width: 100%; height: 100% }
+.toolbar { display: flex; flex-wrap: wrap; align-items: center; gap: 0.5rem 1rem }
+.toolbar [role="tablist"] { margin-right: auto }
+.toolbar .slider { width: 14rem; --label-width: 3rem }
+.toolbar .reading { width: 2rem }
+.toolbar select { width: auto }
+
+.preview { container-type: size; margin: 0; padding: 0; border-radius: var(--radius); overflow: hidden }
+.tile-preview, .yardage { display: block; width: 100cqw; height: 100cqh }
 .tile-edge-shadow { fill: none; stroke: #0007; stroke-width: 1.1 }
 .tile-edge { fill: none; stroke: white; stroke-width: 0.6; stroke-dasharray: 2.4 1.6 }
+
+.yardage { background: light-dark(#e9dfcd, #352e29); fill: var(--foreground) }
+.selvage { fill: #fffdf6; filter: drop-shadow(0 0.3px 0.5px #0005) }
+.ruler { fill: #3a2f1c; font-size: 1.7px; text-anchor: end }
+.ruler rect { fill: #f2cf5b }
+.ruler line { stroke: #3a2f1c; stroke-width: 0.1 }
+.caption { font: italic 3.2px var(--font-heading) }
+.aside { font-size: 2px; opacity: 0.75 }
 
 .packing {
   position: absolute;
@@ -112,7 +126,7 @@ hgroup p { margin: 0; color: var(--muted-foreground) }
 .slider { display: flex; align-items: center; gap: 0.5rem; --label-width: 5rem }
 .pairs .slider { --label-width: 3rem }
 .slider label { flex: 1; display: grid; grid-template-columns: var(--label-width) minmax(0, 1fr); align-items: center }
-.slider input { width: 100% }
+.slider input { grid-column: 2; width: 100% }
 .reading { width: 3.2rem; text-align: end; font-variant-numeric: tabular-nums }
 
 .dyes, .swatches { display: flex; flex-wrap: wrap; gap: 0.6rem 0.8rem }

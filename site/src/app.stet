@@ -40,7 +40,7 @@ view Page() {
     <Sidebar design={edit @design} layout={@layout}/>
     <main class="stage">
       if @layout is some(layout) and @artwork is some(artwork) {
-        <Stage layout={layout} artwork={artwork}/>
+        <Stage design={edit @design} layout={layout} artwork={artwork}/>
       }
       if @is_packing {
         <p class="packing"><span class="spinner"></span>"Settling the dogs…"</p>
