@@ -54,6 +54,12 @@ hgroup p { margin: 0; color: var(--muted-foreground) }
 .tile-edge-shadow { fill: none; stroke: #0007; stroke-width: 1.1 }
 .tile-edge { fill: none; stroke: white; stroke-width: 0.6; stroke-dasharray: 2.4 1.6 }
 
+.definitions { position: absolute; width: 0; height: 0 }
+.lane-mark { fill: #18c8ff70 }
+.row-mark { fill: #ff2d8770 }
+.gap-mark circle { fill: #0005; stroke: white; stroke-width: 0.35 }
+.gap-mark text { fill: white; stroke: black; stroke-width: 1; paint-order: stroke; font: bold 5px var(--font-sans); text-anchor: middle }
+
 .yardage { background: light-dark(#e9dfcd, #352e29); fill: var(--foreground) }
 .selvage { fill: #fffdf6; filter: drop-shadow(0 0.3px 0.5px #0005) }
 .ruler { fill: #3a2f1c; font-size: 1.7px; text-anchor: end }

@@ -8,11 +8,11 @@ const root_two = 1.4142135623730951
 
 // The lines that run one way are told apart by their offset, which is `x * per_x + y * per_y` at
 // every point on them. Offsets repeat with the tile, and `stretch` of them make a cell's width.
-pub table Direction | label: Str        | per_x: F64 | per_y: F64 | stretch: F64 {
-  level             | "side to side"    | 0.0        | 1.0        | 1.0
-  upright           | "top to bottom"   | 1.0        | 0.0        | 1.0
-  rising            | "diagonally up"   | 1.0        | 1.0        | root_two
-  falling           | "diagonally down" | 1.0        | -1.0       | root_two
+pub table Direction | per_x: F64 | per_y: F64 | stretch: F64 {
+  level             | 0.0        | 1.0        | 1.0
+  upright           | 1.0        | 0.0        | 1.0
+  rising            | 1.0        | 1.0        | root_two
+  falling           | 1.0        | -1.0       | root_two
 }
 
 pub fn Direction.offset(self, at: Point) -> F64 { at.x * @per_x + at.y * @per_y }
@@ -30,6 +30,19 @@ pub type Kind = lane | row(pose: Size, dogs: Int)
 pub data Stripe { kind: Kind, direction: Direction, band: Band }
 
 pub fn Stripe.width(self) -> F64 { (@band.end - @band.start) / @direction.stretch }
+
+// The corners of one tile's length of the stripe.
+pub fn Stripe.corners(self) -> List<Point> {
+  [(@band.start, 0.0), (@band.end, 0.0), (@band.end, side), (@band.start, side)].map(
+    ((offset, along)) => {
+      if @direction == :level {
+        Point(along, offset)
+      } else {
+        Point(offset - along * @direction.per_y, along)
+      }
+    }
+  )
+}
 
 // Where a shape lies, and the band that it blocks in each direction.
 pub type Sighting { motif: Motif, middle: Point, shadows: List<Band> }

@@ -40,4 +40,9 @@ test "a diagonal is longer, so it takes more dogs to make a row" {
     == [(:row(0, 3), :rising)]
 }
 
+test "a stripe's corners lie on its two edges" (direction: Direction) {
+  stripe = Stripe { kind: :lane, direction, band: Band(10.0, 30.0) }
+  expect stripe.corners().map(at => direction.offset(at)) == [10.0, 30.0, 30.0, 10.0]
+}
+
 expect find([], 1, 80.0) == []

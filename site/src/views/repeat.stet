@@ -21,4 +21,5 @@ pub view Repeat(artwork: Artwork, x: F64 = 0.0, y: F64 = 0.0, width: F64, height
   // The ground is in one piece, since a pattern's own would show hairlines where it repeats.
   <rect class="ground" x={x} y={y} width={width} height={height} fill="{color_of(artwork.ground)}"/>
   <rect x={x} y={y} width={width} height={height} fill="url(#repeat)"/>
+  <rect x={x} y={y} width={width} height={height} fill="url(#overlay)"/>
 }

@@ -4,6 +4,7 @@ import ../cloth/artwork { Artwork }
 import ../design { Design }
 import ../packing/layout { Layout }
 import ../report
+import ./overlays { OverlayFields, OverlayPattern, Overlays }
 import ./tile_preview { TilePreview }
 import ./yardage { Yardage, YardageFields }
 
@@ -14,6 +15,7 @@ table Preview | label: Str {
 
 pub view Stage(edit design: Design, layout: Layout, artwork: Artwork) {
   var preview = Preview.tile
+  var overlays = Overlays {}
 
   <div class="toolbar">
     <tabs.Tabs
@@ -26,7 +28,9 @@ pub view Stage(edit design: Design, layout: Layout, artwork: Artwork) {
       view label(item) { {item.label} }
     </tabs.Tabs>
     if @preview == :yardage { <YardageFields printing={edit @design.printing}/> }
+    <OverlayFields overlays={edit @overlays}/>
   </div>
+  <OverlayPattern layout={layout} overlays={@overlays}/>
   <tabs.Panel id="previews" class="preview">
     <Zoomable key={@preview} label="Fabric" fills={true}>
       match @preview {
