@@ -37,7 +37,11 @@ view Page() {
       <hgroup><h1>"Sleeping Dogs"</h1><p>"Your own hound, by the yard"</p></hgroup>
       <TossButtons number={edit @design.toss.number}/>
     </header>
-    <Sidebar design={edit @design} layout={@layout}/>
+    <Sidebar
+      design={edit @design}
+      layout={@layout}
+      artwork={if @is_packing { none } else { @artwork }}
+    />
     <main class="stage">
       if @layout is some(layout) and @artwork is some(artwork) {
         <Stage design={edit @design} layout={layout} artwork={artwork}/>

@@ -1,4 +1,6 @@
 import widgets/tabs
+import ../cloth/artwork { Artwork }
+import ./print_panel { PrintPanel }
 import ../design { Design }
 import ../packing/layout { Layout }
 import ./dog_panel { DogPanel }
@@ -9,9 +11,10 @@ table Step | label: Str {
   dog      | "Dog"
   poses    | "Poses"
   toss     | "Toss"
+  print    | "Print"
 }
 
-pub view Sidebar(edit design: Design, layout: Layout?) {
+pub view Sidebar(edit design: Design, layout: Layout?, artwork: Artwork?) {
   var step = Step.dog
 
   <aside class="sidebar">
@@ -29,6 +32,7 @@ pub view Sidebar(edit design: Design, layout: Layout?) {
         :dog => <DogPanel design={edit @design}/>
         :poses => <PosesPanel design={edit @design} layout={layout}/>
         :toss => <TossPanel toss={edit @design.toss} tile_inches={@design.printing.tile_inches}/>
+        :print => <PrintPanel design={edit @design} artwork={artwork}/>
       }
     </tabs.Panel>
   </aside>

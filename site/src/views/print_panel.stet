@@ -1,0 +1,55 @@
+import icons { Icon }
+import ../cloth/artwork { Artwork }
+import ../cloth/colorway { Colorway, Scheme }
+import ../cloth/svg_file
+import ../design { Design }
+import ./fields { DyeField, Slider, Swatch }
+
+// `artwork` is none while a tile is being packed, so that a download always matches the settings.
+pub view PrintPanel(edit design: Design, artwork: Artwork?) {
+  live inches = @design.printing.tile_inches
+
+  <ColorFields colorway={edit @design.colorway}/>
+  <section>
+    <h2>"Print one tile"</h2>
+    <Slider label="Tile size" reading="{@inches} in">
+      <input type="range" min="8" max="24" value={edit @design.printing.tile_inches}/>
+    </Slider>
+    <p>
+      "The dogs grow and shrink with the tile. Ask your printer for a basic repeat, and not a half-drop or a mirror."
+    </p>
+    <div class="pairs">
+      <button disabled={artwork is none} on.click={download_svg(artwork else return, @inches)}>
+        <Icon name={icons.download}/>"Download SVG"
+      </button>
+    </div>
+  </section>
+}
+
+fn download_svg(artwork: Artwork, inches: Int) {
+  text = svg_file.write(artwork, inches)
+  Files.download(Files.from_bytes("sleeping-dogs-{inches}in.svg", "image/svg+xml", text.bytes))
+}
+
+view ColorFields(edit colorway: Colorway) {
+  <section>
+    <h2>"Colors"</h2>
+    <div class="swatches" role="group" aria-label="Start from a scheme">
+      for scheme in Scheme.all {
+        <Swatch
+          label={scheme.label}
+          main={scheme.colorway.ground}
+          accent={scheme.colorway.socks}
+          is_chosen={@colorway == scheme.colorway}
+          on.choose={@colorway = scheme.colorway}
+        />
+      }
+    </div>
+    <div class="dyes">
+      <DyeField label="Cloth" dye={edit @colorway.ground}/>
+      <DyeField label="Bones" dye={edit @colorway.bones}/>
+      <DyeField label="Socks" dye={edit @colorway.socks}/>
+      <DyeField label="Balls" dye={edit @colorway.balls}/>
+    </div>
+  </section>
+}
