@@ -1,6 +1,7 @@
 import icons { Icon }
 import site
 import worker
+import widgets/toasts
 import ./cloth/artwork { Artwork }
 import ./design { Design }
 import ./packing/layout { Layout }
@@ -50,6 +51,7 @@ view Page() {
         <p class="packing"><span class="spinner"></span>"Settling the dogs…"</p>
       }
     </main>
+    <toasts.ToastList/>
   </div>
 }
 

@@ -12,8 +12,14 @@ import ../rules/grid { side }
 import ../rules/motif { Filler, Motif }
 import ./colorway { Colorway }
 
-// A motif's picture, and an SVG transform for each place where it's drawn.
-pub data Plate { motif: Motif, picture: Picture, transforms: List<Text> }
+// A place where a picture is drawn. It's scaled, then turned, and then moved.
+pub data Spot { x: Int, y: Int, degrees: Int, x_scale: F64, y_scale: F64 }
+
+pub fn Spot.transform(self) -> Text {
+  "translate({@x} {@y}) rotate({@degrees}) scale({@x_scale.to_fixed(6)} {@y_scale.to_fixed(6)})"
+}
+
+pub data Plate { picture: Picture, spots: List<Spot> }
 
 pub data Artwork { ground: Dye, plates: List<Plate> }
 
@@ -38,19 +44,16 @@ fn plate(layout: Layout, motif: Motif, picture: Picture, outlines: [Curve]) -> P
   farthest = outlines.flat_map(outline => outline.trace(2.0)).map(at => at.length()).max() else 0.0
   radius = ((farthest + 1.0 + edge_width) * scale).ceil().to_int_clamped()
   placements = layout.placements.filter(placement => placement.motif == motif)
-  Plate {
-    motif,
-    picture,
-    transforms: placements.flat_map(placement => repeats(placement, scale, radius)),
-  }
+  Plate { picture, spots: placements.flat_map(placement => repeats(placement, scale, radius)) }
 }
 
 // A shape that may cross an edge is drawn again a tile away, so that it comes in at the other side.
-fn repeats(placement: Placement, scale: F64, radius: Int) -> List<Text> {
+fn repeats(placement: Placement, scale: F64, radius: Int) -> List<Spot> {
+  degrees = placement.turn.degrees
   x_scale = if placement.turn.is_mirrored { -scale } else { scale }
-  turn = "rotate({placement.turn.degrees}) scale({x_scale.to_fixed(6)} {scale.to_fixed(6)})"
   reaching_tile(placement.middle.y, radius).flat_map(y => {
-    reaching_tile(placement.middle.x, radius).map(x => "translate({x} {y}) {turn}")
+    reaching_tile(placement.middle.x, radius)
+      .map(x => Spot { x, y, degrees, x_scale, y_scale: scale })
   })
 }
 

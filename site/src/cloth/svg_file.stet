@@ -10,8 +10,8 @@ pub fn write(artwork: Artwork, inches: Int) -> Text {
     layers =
       List.filled_by(plate.picture.size, index => layer_markup(plate.picture[index], number, index))
     plates.push("<g id='plate-{number}'>{layers}</g>\n")
-    for transform in plate.transforms {
-      copies.push("<use href='#plate-{number}' transform='{transform}'/>\n")
+    for spot in plate.spots {
+      copies.push("<use href='#plate-{number}' transform='{spot.transform()}'/>\n")
     }
   }
 

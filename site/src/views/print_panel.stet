@@ -1,13 +1,15 @@
 import icons { Icon }
 import ../cloth/artwork { Artwork }
 import ../cloth/colorway { Colorway, Scheme }
-import ../cloth/svg_file
+import ../cloth/png_file { dots_per_inch }
 import ../design { Design }
+import ../downloads
 import ./fields { DyeField, Slider, Swatch }
 
 // `artwork` is none while a tile is being packed, so that a download always matches the settings.
 pub view PrintPanel(edit design: Design, artwork: Artwork?) {
   live inches = @design.printing.tile_inches
+  live pixels = (@inches * dots_per_inch).with_commas()
 
   <ColorFields colorway={edit @design.colorway}/>
   <section>
@@ -19,16 +21,24 @@ pub view PrintPanel(edit design: Design, artwork: Artwork?) {
       "The dogs grow and shrink with the tile. Ask your printer for a basic repeat, and not a half-drop or a mirror."
     </p>
     <div class="pairs">
-      <button disabled={artwork is none} on.click={download_svg(artwork else return, @inches)}>
+      <button
+        disabled={artwork is none}
+        aria-busy={downloads.save_png.running}
+        on.click={downloads.save_png(artwork else return, @inches)}
+      >
+        <Icon name={icons.download}/>"Download PNG"
+      </button>
+      <button
+        disabled={artwork is none}
+        on.click={downloads.save_svg(artwork else return, @inches)}
+      >
         <Icon name={icons.download}/>"Download SVG"
       </button>
     </div>
+    <p>
+      "The PNG is {@pixels} × {@pixels} pixels, at {dots_per_inch} dpi. The SVG is sharp at any size."
+    </p>
   </section>
-}
-
-fn download_svg(artwork: Artwork, inches: Int) {
-  text = svg_file.write(artwork, inches)
-  Files.download(Files.from_bytes("sleeping-dogs-{inches}in.svg", "image/svg+xml", text.bytes))
 }
 
 view ColorFields(edit colorway: Colorway) {

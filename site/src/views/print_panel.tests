@@ -32,3 +32,20 @@ test "nothing can be downloaded until the tile has caught up with the settings" 
   settle(tab)
   expect tab.is_enabled("Download SVG")
 }
+
+test "the PNG file has the pixels and the resolution that the page promises" {
+  set_time_limit(2m)
+  tab = open_studio()
+  tab.click("Print")
+  tab.type("Tile size", "8")
+  expect tab.has_text(css(".panel"), "The PNG is 1,200 × 1,200 pixels, at 150 dpi.")
+  tab.click("Download PNG")
+  expect test_tabs.becomes_true(30s, () => tab.downloads().size == 1)
+  file = tab.downloads()[0]
+  expect file.name == "sleeping-dogs-8in-150dpi.png"
+  expect file.body.be32(16) == 1200 and file.body.be32(20) == 1200
+  expect file.body[37..].starts_with("pHYs") and file.body.be32(41) == 5906
+
+  // A blank square would compress to a small part of this.
+  expect file.body.size > 200_000
+}

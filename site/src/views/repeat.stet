@@ -11,8 +11,8 @@ pub view Repeat(artwork: Artwork, x: F64 = 0.0, y: F64 = 0.0, width: F64, height
     }
     <pattern id="repeat" width={side} height={side} patternUnits="userSpaceOnUse">
       for number, plate in artwork.plates key number {
-        for index, transform in plate.transforms key index {
-          <use href="#plate-{number}" transform={transform}/>
+        for index, spot in plate.spots key index {
+          <use href="#plate-{number}" transform={spot.transform()}/>
         }
       }
     </pattern>
