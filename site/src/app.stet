@@ -1,5 +1,6 @@
 import icons { Icon }
 import site
+import storage
 import worker
 import widgets/toasts
 import ./cloth/artwork { Artwork }
@@ -12,7 +13,8 @@ import ./views/stage { Stage }
 
 const config = site.Config { base: "./", wasm: ["site/src/packing/pack"] }
 
-var design = Design {}
+live saved = storage.slot("design", Design {}, on.outside_change: adopt_saved())
+var design: Design = @saved.value
 live order = @design.order()
 
 // The latest tile to be packed. It stays on show while the next one is being packed.
@@ -22,6 +24,22 @@ live is_packing = @layout?.order != @order
 live coat = @design.coat
 live colorway = @design.colorway
 live artwork = @layout.map(layout => Artwork(layout, @coat, @colorway))
+
+task save {
+  restart on @design
+
+  if @design != @saved.value { @saved.set(@design) }
+}
+
+fn adopt_saved() { @design = @saved.value }
+
+action start_over() {
+  overlap if running
+
+  before = @design
+  @design = Design {}
+  if await toasts.show_with_button("Everything is back as it began.", "Undo") { @design = before }
+}
 
 task repack {
   restart on @order
@@ -36,6 +54,9 @@ view Page() {
   <div class="studio">
     <header>
       <hgroup><h1>"Sleeping Dogs"</h1><p>"Your own hound, by the yard"</p></hgroup>
+      <button class="ghost end" disabled={@design == Design {}} on.click={start_over()}>
+        "Start over"
+      </button>
       <TossButtons number={edit @design.toss.number}/>
     </header>
     <Sidebar

@@ -1,4 +1,4 @@
-import test_tabs
+import test_tabs { open_blank_tab }
 import ./helpers { details, drawn, drawn_counts, headlines, open_studio, settle }
 
 with test_tabs
@@ -23,4 +23,46 @@ test "tossing again gives another tile, and going back gives the first" {
   tab.click("Previous toss")
   settle(tab)
   expect drawn(tab) == first
+}
+
+test "a reload brings back the same design and the same tile" {
+  set_time_limit(2m)
+  tab = open_studio()
+  for target in ["Whippet", "Poses", "Bagel", "Toss again", "Toss again"] { tab.click(target) }
+  tab.press_in("Nose", "up")
+  settle(tab)
+  before = drawn(tab)
+  tab.reload()
+  settle(tab)
+  expect tab.is_visible("Toss 3") and tab.value("Legs") == "66" and drawn(tab) == before
+}
+
+test "two tabs keep each other's changes" {
+  set_time_limit(2m)
+  (one, other) = (open_studio(), open_studio())
+  one.type("Legs", "10")
+  other.type("Snout", "20")
+  one.type("Tail", "30")
+  for tab in [one, other] {
+    expect ["Legs", "Snout", "Tail"].map(label => tab.value(label)) == ["10", "20", "30"]
+  }
+}
+
+test "a saved design that breaks a limit gives way to the usual one" {
+  set_time_limit(2m)
+  tab = open_blank_tab()
+  tab.store(:local, "design", each(`{"toss": {"dog_size": 900}}`, `{"poses": {"chosen": []}}`))
+  tab.visit("/")
+  settle(tab)
+  expect headlines(tab)[0] == "15 of 15" and tab.is_disabled("Start over")
+}
+
+test "starting over can be undone" {
+  set_time_limit(2m)
+  tab = open_studio()
+  tab.type("Legs", "10")
+  tab.click("Start over")
+  expect tab.value("Legs") == "80"
+  tab.click("Undo")
+  expect tab.value("Legs") == "10"
 }

@@ -1,4 +1,5 @@
 // Everything that a person has chosen.
+import json { Json }
 import ./cloth/colorway { Colorway, Scheme }
 import ./cloth/printing { Printing }
 import ./dog/build { Breed, Build }
@@ -14,6 +15,8 @@ pub data Design {
   colorway: Colorway = Scheme.teal.colorway,
   printing: Printing = Printing {},
 }
+
+pub Design is Json
 
 pub fn Design.order(self) -> Order {
   Order { build: @build, poses: @poses.on_cloth(), toss: @toss }
