@@ -105,7 +105,7 @@ fn add_fillers(edit tile: Tile, toss: Toss, shapes: Shapes) -> List<GapSize> {
     if out_of_room.has(filler) { continue }
     rng.shuffle(edit turns[Int(filler)])
     match fill.add_filler(edit tile, turns[Int(filler)]) {
-      some(gap) => gaps.push(gap)
+      some(opening) => gaps.push(opening.size)
       none => out_of_room.add(filler)
     }
   }

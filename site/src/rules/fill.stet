@@ -1,8 +1,7 @@
 // The second rule: a tile holds exactly the dogs that were asked for, or says how many didn't fit.
 // The dogs go in first and the fillers last, so a filler never takes a dog's place.
-import ./gaps { GapSize }
 import ./tile { Piece, Stamp, Tile }
-import ./tuck { is_full }
+import ./tuck { Opening, is_full, is_tucked }
 
 pub fn dog_count(tile: Tile) -> Int { tile.pieces.count(piece => piece.stamp.motif is :dog(_)) }
 
@@ -38,10 +37,12 @@ pub fn top_up(edit tile: Tile, wanted: Size, dogs: [Stamp]) -> Size {
   wanted - dog_count(tile)
 }
 
-// Returns the size of the gap that the filler went into, or none if no gap can take it.
-pub fn add_filler(edit tile: Tile, turns: [Stamp]) -> GapSize? {
+// Returns the gap that the filler went into, or none if no gap can take it.
+pub fn add_filler(edit tile: Tile, turns: [Stamp]) -> Opening? {
   require every stamp in turns { stamp.motif is :filler(_) }
+  claim (result is none) == is_full(old tile, turns)
+  claim if result is some(opening) { is_tucked(old tile, tile, turns, opening) }
   claim dog_count(tile) == dog_count(old tile)
 
-  tuck.tuck(edit tile, turns)?.size
+  tuck.tuck(edit tile, turns)
 }

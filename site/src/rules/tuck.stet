@@ -21,16 +21,19 @@ pub spec fn is_largest(tile: Tile, turns: [Stamp], opening: Opening) -> Bool {
   }
 }
 
+// The tile has gained just this shape, at the center of the largest gap that could take it.
+pub spec fn is_tucked(before: Tile, after: Tile, turns: [Stamp], opening: Opening) -> Bool {
+  is_largest(before, turns, opening)
+    and opening.turn < turns.size
+    and after.pieces
+      == before.pieces + [Piece { stamp: turns[opening.turn], middle: opening.center }]
+}
+
 // Adds the shape, at the first of its turns that fits, and returns the gap that it went into.
 pub fn tuck(edit tile: Tile, turns: [Stamp]) -> Opening? {
   claim (result is none) == is_full(old tile, turns)
   claim if result is none { identical(tile, old tile) }
-  claim if result is some(opening) {
-    is_largest(old tile, turns, opening)
-      and opening.turn < turns.size
-      and tile.pieces
-        == old tile.pieces + [Piece { stamp: turns[opening.turn], middle: opening.center }]
-  }
+  claim if result is some(opening) { is_tucked(old tile, tile, turns, opening) }
 
   opening = try largest_opening(tile, turns)
   _ = tile.add(turns[opening.turn], opening.center)
