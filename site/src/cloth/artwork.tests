@@ -1,0 +1,55 @@
+import ../design { Design }
+import ../geometry/point { Point }
+import ../packing/shapes { Shapes }
+import ../rules/grid { Cell }
+import ../rules/motif { Turn }
+
+// Applies a transform as SVG would, going only by its text.
+fn apply(transform: Str, at: Point) -> Point {
+  words = transform.replace("(", " ").replace(")", " ")
+  [x, y, degrees, x_scale, y_scale] = words.words().list().filter_map(word => word.to_float())
+    else panic("a transform has five numbers")
+  (across, down, angle) = (at.x * x_scale, at.y * y_scale, degrees.to_radians())
+  Point(
+    x + across * angle.cos() - down * angle.sin(),
+    y + across * angle.sin() + down * angle.cos(),
+  )
+}
+
+// The point where each of a path's arcs ends.
+fn corners(path: Str) -> List<Point> {
+  path.replace("Z", "").split('C').list()[1..].map(arc => {
+    numbers = arc.words().list().filter_map(word => word.to_float())
+    Point(numbers[4], numbers[5])
+  })
+}
+
+test "each point of a shape is drawn in the tile just once, on a cell that was kept for it" {
+  set_time_limit(2m)
+  design = Design {}
+  (motif, number) = each((Motif.dog(4), 4), (Motif.filler(:sock), 7))
+  (x, y, degrees, is_mirrored) =
+    each((128, 128, 0, false), (2, 253, 70, true), (215, 40, 135, false))
+  placement = Placement { motif, turn: Turn { degrees, is_mirrored }, middle: Cell { x, y } }
+  layout = Layout {
+    order: design.order(),
+    placements: [placement],
+    dogs_left_out: 0,
+    gaps: [],
+    stripes: [],
+    first_stripes: [],
+  }
+
+  stamp = Shapes(layout.order).silhouette(motif).stamp(placement.turn)
+  kept = Set.of(stamp.footprint.map(offset => placement.middle.plus(offset)))
+
+  drawn = Artwork(layout, design.coat, design.colorway).plates[number]
+  for corner in drawn.picture.flat_map(layer => corners(layer.outline)) {
+    cells = drawn.spots.filter_map(spot => {
+      at = apply(spot.transform(), corner)
+      some(Cell { x: try at.x.round().to_int(0, 255), y: try at.y.round().to_int(0, 255) })
+    })
+
+    expect cells.size == 1 and kept.has(cells[0])
+  }
+}
