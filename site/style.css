@@ -49,16 +49,29 @@ hgroup p { margin: 0; color: var(--muted-foreground) }
 .toolbar .reading { width: 2rem }
 .toolbar select { width: auto }
 
-.preview { container-type: size; margin: 0; padding: 0; border-radius: var(--radius); overflow: hidden }
+.preview {
+  container-type: size;
+  margin: 0;
+  padding: 0;
+  border-radius: var(--radius);
+  overflow: hidden;
+}
 .tile-preview, .yardage { display: block; width: 100cqw; height: 100cqh }
-.tile-edge-shadow { fill: none; stroke: #0007; stroke-width: 1.1 }
-.tile-edge { fill: none; stroke: white; stroke-width: 0.6; stroke-dasharray: 2.4 1.6 }
+.tile-edge-shadow { fill: none; stroke: #000a; stroke-width: 1.6 }
+.tile-edge { fill: none; stroke: white; stroke-width: 0.9; stroke-dasharray: 3 2 }
 
 .definitions { position: absolute; width: 0; height: 0 }
 .lane-mark { fill: #18c8ff70 }
 .row-mark { fill: #ff2d8770 }
 .gap-mark circle { fill: #0005; stroke: white; stroke-width: 0.35 }
-.gap-mark text { fill: white; stroke: black; stroke-width: 1; paint-order: stroke; font: bold 5px var(--font-sans); text-anchor: middle }
+.gap-mark text {
+  fill: white;
+  stroke: black;
+  stroke-width: 1;
+  paint-order: stroke;
+  font: bold 5px var(--font-sans);
+  text-anchor: middle;
+}
 
 .yardage { background: light-dark(#e9dfcd, #352e29); fill: var(--foreground) }
 .selvage { fill: #fffdf6; filter: drop-shadow(0 0.3px 0.5px #0005) }
@@ -127,11 +140,28 @@ hgroup p { margin: 0; color: var(--muted-foreground) }
 .panel .segmented button { flex: auto; padding-inline: 0.3rem }
 
 .portrait { display: block; width: 100%; border-radius: var(--radius) }
+
+/* The dog stays in view while its markings are scrolled to. */
+.sitter {
+  position: sticky;
+  top: -0.75rem;
+  z-index: 1;
+  margin: -0.75rem -0.25rem -0.4rem -0.5rem;
+  padding: 0.75rem 0.25rem 0.4rem 0.5rem;
+  background: var(--paper);
+}
+.sitter .portrait { max-height: 24dvh }
+
 .pairs { display: grid; grid-template-columns: repeat(2, minmax(0, 1fr)); gap: 0.5rem 1rem }
 
 .slider { display: flex; align-items: center; gap: 0.5rem; --label-width: 5rem }
 .pairs .slider { --label-width: 3rem }
-.slider label { flex: 1; display: grid; grid-template-columns: var(--label-width) minmax(0, 1fr); align-items: center }
+.slider label {
+  flex: 1;
+  display: grid;
+  grid-template-columns: var(--label-width) minmax(0, 1fr);
+  align-items: center;
+}
 .slider input { grid-column: 2; width: 100% }
 .reading { width: 3.2rem; text-align: end; font-variant-numeric: tabular-nums }
 
@@ -139,7 +169,13 @@ hgroup p { margin: 0; color: var(--muted-foreground) }
 .dye { display: flex; align-items: center; gap: 0.35rem }
 .dye input { width: 2rem; height: 2rem; min-height: 0 }
 
-.swatch { width: 2.3rem; height: 2.3rem; padding: 0; border-radius: 50%; box-shadow: 0 0 0 1px var(--input) }
+.swatch {
+  width: 2.3rem;
+  height: 2.3rem;
+  padding: 0;
+  border-radius: 50%;
+  box-shadow: 0 0 0 1px var(--input);
+}
 .swatch svg { display: block; width: 100%; height: 100% }
 .swatch[aria-pressed="true"] { box-shadow: 0 0 0 2px var(--paper), 0 0 0 4px var(--primary) }
 
@@ -163,10 +199,28 @@ hgroup p { margin: 0; color: var(--muted-foreground) }
 }
 
 .pose-editor { touch-action: none; user-select: none }
-.handle { fill: #ffd45e22; stroke: #ffd45e; stroke-width: 0.9; filter: drop-shadow(0 0 0.5px black); cursor: grab }
-.handle:hover, .handle:focus { fill: #ffd45eaa; outline: none }
+.handle {
+  fill: #22b8ff22;
+  stroke: #22b8ff;
+  stroke-width: 0.9;
+  filter: drop-shadow(0 0 0.5px black);
+  cursor: grab;
+}
+.handle:hover, .handle:focus { fill: #22b8ffaa; outline: none }
 .handle:active { cursor: grabbing }
 
 @media (prefers-reduced-motion: no-preference) {
   .pose-editor .centered { transition: translate 0.2s }
+}
+
+/* On a narrow screen the cloth comes first, and the whole page scrolls. */
+@media (max-width: 56rem) {
+  .studio { grid-template: auto auto 1fr / minmax(0, 1fr); height: auto }
+  .stage { grid-row: 2; grid-template-rows: auto min(90vw, 55dvh) auto }
+  .panel { padding-right: 1.25rem; overflow: visible }
+  .sidebar [role="tablist"] { margin-right: 1.25rem }
+  .toolbar [role="tablist"] { width: 100% }
+  .packing { top: 7rem }
+  .findings { grid-template-columns: 1fr; gap: 0.4rem }
+  .findings > div { min-height: 0; padding-block: 0.25rem }
 }

@@ -1,4 +1,4 @@
-import test_tabs { open_blank_tab }
+import test_tabs { css, open_blank_tab }
 import ./helpers { details, drawn, drawn_counts, headlines, open_studio, settle }
 
 with test_tabs
@@ -65,4 +65,19 @@ test "starting over can be undone" {
   expect tab.value("Legs") == "80"
   tab.click("Undo")
   expect tab.value("Legs") == "10"
+}
+
+test "every panel fits a phone" {
+  set_time_limit(2m)
+  tab = open_studio()
+  tab.resize(360, 740)
+  for label in ["Dog", "Poses", "Toss", "Print", "By the yard"] {
+    tab.click(label)
+    expect not tab.overflows_horizontally(css("html"))
+  }
+}
+
+test "clicking about at random breaks nothing" {
+  set_time_limit(5m)
+  open_studio().run_random_steps(40)
 }

@@ -68,11 +68,11 @@ fn body(ribbon: Ribbon, coat: Coat) -> List<Mark> {
 
 fn muzzle(head: Ribbon, coat: Coat) -> List<Mark> {
   // Thin washes, one over another, fade the muzzle into the coat.
-  washes = [2.2, 2.45, 2.7, 2.95].map(from => band(head, from, 5.5))
+  washes = List.filled_by(8, step => band(head, 2.2 + 0.12 * F64(step), 5.5))
   var marks: List<Mark> = match coat.muzzle {
     :plain => []
-    :dark => washes.map(wash => patches([wash], ink, opacity: 0.17))
-    :frosted => washes.map(wash => patches([wash], cream, opacity: 0.27))
+    :dark => washes.map(wash => patches([wash], ink, opacity: 0.08))
+    :frosted => washes.map(wash => patches([wash], cream, opacity: 0.14))
   }
 
   if coat.has_blaze {

@@ -11,7 +11,7 @@ pub view Portrait(group: Literal, design: Design, pose: Pose) {
 
   <svg
     class="portrait"
-    viewBox="-80 -46 160 92"
+    viewBox="-88 -50 176 100"
     aria-hidden="true"
     style.background-color="{color_of(design.colorway.ground)}"
   >
