@@ -46,9 +46,17 @@ pub fn Figure.middle(self) -> Point {
   low.toward(high, 0.5)
 }
 
+// Puts the origin near the center of the smallest circle around the dog, by ever shorter steps
+// toward its farthest point. From the center of its box, a long dog could reach half across a tile.
 pub fn Figure.centered(self) -> Figure {
-  shift = @middle() * -1.0
-  Figure { ribbons: @ribbons.map(ribbon => ribbon.moved(shift)) }
+  points = @outlines().flat_map(outline => outline.points)
+  var center = @middle()
+  for step in 8..100 {
+    farthest = points.max_by(at => (at - center).length()) else panic("a dog has an outline")
+    center = center.toward(farthest, 1.0 / F64(step))
+  }
+
+  Figure { ribbons: @ribbons.map(ribbon => ribbon.moved(center * -1.0)) }
 }
 
 // The end of a bone, and the way that it points.

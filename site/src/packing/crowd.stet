@@ -47,6 +47,7 @@ pub fn Crowd.toss(cushions: [Cushion], dogs: Size, scale: F64, spacing: F64, see
   sleepers = List.filled_by(dogs, index => anywhere(index % cushions.size, edit rng))
   var crowd = Crowd { sleepers, cushions, scale, spacing, rng }
   crowd.grow_from(64)
+  crowd.thin_out()
   crowd
 }
 
@@ -54,6 +55,7 @@ pub fn Crowd.toss(cushions: [Cushion], dogs: Size, scale: F64, spacing: F64, see
 pub fn Crowd.break_up_stripes(edit self) {
   @minds_stripes = true
   @grow_from(70)
+  _ = @untangle()
 }
 
 // The dogs start at a percentage of their size, so that their legs can slip past each other.
@@ -66,17 +68,24 @@ fn Crowd.grow_from(edit self, first_percent: Int) {
 
   @scale = full_scale
   @settle(8)
-  @thin_out()
 }
 
-// While dogs still touch after a good try at parting them, the most cramped one has to go.
+// The rest settle afresh after each dog goes, or they'd stay tangled beside the hole that it left.
 fn Crowd.thin_out(edit self) {
-  var tries = 0
-  while @most_cramped() is some(index) {
-    tries += 1
-    if tries % 4 == 0 { _ = @sleepers.remove(index) } else { @jostle(index, 200) }
+  while @untangle() is some(index) {
+    _ = @sleepers.remove(index)
+    @grow_from(76)
+  }
+}
+
+// Tries to part the dogs that touch. If some still do, it returns the most cramped.
+fn Crowd.untangle(edit self) -> Size? {
+  for _ in 0..6 {
+    @jostle(try @most_cramped(), 200)
     @settle(2)
   }
+
+  @most_cramped()
 }
 
 fn Crowd.most_cramped(self) -> Size? {

@@ -1,7 +1,7 @@
 import ../art/filler_picture
 import ../dog/build { Breed, Build }
 import ../dog/figure { Figure }
-import ../dog/pose { Joint, Nap }
+import ../dog/pose { Joint, Nap, Pose }
 
 fn greyhounds(toss: Toss, naps: [Nap] = Nap.all) -> Layout {
   pack(Order { build: Breed.greyhound.build, poses: naps.map(nap => nap.pose()), toss })
@@ -60,6 +60,12 @@ test "the usual toss holds all that was asked for" {
   expect Filler.all.map(filler => layout.count(:filler(filler))) == [12, 10, 20]
 }
 
+test "the usual toss holds no fewer dogs when it's asked for 20 than for 17" {
+  set_time_limit(2m)
+  expect greyhounds(Toss { dogs: 17 }).dog_count() == 17
+  expect greyhounds(Toss { dogs: 20 }).dog_count() >= 17
+}
+
 test "real outlines keep their spacing and both inked edges apart, even across the edges" {
   set_time_limit(2m)
   toss = each(
@@ -92,18 +98,42 @@ test "the longest dog fits in the tile however it lies" (bends: [i8; 17], nap: N
   set_time_limit(2m)
   var pose = nap.pose()
   for joint in Joint.all { pose = pose.bent(joint, 2 * Int(bends[Int(joint)])) }
-  build = Build {
-    legs: 100,
-    chest: 100,
-    weight: 100,
-    neck: 100,
-    snout: 100,
-    tail: 100,
-    ears: :pricked,
+  expect reach(pose) < most_reach
+}
+
+// At the largest size a tile is 200 units wide, and the widest margin is under 7.
+const most_reach = 92.0
+
+const longest = Build {
+  legs: 100,
+  chest: 100,
+  weight: 100,
+  neck: 100,
+  snout: 100,
+  tail: 100,
+  ears: :pricked,
+}
+
+fn reach(pose: Pose) -> F64 {
+  points = Figure(longest, pose).centered().outlines().flat_map(outline => outline.points)
+  points.map(at => at.length()).max() else 0.0
+}
+
+// Random poses seldom come near the limit, so this climbs toward it.
+fn stretched(nap: Nap, seed: Int) -> Pose {
+  var pose = nap.pose(), rng = random.new(seed)
+  for _ in 0..1000 {
+    tried = pose.bent(Joint.all[rng.below(Joint.all.size)], rng.below(121) - 60)
+    if reach(tried) >= reach(pose) { pose = tried }
   }
 
-  // At the largest size a tile is 200 units wide, and the widest margin is under 7.
-  for outline in Figure(build, pose).centered().outlines() {
-    expect outline.points.all(at => at.length() < 92.0)
-  }
+  pose
+}
+
+test "the longest dog can be packed at its fullest stretch and largest size" {
+  set_time_limit(2m)
+  toss = Toss { dogs: 1, dog_size: 50, spacing: 10, bones: 0, socks: 0, balls: 0 }
+  pose = stretched(each(:big_stretch, :roach, :flat_out), each(1, 2))
+  expect pack(Order { build: longest, poses: [pose], toss }).dog_count() == 1
+  expect reach(pose) < most_reach
 }
