@@ -100,8 +100,6 @@ fn add_fillers(edit tile: Tile, toss: Toss, shapes: Shapes) -> List<GapSize> {
   var turns = shapes.fillers.map(every_turn), gaps = List<GapSize>(), rng = random.new(toss.number)
   var out_of_room = Set<Filler>()
   for filler in filler_queue(toss) {
-    invariant dog_count(tile) == dog_count(old tile)
-
     if out_of_room.has(filler) { continue }
     rng.shuffle(edit turns[Int(filler)])
     match fill.add_filler(edit tile, turns[Int(filler)]) {

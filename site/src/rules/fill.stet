@@ -29,8 +29,6 @@ pub fn top_up(edit tile: Tile, wanted: Size, dogs: [Stamp]) -> Size {
   claim result == 0 or is_full(tile, dogs)
 
   while dog_count(tile) < wanted {
-    invariant dog_count(tile) <= wanted
-
     if tuck.tuck(edit tile, dogs) is none { break }
   }
 

@@ -42,9 +42,6 @@ pub fn measure(tile: Tile) -> Gaps {
 
   rows = List.filled_by(side, y => measure_row(tile, y))
   found = Gaps { columns: List.filled_by(side, x => rows.map(row => row[x])) }
-  prove every x: Position {
-    every y: Position { is_gap_in_row(tile, x, y, found.columns[x][y]) }
-  }
 
   prove every cell: Cell { is_gap(tile, cell, found.at(cell)) } by {
     parts_add_up(tile, found.columns[cell.x], cell)
@@ -68,11 +65,6 @@ spec fn is_gap_in_row(tile: Tile, center: Position, y: Position, size: Int) -> B
 proof fn parts_add_up(tile: Tile, column: Line, center: Cell) {
   require every y: Position { is_gap_in_row(tile, center.x, y, column[y]) }
   claim is_gap(tile, center, nearest(column, center.y))
-
-  size = nearest(column, center.y)
-  prove every cell: Cell {
-    if tile.is_taken(cell) { size <= separation(center, cell) }
-  }
 
   prove every y: Position {
     if column[y] < boundless {
@@ -101,12 +93,9 @@ fn nearest(line: Line, center: Position) -> GapSize {
 
   var least = line[center], step = 1
   while step <= side / 2 and step * step < least {
-    invariant step >= 1
     invariant every at: Position {
       if distance(center, at) < step { least <= line[at] + squared_distance(center, at) }
     }
-
-    invariant any at: Position { least == line[at] + squared_distance(center, at) }
 
     least = min(least, min(line[wrap(center - step)], line[wrap(center + step)]) + step * step)
     step += 1

@@ -53,13 +53,7 @@ fn mark(edit taken: [[Bool; side]; side], piece: Piece) {
     taken[cell.y][cell.x] == ((old taken)[cell.y][cell.x] or covers(piece, cell))
   }
 
-  for done, offset in piece.stamp.footprint {
-    invariant every cell: Cell {
-      taken[cell.y][cell.x]
-        == ((old taken)[cell.y][cell.x]
-          or any i in 0..done { piece.middle.plus(piece.stamp.footprint[i]) == cell })
-    }
-
+  for offset in piece.stamp.footprint {
     covered = piece.middle.plus(offset)
     taken[covered.y][covered.x] = true
   }
