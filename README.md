@@ -43,8 +43,8 @@ at one of 24 turns.
 a twentieth of a dog wide. A *row* is two or more dogs in one pose, in line to within a quarter of a
 dog, whose lengths add up to half of that line or more. The page makes three tries at breaking them
 up, and reports any that are left. A single dog's own repeats don't count as a row.
-- Proved: the tile that's kept after a try has no fewer dogs than the one before, and the last lists
-  no more stripes than it lists for the first toss.
+- Proved: the choice between a tile and a try at mending it never takes a try with fewer dogs, and
+  the last tile lists no more stripes than it lists for the first toss.
 - Only tested: finding stripes, and that a try removes any.
 
 The drawing, the posing, the yardage, the saving and the SVG file are only tested. The PNG's size

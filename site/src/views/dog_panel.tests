@@ -38,3 +38,16 @@ test "a breed sets every slider" {
   expect levels == ["0", "25", "75", "20", "65", "30"]
   expect tab.attribute("Floppy ears", "aria-pressed") == "true"
 }
+
+test "each white marking is switched on its own part of the dog" {
+  set_time_limit(2m)
+  tab = open_studio()
+  for (label, part, change) in [
+    ("White tail tip", 2, -1), ("White chest", 3, -1), ("White paws", 5, -1), ("White blaze", 6, 1),
+  ] {
+    marks = css("#clip-plate-0-{part} + g path")
+    before = tab.count(marks)
+    tab.click(label)
+    expect tab.count(marks) == before + change
+  }
+}

@@ -49,3 +49,30 @@ test "the PNG file has the pixels and the resolution that the page promises" {
   // A blank square would compress to a small part of this.
   expect file.body.size > 200_000
 }
+
+test "each filler takes its own color" {
+  set_time_limit(2m)
+  tab = open_studio()
+  tab.click("Print")
+  for (label, plate, dye) in [
+    ("Bones", 6, "#110000"), ("Socks", 7, "#002200"), ("Balls", 8, "#000033"),
+  ] {
+    tab.type(label, dye)
+    expect attribute(tab, "#plate-{plate} .outline", "fill").starts_with(dye)
+  }
+}
+
+test "the SVG file keeps the dog's edge, its washed stripes and its collar" {
+  set_time_limit(2m)
+  tab = open_studio()
+  tab.click("Print")
+  tab.click("Download SVG")
+  text = tab.downloads()[0].text()
+  body = attribute(tab, "#clip-plate-0-3 path", "d")
+  brindle = attribute(tab, "#clip-plate-0-3 + g path:first-child", "d")
+  collar = attribute(tab, "#plate-0 [stroke^='#d9483b']", "d")
+  expect text.contains("stroke='#2e2428' stroke-width='1.2'/>\n<path d='{body}' fill='#d9a566'/>")
+  expect text.contains("<clipPath id='clip-0-3'><path d='{body}'/></clipPath>")
+  expect text.contains("url(#clip-0-3)'><path d='{brindle}' fill='#4a3428' fill-opacity='0.55'/>")
+  expect text.contains("<path d='{collar}' fill='none' stroke='#d9483b' stroke-width='4.4'/>")
+}
