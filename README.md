@@ -30,7 +30,9 @@ the cells that it touches, with its inked edge and half the spacing. The proofs 
   The last search for room gives up only when none of the shapes that it was given fits anywhere
   among the dogs already there. It's given 24 turns of each chosen pose, which isn't proved.
 - Only tested: that the page shows those numbers.
-- The packing is a search, and may not be the tightest. Another toss may fit a dog or two more.
+- The packing is a search, so "didn't fit" is about this arrangement, and not the tightest one.
+  Another toss may hold more, and asking for more may hold fewer. With the usual settings, asking
+  for 17 holds 17, asking for 19 holds 16, and asking for 20 holds 18.
 
 **Each filler goes into the largest remaining gap that can take it.** The gap at a cell is the
 largest empty circle centered there. It can take a filler if that fits with its middle on that cell,

@@ -60,10 +60,12 @@ test "the usual toss holds all that was asked for" {
   expect Filler.all.map(filler => layout.count(:filler(filler))) == [12, 10, 20]
 }
 
-test "the usual toss holds no fewer dogs when it's asked for 20 than for 17" {
+// README.md gives these numbers. Each count asked for starts a search of its own.
+test "near capacity, asking for more dogs may hold more of them or fewer" {
   set_time_limit(2m)
-  expect greyhounds(Toss { dogs: 17 }).dog_count() == 17
-  expect greyhounds(Toss { dogs: 20 }).dog_count() >= 17
+  (asked, held) = each((17, 17), (19, 16), (20, 18))
+  layout = greyhounds(Toss { dogs: asked })
+  expect (layout.dog_count(), layout.dogs_left_out) == (held, asked - held)
 }
 
 test "real outlines keep their spacing and both inked edges apart, even across the edges" {
