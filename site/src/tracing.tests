@@ -1,0 +1,134 @@
+// Plain geometry for tests to judge shapes by. It goes by the text of the paths that are drawn, and
+// shares nothing with the packer's own tracing, turning or filling.
+import ./art/dog_picture
+import ./art/filler_picture
+import ./art/picture { Picture }
+import ./design { Design }
+import ./dog/figure { Figure }
+import ./geometry/point { Point }
+import ./packing/layout { Placement }
+import ./packing/order { Order }
+import ./rules/motif { Motif }
+
+// Straight steps along a curve, and the box around them.
+pub data Trail { points: List<Point>, low: Point, high: Point }
+
+fn Trail.new(points: [Point]) -> Trail {
+  var low = points[0], high = points[0]
+  for at in points {
+    low = Point(min(low.x, at.x), min(low.y, at.y))
+    high = Point(max(high.x, at.x), max(high.y, at.y))
+  }
+
+  Trail { points, low, high }
+}
+
+fn Trail.may_reach(self, at: Point, reach: F64) -> Bool {
+  @low.x - reach <= at.x <= @high.x + reach and @low.y - reach <= at.y <= @high.y + reach
+}
+
+// A motif in the page's first coat and colors.
+pub fn picture_of(order: Order, motif: Motif) -> Picture {
+  design = Design {}
+  match motif {
+    :dog(pose) => dog_picture.paint(Figure(order.build, order.poses[pose]).centered(), design.coat)
+    :filler(filler) => filler_picture.paint(filler, design.colorway.dye(filler))
+  }
+}
+
+// A placed shape's outlines, in cells. They may run past the tile's edges.
+pub fn outlines_of(order: Order, placement: Placement) -> List<Trail> {
+  picture_of(order, placement.motif).flat_map(layer => trails(layer.outline, order, placement))
+}
+
+// One trail for each curve in a placed shape's path.
+pub fn trails(path: Str, order: Order, placement: Placement) -> List<Trail> {
+  scale = order.toss.scale(placement.motif)
+  angle = F64(placement.turn.degrees).to_radians()
+  path.split('M').list()[1..].map(curve => Trail(points_along(curve).map(at => {
+    x = if placement.turn.is_mirrored { -at.x } else { at.x }
+    Point(
+      F64(placement.middle.x) + scale * (x * angle.cos() - at.y * angle.sin()),
+      F64(placement.middle.y) + scale * (x * angle.sin() + at.y * angle.cos()),
+    )
+  })))
+}
+
+// A trail strays no farther than this from its curve, in the units of the path.
+const tolerance = 0.01
+
+fn points_along(curve: Str) -> List<Point> {
+  words = curve.replace("C", " ").replace("Z", "")
+  numbers = words.words().list().map(word => word.to_float() else panic("a path has only numbers"))
+  controls = List.filled_by(numbers.size / 2, at => Point(numbers[2 * at], numbers[2 * at + 1]))
+  var points: List<Point> = [controls[0]]
+  for start in 0..controls.size - 1 by 3 {
+    arc = controls[start..start + 4]
+    bend = max((arc[0] - arc[1] * 2.0 + arc[2]).length(), (arc[1] - arc[2] * 2.0 + arc[3]).length())
+    steps = (0.75 * bend / tolerance).sqrt().ceil().to_int_clamped(1)
+    for step in 1..=steps { points.push(bezier(arc, F64(step) / F64(steps))) }
+  }
+
+  points
+}
+
+fn bezier(controls: [Point], share: F64) -> Point {
+  if controls.size == 1 { return controls[0] }
+  bezier(
+    List.filled_by(controls.size - 1, at => controls[at].toward(controls[at + 1], share)),
+    share,
+  )
+}
+
+// How many times a closed trail goes round a point.
+pub fn Trail.winding(self, at: Point) -> Int {
+  if not @may_reach(at, 0.0) { return 0 }
+  var winding = 0
+  for index in 1..@points.size {
+    (from, to) = (@points[index - 1], @points[index])
+    if (from.y <= at.y) == (to.y <= at.y) { continue }
+    if from.x + (to.x - from.x) * (at.y - from.y) / (to.y - from.y) > at.x {
+      winding += if to.y > from.y { 1 } else { -1 }
+    }
+  }
+
+  winding
+}
+
+pub fn is_inside(outlines: [Trail], at: Point) -> Bool {
+  outlines.any(outline => outline.winding(at) != 0)
+}
+
+// The distance to the nearest trail, or `most` if that's less.
+pub fn distance_to(lines: [Trail], at: Point, most: F64) -> F64 {
+  var least = most
+  for line in lines {
+    if not line.may_reach(at, least) { continue }
+    for index in 1..line.points.size {
+      (from, to) = (line.points[index - 1], line.points[index])
+      if from.y - at.y > least and to.y - at.y > least { continue }
+      if at.y - from.y > least and at.y - to.y > least { continue }
+      step = to - from
+      share = if from == to {
+        0.0
+      } else {
+        ((at - from).dot(step) / step.dot(step)).clamp(0.0, 1.0)
+      }
+
+      least = min(least, (from.toward(to, share) - at).length())
+    }
+  }
+
+  least
+}
+
+test "a trail knows its inside, and how far away its sides and corners are" {
+  corners = [(0.0, 0.0), (10.0, 0.0), (10.0, 10.0), (0.0, 0.0)]
+  triangle = Trail(corners.map(((x, y)) => Point(x, y)))
+  expect is_inside([triangle], Point(7.0, 2.0)) and not is_inside([triangle], Point(2.0, 7.0))
+  expect distance_to([triangle], Point(5.0, 2.0), 9.0) == 2.0
+  expect distance_to([triangle], Point(13.0, -4.0), 9.0) == 5.0
+  expect distance_to([triangle], Point(30.0, 0.0), 9.0) == 9.0
+}
+
+expect points_along("0 0C0 8 8 8 8 0Z").has(Point(4.0, 6.0))
