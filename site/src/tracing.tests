@@ -27,6 +27,8 @@ fn Trail.may_reach(self, at: Point, reach: F64) -> Bool {
   @low.x - reach <= at.x <= @high.x + reach and @low.y - reach <= at.y <= @high.y + reach
 }
 
+pub fn Trail.moved(self, shift: Point) -> Trail { Trail(@points.map(at => at + shift)) }
+
 // A motif in the page's first coat and colors.
 pub fn picture_of(order: Order, motif: Motif) -> Picture {
   design = Design {}
@@ -117,6 +119,19 @@ pub fn distance_to(lines: [Trail], at: Point, most: F64) -> F64 {
 
       least = min(least, (from.toward(to, share) - at).length())
     }
+  }
+
+  least
+}
+
+// How near a trail comes to all that another encloses, or `most` if that's less.
+pub fn Trail.clearance(self, other: Trail, most: F64) -> F64 {
+  (ahead, behind) = (other.low - @high, @low - other.high)
+  if max(max(ahead.x, ahead.y), max(behind.x, behind.y)) > most { return most }
+  outlines = [other]
+  var least = most
+  for at in @points {
+    least = if is_inside(outlines, at) { 0.0 } else { distance_to(outlines, at, least) }
   }
 
   least

@@ -1,55 +1,43 @@
-import ../art/filler_picture
-import ../dog/build { Breed, Build }
+import ../dog/build { Build }
 import ../dog/figure { Figure }
 import ../dog/pose { Joint, Nap, Pose }
+import ../tracing { Trail, outlines_of }
+import ./helpers { mongrel_order, stock_order }
 
 fn greyhounds(toss: Toss, naps: [Nap] = Nap.all) -> Layout {
-  pack(Order { build: Breed.greyhound.build, poses: naps.map(nap => nap.pose()), toss })
+  pack(stock_order(:greyhound, toss, naps: naps))
 }
 
-// Points along a placed shape's outlines, worked out without the grid or the packer's geometry.
-fn outline_points(layout: Layout, placement: Placement) -> List<Point> {
-  outlines = match placement.motif {
-    :dog(pose) => Figure(layout.order.build, layout.order.poses[pose]).centered().outlines()
-    :filler(filler) => [filler_picture.outline(filler)]
+// The least distance between two shapes on the cloth, in a dog's units, if that's under 15. A
+// shape's own repeats count as other shapes.
+fn closest_approach(order: Order, placements: [Placement]) -> F64 {
+  var parts = List<(Int, Trail)>()
+  for shape, placement in placements {
+    for outline in outlines_of(order, placement) { parts.push((shape, outline)) }
   }
 
-  scale = layout.order.toss.scale(placement.motif)
-  angle = F64(placement.turn.degrees).to_radians()
-  outlines.flat_map(outline => outline.trace(0.5)).map(at => {
-    x = if placement.turn.is_mirrored { -at.x } else { at.x }
-    Point(
-      F64(placement.middle.x) + scale * (x * angle.cos() - at.y * angle.sin()),
-      F64(placement.middle.y) + scale * (x * angle.sin() + at.y * angle.cos()),
-    )
-  })
-}
-
-// The least distance between two shapes on the cloth, in a dog's units, if that's under 15.
-fn closest_approach(layout: Layout) -> F64 {
-  var dots = List<(Point, Int)>()
-  for index, placement in layout.placements {
-    for at in outline_points(layout, placement) {
-      for repeat in [0.0, 256.0] {
-        dots.push((Point(at.x.floor_mod(256.0) + repeat, at.y.floor_mod(256.0)), index))
-      }
-    }
-  }
-
-  dots.sort_by(((at, _)) => at.x)
-  scale = layout.order.toss.scale(:dog(0))
+  scale = order.toss.scale(:dog(0))
+  shifts = [-256.0, 0.0, 256.0].flat_map(x => [-256.0, 0.0, 256.0].map(y => Point(x, y)))
   var closest = 15.0 * scale
-  for index, (one, shape) in dots {
-    for (other, other_shape) in dots[index + 1..] {
-      if other.x - one.x > closest { break }
-      rise = (other.y - one.y).abs()
-      if other_shape != shape {
-        closest = min(closest, Point(other.x - one.x, min(rise, 256.0 - rise)).length())
+  for (shape, outline) in parts {
+    for shift in shifts {
+      repeat = outline.moved(shift)
+      for (other_shape, other) in parts {
+        if shape != other_shape or shift != Point {} { closest = repeat.clearance(other, closest) }
       }
     }
   }
 
   closest / scale
+}
+
+test "a ball wholly inside a dog is no distance from it, even across a corner of the tile" {
+  order = stock_order(:dachshund, Toss { dog_size: 50, filler_size: 60 }, naps: [:big_stretch])
+  dog = Placement { motif: :dog(0), turn: Turn {}, middle: Cell { x: 255, y: 255 } }
+  ball = Placement { motif: :filler(:ball), turn: Turn {}, middle: Cell { x: 0, y: 0 } }
+  expect tracing.distance_to(outlines_of(order, dog), Point(256.0, 256.0), 5.0) == 5.0
+  expect closest_approach(order, [dog, ball]) == 0.0
+  expect closest_approach(order, [dog, Placement { ..ball, middle: Cell { x: 0, y: 128 } }]) == 15.0
 }
 
 test "the usual toss holds all that was asked for" {
@@ -68,6 +56,11 @@ test "near capacity, asking for more dogs may hold more of them or fewer" {
   expect (layout.dog_count(), layout.dogs_left_out) == (held, asked - held)
 }
 
+fn expect_spaced(order: Order) {
+  inked = edge_width * (1.0 + min(F64(order.toss.filler_size) / 100.0, 1.0))
+  expect closest_approach(order, pack(order).placements) >= F64(order.toss.spacing) + inked
+}
+
 test "real outlines keep their spacing and both inked edges apart, even across the edges" {
   set_time_limit(2m)
   toss = each(
@@ -75,8 +68,27 @@ test "real outlines keep their spacing and both inked edges apart, even across t
     Toss { dogs: 30, dog_size: 20, spacing: 0 },
     Toss { dogs: 12, spacing: 10, filler_size: 150 },
   )
-  inked = edge_width * (1.0 + min(F64(toss.filler_size) / 100.0, 1.0))
-  expect closest_approach(greyhounds(toss)) >= F64(toss.spacing) + inked
+  expect_spaced(stock_order(:greyhound, toss))
+}
+
+// With so many fillers, any hollow in a large dog's footprint would get one.
+const crammed = Toss { dogs: 9, dog_size: 45, spacing: 0, bones: 40, socks: 40, balls: 40 }
+
+test "real outlines keep their spacing in the other breeds" {
+  set_time_limit(2m)
+  expect_spaced(stock_order(each(:whippet, :podenco, :dachshund), crammed))
+}
+
+test "real outlines keep their spacing in adjusted builds and poses" {
+  set_time_limit(2m)
+  toss = each(
+    crammed,
+    Toss { ..crammed, number: 2, dog_size: 50, spacing: 3, filler_size: 60 },
+    Toss { ..crammed, number: 3, dog_size: 38, filler_size: 150 },
+    Toss { number: 4, dogs: 6, dog_size: 40, spacing: 10 },
+    Toss { number: 5, dogs: 1, dog_size: 50, spacing: 10 },
+  )
+  expect_spaced(mongrel_order(toss))
 }
 
 test "each filler of a kind gets a gap no larger than the one before" {

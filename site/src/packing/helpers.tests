@@ -1,0 +1,30 @@
+import random { Rng }
+import ../dog/build { Breed, Build, Ears }
+import ../dog/pose { Joint, Nap, Pose }
+import ./order { Order, Toss }
+
+pub fn stock_order(breed: Breed, toss: Toss, naps: [Nap] = Nap.all) -> Order {
+  Order { build: breed.build, poses: naps.map(nap => nap.pose()), toss }
+}
+
+// A dog of no breed, with every joint adjusted. The toss's number decides how.
+pub fn mongrel_order(toss: Toss, naps: [Nap] = Nap.all) -> Order {
+  var rng = random.new(toss.number)
+  build = Build {
+    legs: rng.below(101),
+    chest: rng.below(101),
+    weight: rng.below(101),
+    neck: rng.below(101),
+    snout: rng.below(101),
+    tail: rng.below(101),
+    ears: Ears.all[rng.below(Ears.all.size)],
+  }
+
+  Order { build, poses: naps.map(nap => contorted(nap, edit rng)), toss }
+}
+
+fn contorted(nap: Nap, edit rng: Rng) -> Pose {
+  var pose = nap.pose()
+  for joint in Joint.all { pose = pose.bent(joint, rng.below(181) - 90) }
+  pose
+}
