@@ -3,7 +3,8 @@
 import ./art/dog_picture
 import ./art/filler_picture
 import ./art/picture { Picture }
-import ./design { Design }
+import ./cloth/colorway { Colorway, Scheme }
+import ./dog/coat { Coat, Coloring }
 import ./dog/figure { Figure }
 import ./geometry/point { Point }
 import ./packing/layout { Placement }
@@ -29,18 +30,16 @@ fn Trail.may_reach(self, at: Point, reach: F64) -> Bool {
 
 pub fn Trail.moved(self, shift: Point) -> Trail { Trail(@points.map(at => at + shift)) }
 
-// A motif in the page's first coat and colors.
-pub fn picture_of(order: Order, motif: Motif) -> Picture {
-  design = Design {}
+pub fn picture_of(order: Order, motif: Motif, coat: Coat, colorway: Colorway) -> Picture {
   match motif {
-    :dog(pose) => dog_picture.paint(Figure(order.build, order.poses[pose]).centered(), design.coat)
-    :filler(filler) => filler_picture.paint(filler, design.colorway.dye(filler))
+    :dog(pose) => dog_picture.paint(Figure(order.build, order.poses[pose]).centered(), coat)
+    :filler(filler) => filler_picture.paint(filler, colorway.dye(filler))
   }
 }
 
 // A placed shape's outlines, in cells. They may run past the tile's edges.
 pub fn outlines_of(order: Order, placement: Placement) -> List<Trail> {
-  picture_of(order, placement.motif).flat_map(layer => trails(layer.outline, order, placement))
+  picture_of(order, placement.motif, Coloring.fawn.coat, Scheme.teal.colorway).flat_map(layer => trails(layer.outline, order, placement))
 }
 
 // One trail for each curve in a placed shape's path.
