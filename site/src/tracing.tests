@@ -42,11 +42,16 @@ pub fn outlines_of(order: Order, placement: Placement) -> List<Trail> {
   picture_of(order, placement.motif, Coloring.fawn.coat, Scheme.teal.colorway).flat_map(layer => trails(layer.outline, order, placement))
 }
 
-// One trail for each curve in a placed shape's path.
+// One trail for each curve in a path.
+pub fn trails_along(path: Str) -> List<Trail> {
+  path.split('M').list()[1..].map(curve => Trail(points_along(curve)))
+}
+
+// The same for a placed shape's path, in cells.
 pub fn trails(path: Str, order: Order, placement: Placement) -> List<Trail> {
   scale = order.toss.scale(placement.motif)
   angle = F64(placement.turn.degrees).to_radians()
-  path.split('M').list()[1..].map(curve => Trail(points_along(curve).map(at => {
+  trails_along(path).map(trail => Trail(trail.points.map(at => {
     x = if placement.turn.is_mirrored { -at.x } else { at.x }
     Point(
       F64(placement.middle.x) + scale * (x * angle.cos() - at.y * angle.sin()),

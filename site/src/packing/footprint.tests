@@ -1,4 +1,5 @@
 import ../geometry/curve
+import ../tracing { is_inside, trails_along }
 
 fn cells(outline: Curve, turn: Turn, margin: F64 = 0.0) -> Set<Offset> {
   Set.of(Silhouette(:filler(:ball), [outline], 1.0, margin).stamp(turn).footprint)
@@ -30,5 +31,17 @@ test "every cell that a tangled outline passes through is taken" (
   for traced in outline.trace(0.2) {
     at = traced.turned(heading(F64(degrees)))
     expect found.has(Offset { x: rounded_up(at.x - 0.5), y: rounded_up(at.y - 0.5) })
+  }
+}
+
+test "a star is filled right through, though its outline goes round its middle twice" {
+  step = each(144.0, -144.0)
+  star = curve.closed(List.filled_by(5, tip => heading(step * F64(tip)) * 30.0))
+  (found, drawn) = (cells(star, Turn {}), trails_along(star.path()))
+  expect drawn[0].winding(Point {}).abs() == 2
+  for y in -30..=30 {
+    for x in -30..=30 {
+      if is_inside(drawn, Point(F64(x), F64(y))) { expect found.has(Offset { x, y }) }
+    }
   }
 }
