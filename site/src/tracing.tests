@@ -39,7 +39,8 @@ pub fn picture_of(order: Order, motif: Motif, coat: Coat, colorway: Colorway) ->
 
 // A placed shape's outlines, in cells. They may run past the tile's edges.
 pub fn outlines_of(order: Order, placement: Placement) -> List<Trail> {
-  picture_of(order, placement.motif, Coloring.fawn.coat, Scheme.teal.colorway).flat_map(layer => trails(layer.outline, order, placement))
+  picture_of(order, placement.motif, Coloring.fawn.coat, Scheme.teal.colorway)
+    .flat_map(layer => trails(layer.outline, order, placement))
 }
 
 // One trail for each curve in a path.

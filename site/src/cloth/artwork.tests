@@ -40,7 +40,7 @@ test "each point of a shape is drawn in the tile just once, on a cell that was k
     first_stripes: [],
   }
 
-  stamp = Shapes(layout.order).silhouette(motif).stamp(placement.turn)
+  stamp = Shapes(layout.order).stamp(motif, placement.turn)
   kept = Set.of(stamp.footprint.map(offset => placement.middle.plus(offset)))
 
   drawn = Artwork(layout, design.coat, design.colorway).plates[number]

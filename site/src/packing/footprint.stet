@@ -4,8 +4,7 @@ import random
 import ../geometry/curve { Curve }
 import ../geometry/point { Point, heading }
 import ../rules/grid { Offset }
-import ../rules/motif { Motif, Turn }
-import ../rules/tile { Stamp }
+import ../rules/motif { Turn }
 
 const trace_step = 0.5
 
@@ -13,12 +12,12 @@ const trace_step = 0.5
 pub const allowance = 1.0
 
 // A motif's outlines, measured in cells, and how much room it keeps clear around them.
-pub type Silhouette { motif: Motif, loops: List<List<Point>>, margin: F64 }
+pub type Silhouette { loops: List<List<Point>>, margin: F64 }
 
 // `scale` is how many cells there are to each unit of the outlines, and `margin` is in cells.
-pub fn Silhouette.new(motif: Motif, outlines: [Curve], scale: F64, margin: F64) -> Silhouette {
+pub fn Silhouette.new(outlines: [Curve], scale: F64, margin: F64) -> Silhouette {
   loops = outlines.map(outline => outline.trace(trace_step / scale).map(at => at * scale))
-  Silhouette { motif, loops, margin }
+  Silhouette { loops, margin }
 }
 
 // Points along each outline, once the motif has been turned.
@@ -27,7 +26,7 @@ pub fn Silhouette.turned(self, turn: Turn) -> List<List<Point>> {
   @loops.map(points => points.map(at => at.mirrored_if(turn.is_mirrored).turned(direction)))
 }
 
-pub fn Silhouette.stamp(self, turn: Turn) -> Stamp {
+pub fn Silhouette.footprint(self, turn: Turn) -> List<Offset> {
   var sheet = Sheet(rounded_up(@radius() + @margin + allowance))
   for points in @turned(turn) {
     for at in points { sheet.mark_around(at, @margin + allowance) }
@@ -37,7 +36,7 @@ pub fn Silhouette.stamp(self, turn: Turn) -> Stamp {
   // With its cells in no order, a stamp that doesn't fit is found out after only a few.
   var footprint = sheet.marked_cells(), rng = random.new(0)
   rng.shuffle(edit footprint)
-  Stamp { motif: @motif, turn, footprint }
+  footprint
 }
 
 fn Silhouette.radius(self) -> F64 {

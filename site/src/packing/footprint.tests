@@ -2,7 +2,7 @@ import ../geometry/curve
 import ../tracing { is_inside, trails_along }
 
 fn cells(outline: Curve, turn: Turn, margin: F64 = 0.0) -> Set<Offset> {
-  Set.of(Silhouette(:filler(:ball), [outline], 1.0, margin).stamp(turn).footprint)
+  Set.of(Silhouette([outline], 1.0, margin).footprint(turn))
 }
 
 test "a disc takes the cells within its radius and margin, and little more" {

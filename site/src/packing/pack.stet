@@ -5,12 +5,13 @@ import ../geometry/point { Disc, Point }
 import ../rules/fill { dog_count }
 import ../rules/gaps { GapSize }
 import ../rules/grid { Cell, Offset }
-import ../rules/motif { Filler, Turn }
+import ../rules/motif { Filler, Motif, Turn }
 import ../rules/tile { Piece, Stamp, Tile }
 import ./crowd { Crowd }
-import ./footprint { Silhouette }
+import ./footprint
 import ./layout { Layout, Placement }
 import ./order { Order, Toss }
+import ./promises { are_apart }
 import ./shapes { Shapes }
 import ./stripes { Sighting, Stripe }
 
@@ -20,6 +21,8 @@ const most_coverage = 0.7
 const tries_at_stripes = 3
 
 export fn pack(order: Order) -> Layout {
+  claim result.order == order
+  claim are_apart(Shapes(order), result.placements)
   claim result.dog_count() + result.dogs_left_out == order.toss.dogs
   claim result.stripes.size <= result.first_stripes.size
 
@@ -27,6 +30,7 @@ export fn pack(order: Order) -> Layout {
   var crowd = toss_dogs(order.toss, shapes)
   var best = finish(order, shapes, crowd)
   for _ in 0..tries_at_stripes {
+    invariant best.order == order and are_apart(shapes, best.placements)
     invariant best.dog_count() + best.dogs_left_out == order.toss.dogs
     invariant best.stripes.size <= best.first_stripes.size
 
@@ -49,8 +53,7 @@ fn better_of(before: Layout, after: Layout) -> Layout {
 }
 
 fn toss_dogs(toss: Toss, shapes: Shapes) -> Crowd {
-  cells_each =
-    F64(shapes.dogs.sum(dog => dog.stamp(Turn {}).footprint.size)) / F64(shapes.dogs.size)
+  cells_each = F64(shapes.dogs.sum(dog => dog.footprint(Turn {}).size)) / F64(shapes.dogs.size)
   room_for = (most_coverage * F64(grid.side * grid.side) / cells_each).to_int_clamped(1, toss.dogs)
   scale = toss.scale(:dog(0))
   spacing = F64(toss.spacing) + 2.0 * (edge_width + footprint.allowance / scale) + 1.5
@@ -58,13 +61,14 @@ fn toss_dogs(toss: Toss, shapes: Shapes) -> Crowd {
 }
 
 fn finish(order: Order, shapes: Shapes, crowd: Crowd) -> Layout {
+  claim result.order == order and are_apart(shapes, result.placements)
   claim result.dog_count() + result.dogs_left_out == order.toss.dogs
   claim result.stripes.size == result.first_stripes.size
 
   wanted = order.toss.dogs
   var tile = fill.lay_out(proposals(shapes, crowd), wanted), dogs_left_out: Size = 0
   if dog_count(tile) < wanted {
-    dogs_left_out = fill.top_up(edit tile, wanted, shapes.dogs.flat_map(every_turn))
+    dogs_left_out = fill.top_up(edit tile, wanted, every_dog(shapes, order.poses.size))
   }
 
   gaps = add_fillers(edit tile, order.toss, shapes)
@@ -79,27 +83,55 @@ fn finish(order: Order, shapes: Shapes, crowd: Crowd) -> Layout {
 }
 
 fn proposals(shapes: Shapes, crowd: Crowd) -> List<Piece> {
+  claim are_true(shapes, result)
+
   crowd.sleepers.map(sleeper => Piece {
-    stamp: shapes.dogs[sleeper.pose].stamp(sleeper.turn),
+    stamp: shapes.stamp(:dog(sleeper.pose), sleeper.turn),
     middle: Cell { x: sleeper.middle.x.to_int_clamped(), y: sleeper.middle.y.to_int_clamped() },
   })
 }
 
 // The turns that are tried in a gap are 15 degrees apart, and every other one is mirrored.
-fn every_turn(shape: Silhouette) -> List<Stamp> {
-  List.filled_by(24, step => shape.stamp(Turn {
+fn every_turn(shapes: Shapes, motif: Motif) -> List<Stamp> {
+  claim every stamp in result { is_true(shapes, stamp) and stamp.motif == motif }
+
+  List.filled_by(24, step => shapes.stamp(motif, Turn {
     degrees: 7 + 15 * step,
     is_mirrored: step % 2 == 1,
   }))
 }
 
+fn every_dog(shapes: Shapes, poses: Size) -> List<Stamp> {
+  claim every stamp in result { is_true(shapes, stamp) and stamp.motif is :dog(_) }
+
+  var stamps = List<Stamp>()
+  for pose in 0..poses { stamps.append(every_turn(shapes, :dog(pose))) }
+
+  stamps
+}
+
+spec fn is_true(shapes: Shapes, stamp: Stamp) -> Bool {
+  stamp == shapes.stamp(stamp.motif, stamp.turn)
+}
+
+spec fn are_true(shapes: Shapes, pieces: [Piece]) -> Bool {
+  every piece in pieces { is_true(shapes, piece.stamp) }
+}
+
 // The kinds of filler take turns, so that no kind gets all the large gaps.
 fn add_fillers(edit tile: Tile, toss: Toss, shapes: Shapes) -> List<GapSize> {
+  proved require are_true(shapes, tile.pieces)
+  claim are_true(shapes, tile.pieces)
   claim dog_count(tile) == dog_count(old tile)
 
-  var turns = shapes.fillers.map(every_turn), gaps = List<GapSize>(), rng = random.new(toss.number)
-  var out_of_room = Set<Filler>()
+  var turns = Filler.all.map(filler => every_turn(shapes, :filler(filler)))
+  var gaps = List<GapSize>(), out_of_room = Set<Filler>(), rng = random.new(toss.number)
   for filler in filler_queue(toss) {
+    invariant are_true(shapes, tile.pieces)
+    invariant every stamps in turns {
+      every stamp in stamps { is_true(shapes, stamp) }
+    }
+
     if out_of_room.has(filler) { continue }
     rng.shuffle(edit turns[Int(filler)])
     match fill.add_filler(edit tile, turns[Int(filler)]) {

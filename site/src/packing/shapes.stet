@@ -3,7 +3,8 @@ import ../art/filler_picture
 import ../art/picture { edge_width }
 import ../dog/figure { Figure }
 import ../geometry/curve { Curve }
-import ../rules/motif { Filler, Motif }
+import ../rules/motif { Filler, Motif, Turn }
+import ../rules/tile { Stamp }
 import ./cushion { Cushion }
 import ./footprint { Silhouette }
 import ./order { Order, Toss }
@@ -31,8 +32,14 @@ pub fn Shapes.silhouette(self, motif: Motif) -> read Silhouette {
   }
 }
 
+pub fn Shapes.stamp(self, motif: Motif, turn: Turn) -> Stamp {
+  claim result.motif == motif and result.turn == turn
+
+  Stamp { motif, turn, footprint: @silhouette(motif).footprint(turn) }
+}
+
 // Each shape keeps clear its own inked edge, and half of the room between it and a neighbor.
 fn silhouette(toss: Toss, motif: Motif, outlines: [Curve]) -> Silhouette {
   margin = edge_width * toss.scale(motif) + toss.dog_length() * F64(toss.spacing) / 200.0
-  Silhouette(motif, outlines, toss.scale(motif), margin)
+  Silhouette(outlines, toss.scale(motif), margin)
 }

@@ -10,7 +10,7 @@ type Degrees = Int where 0 <= it < 360
 
 // The first cell that a footprint should have and doesn't, or has and is well clear of the shape.
 fn wrong_cell(order: Order, motif: Motif, turn: Turn) -> Offset? {
-  footprint = Set.of(Shapes(order).silhouette(motif).stamp(turn).footprint)
+  footprint = Set.of(Shapes(order).stamp(motif, turn).footprint)
   outlines = outlines_of(order, Placement { motif, turn, middle: Cell { x: 0, y: 0 } })
   spacing = 256.0 * F64(order.toss.dog_size) / 100.0 * F64(order.toss.spacing) / 100.0
   margin = edge_width * order.toss.scale(motif) + spacing / 2.0

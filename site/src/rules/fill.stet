@@ -8,6 +8,7 @@ pub fn dog_count(tile: Tile) -> Int { tile.pieces.count(piece => piece.stamp.mot
 // Starts a tile with those of the proposed dogs that really fit.
 pub fn lay_out(proposed: [Piece], wanted: Size) -> Tile {
   claim dog_count(result) <= wanted
+  claim every piece in result.pieces { proposed.has(piece) }
 
   var tile = Tile()
   for piece in proposed {
@@ -24,6 +25,7 @@ pub fn top_up(edit tile: Tile, wanted: Size, dogs: [Stamp]) -> Size {
   proved require dog_count(tile) <= wanted
   require every stamp in dogs { stamp.motif is :dog(_) }
   claim dog_count(tile) + result == wanted
+  claim every piece in tile.pieces { (old tile).pieces.has(piece) or dogs.has(piece.stamp) }
 
   // Nobody is told that a dog didn't fit while there's still room for one.
   claim result == 0 or is_full(tile, dogs)
