@@ -7,13 +7,19 @@ import ../rules/gaps { GapSize }
 import ../rules/grid { Cell, Offset }
 import ../rules/motif { Filler, Motif, Turn }
 import ../rules/tile { Piece, Stamp, Tile }
+import ../rules/tuck
 import ./crowd { Crowd }
 import ./footprint
 import ./layout { Layout, Placement }
 import ./order { Order, Toss }
-import ./promises { are_apart }
+import ./promises {
+  are_apart, can_take, dogs_among, fits_nowhere, has_room, is_taken, lies_on, turns_no_dog_away,
+  usual_turn,
+}
 import ./shapes { Shapes }
 import ./stripes { Sighting, Stripe }
+
+part proofs/pack
 
 // No jostling nests dogs more closely than this, so it would be wasted on any more of them.
 const most_coverage = 0.7
@@ -21,18 +27,31 @@ const most_coverage = 0.7
 const tries_at_stripes = 3
 
 export fn pack(order: Order) -> Layout {
+  spec first = first_toss(order)
   claim result.order == order
   claim are_apart(Shapes(order), result.placements)
   claim result.dog_count() + result.dogs_left_out == order.toss.dogs
+  claim turns_no_dog_away(Shapes(order), result)
+
+  // Breaking up stripes never costs a dog or adds a stripe, and is only done if it's asked for.
+  claim result.dog_count() >= first.dog_count()
   claim result.stripes.size <= result.first_stripes.size
+  claim order.toss.breaks_stripes or result.placements == first.placements
+
+  // The two lists are all that the search finds in this tile, and in the first toss.
+  claim identical(result.stripes, find_stripes(result.placements, order, Shapes(order)))
+  claim identical(result.first_stripes, find_stripes(first.placements, order, Shapes(order)))
 
   shapes = Shapes(order)
   var crowd = toss_dogs(order.toss, shapes)
   var best = finish(order, shapes, crowd)
+  spec start = best
   for _ in 0..tries_at_stripes {
-    invariant best.order == order and are_apart(shapes, best.placements)
-    invariant best.dog_count() + best.dogs_left_out == order.toss.dogs
+    invariant is_finished(order, shapes, best)
+    invariant best.dog_count() >= start.dog_count()
     invariant best.stripes.size <= best.first_stripes.size
+    invariant identical(best.first_stripes, start.stripes)
+    invariant order.toss.breaks_stripes or best.placements == start.placements
 
     if best.stripes.is_empty() or not order.toss.breaks_stripes { break }
 
@@ -42,6 +61,11 @@ export fn pack(order: Order) -> Layout {
   }
 
   best
+}
+
+// The tile as it is before any stripes are broken up.
+spec fn first_toss(order: Order) -> Layout {
+  finish(order, Shapes(order), toss_dogs(order.toss, Shapes(order)))
 }
 
 fn better_of(before: Layout, after: Layout) -> Layout {
@@ -61,29 +85,47 @@ fn toss_dogs(toss: Toss, shapes: Shapes) -> Crowd {
 }
 
 fn finish(order: Order, shapes: Shapes, crowd: Crowd) -> Layout {
-  claim result.order == order and are_apart(shapes, result.placements)
-  claim result.dog_count() + result.dogs_left_out == order.toss.dogs
-  claim result.stripes.size == result.first_stripes.size
+  claim is_finished(order, shapes, result)
+  claim identical(result.stripes, result.first_stripes)
 
-  wanted = order.toss.dogs
-  var tile = fill.lay_out(proposals(shapes, crowd), wanted), dogs_left_out: Size = 0
-  if dog_count(tile) < wanted {
-    dogs_left_out = fill.top_up(edit tile, wanted, every_dog(shapes, order.poses.size))
-  }
-
+  var (tile, dogs_left_out) = lay_dogs(order, shapes, crowd)
+  prove dogs_among(placed(tile)) == placed(tile)
   gaps = add_fillers(edit tile, order.toss, shapes)
-  found = find_stripes(tile, order, shapes)
-  placements = tile.pieces.map(piece => Placement {
-    motif: piece.stamp.motif,
-    turn: piece.stamp.turn,
-    middle: piece.middle,
-  })
-
+  placements = tile.pieces.map(placement_of)
+  found = find_stripes(placements, order, shapes)
   Layout { order, placements, dogs_left_out, gaps, stripes: found, first_stripes: found }
 }
 
+fn placement_of(piece: Piece) -> Placement {
+  Placement { motif: piece.stamp.motif, turn: piece.stamp.turn, middle: piece.middle }
+}
+
+// Also returns how many dogs didn't fit.
+fn lay_dogs(order: Order, shapes: Shapes, crowd: Crowd) -> (Tile, Size) {
+  claim are_true(shapes, result.0.pieces)
+  claim every piece in result.0.pieces { piece.stamp.motif is :dog(_) }
+  claim dog_count(result.0) + result.1 == order.toss.dogs
+  claim result.1 == 0
+    or every pose in 0..order.poses.size { fits_nowhere(shapes, placed(result.0), :dog(pose)) }
+
+  wanted = order.toss.dogs
+  var tile = fill.lay_out(proposals(shapes, crowd), wanted)
+  if dog_count(tile) == wanted { return (tile, 0) }
+  dogs = every_dog(shapes, order.poses.size)
+  left_out = fill.top_up(edit tile, wanted, dogs)
+  prove every pose in 0..order.poses.size {
+    if left_out > 0 { fits_nowhere(shapes, placed(tile), :dog(pose)) }
+  } by {
+    full_tile(shapes, tile, dogs, :dog(pose))
+  }
+
+  (tile, left_out)
+}
+
 fn proposals(shapes: Shapes, crowd: Crowd) -> List<Piece> {
-  claim are_true(shapes, result)
+  claim every piece in result {
+    is_true(shapes, piece.stamp) and piece.stamp.motif is :dog(_)
+  }
 
   crowd.sleepers.map(sleeper => Piece {
     stamp: shapes.stamp(:dog(sleeper.pose), sleeper.turn),
@@ -94,6 +136,7 @@ fn proposals(shapes: Shapes, crowd: Crowd) -> List<Piece> {
 // The turns that are tried in a gap are 15 degrees apart, and every other one is mirrored.
 fn every_turn(shapes: Shapes, motif: Motif) -> List<Stamp> {
   claim every stamp in result { is_true(shapes, stamp) and stamp.motif == motif }
+  claim has_every_turn(result, motif)
 
   List.filled_by(24, step => shapes.stamp(motif, Turn {
     degrees: 7 + 15 * step,
@@ -103,6 +146,7 @@ fn every_turn(shapes: Shapes, motif: Motif) -> List<Stamp> {
 
 fn every_dog(shapes: Shapes, poses: Size) -> List<Stamp> {
   claim every stamp in result { is_true(shapes, stamp) and stamp.motif is :dog(_) }
+  claim every pose in 0..poses { has_every_turn(result, :dog(pose)) }
 
   var stamps = List<Stamp>()
   for pose in 0..poses { stamps.append(every_turn(shapes, :dog(pose))) }
@@ -110,24 +154,18 @@ fn every_dog(shapes: Shapes, poses: Size) -> List<Stamp> {
   stamps
 }
 
-spec fn is_true(shapes: Shapes, stamp: Stamp) -> Bool {
-  stamp == shapes.stamp(stamp.motif, stamp.turn)
-}
-
-spec fn are_true(shapes: Shapes, pieces: [Piece]) -> Bool {
-  every piece in pieces { is_true(shapes, piece.stamp) }
-}
-
 // The kinds of filler take turns, so that no kind gets all the large gaps.
 fn add_fillers(edit tile: Tile, toss: Toss, shapes: Shapes) -> List<GapSize> {
   proved require are_true(shapes, tile.pieces)
   claim are_true(shapes, tile.pieces)
   claim dog_count(tile) == dog_count(old tile)
+  claim dogs_among(placed(tile)) == dogs_among(placed(old tile))
 
   var turns = Filler.all.map(filler => every_turn(shapes, :filler(filler)))
   var gaps = List<GapSize>(), out_of_room = Set<Filler>(), rng = random.new(toss.number)
   for filler in filler_queue(toss) {
     invariant are_true(shapes, tile.pieces)
+    invariant dogs_among(placed(tile)) == dogs_among(placed(old tile))
     invariant every stamps in turns {
       every stamp in stamps { is_true(shapes, stamp) }
     }
@@ -153,11 +191,11 @@ fn filler_queue(toss: Toss) -> List<Filler> {
   queue
 }
 
-fn find_stripes(tile: Tile, order: Order, shapes: Shapes) -> List<Stripe> {
-  sightings = tile.pieces.map(piece => {
-    loops = shapes.silhouette(piece.stamp.motif).turned(piece.stamp.turn)
+fn find_stripes(placements: [Placement], order: Order, shapes: Shapes) -> List<Stripe> {
+  sightings = placements.map(placement => {
+    loops = shapes.silhouette(placement.motif).turned(placement.turn)
     dots = loops.flat_map(points => points.map(center => Disc { center, radius: 0.0 }))
-    Sighting(piece.stamp.motif, Point(F64(piece.middle.x), F64(piece.middle.y)), dots)
+    Sighting(placement.motif, Point(F64(placement.middle.x), F64(placement.middle.y)), dots)
   })
 
   stripes.find(sightings, order.poses.size, order.toss.dog_length())
