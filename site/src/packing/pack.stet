@@ -7,14 +7,14 @@ import ../rules/gaps { GapSize }
 import ../rules/grid { Cell, Offset }
 import ../rules/motif { Filler, Motif, Turn }
 import ../rules/tile { Piece, Stamp, Tile }
-import ../rules/tuck
+import ../rules/tuck { Opening }
 import ./crowd { Crowd }
 import ./footprint
 import ./layout { Layout, Placement }
 import ./order { Order, Toss }
 import ./promises {
-  are_apart, can_take, dogs_among, fits_nowhere, has_room, is_taken, lies_on, turns_no_dog_away,
-  usual_turn,
+  are_apart, are_tucked, can_take, dogs_among, fits_nowhere, has_room, is_clear, is_gap, is_taken,
+  lies_on, took_largest_gap, turns_no_dog_away, usual_turn,
 }
 import ./shapes { Shapes }
 import ./stripes { Sighting, Stripe }
@@ -32,6 +32,7 @@ export fn pack(order: Order) -> Layout {
   claim are_apart(Shapes(order), result.placements)
   claim result.dog_count() + result.dogs_left_out == order.toss.dogs
   claim turns_no_dog_away(Shapes(order), result)
+  claim are_tucked(Shapes(order), result.placements, result.gaps)
 
   // Breaking up stripes never costs a dog or adds a stripe, and is only done if it's asked for.
   claim result.dog_count() >= first.dog_count()
@@ -135,8 +136,7 @@ fn proposals(shapes: Shapes, crowd: Crowd) -> List<Piece> {
 
 // The turns that are tried in a gap are 15 degrees apart, and every other one is mirrored.
 fn every_turn(shapes: Shapes, motif: Motif) -> List<Stamp> {
-  claim every stamp in result { is_true(shapes, stamp) and stamp.motif == motif }
-  claim has_every_turn(result, motif)
+  claim are_turns_of(shapes, result, motif)
 
   List.filled_by(24, step => shapes.stamp(motif, Turn {
     degrees: 7 + 15 * step,
@@ -156,24 +156,30 @@ fn every_dog(shapes: Shapes, poses: Size) -> List<Stamp> {
 
 // The kinds of filler take turns, so that no kind gets all the large gaps.
 fn add_fillers(edit tile: Tile, toss: Toss, shapes: Shapes) -> List<GapSize> {
-  proved require are_true(shapes, tile.pieces)
-  claim are_true(shapes, tile.pieces)
+  proved require are_true(shapes, tile.pieces) and are_tucked(shapes, placed(tile), [])
+  claim are_true(shapes, tile.pieces) and are_tucked(shapes, placed(tile), result)
   claim dog_count(tile) == dog_count(old tile)
   claim dogs_among(placed(tile)) == dogs_among(placed(old tile))
 
   var turns = Filler.all.map(filler => every_turn(shapes, :filler(filler)))
   var gaps = List<GapSize>(), out_of_room = Set<Filler>(), rng = random.new(toss.number)
   for filler in filler_queue(toss) {
+    invariant turns.size == Filler.all.size
+    invariant every kind: Filler { are_turns_of(shapes, turns[Int(kind)], :filler(kind)) }
     invariant are_true(shapes, tile.pieces)
+    invariant are_tucked(shapes, placed(tile), gaps)
     invariant dogs_among(placed(tile)) == dogs_among(placed(old tile))
-    invariant every stamps in turns {
-      every stamp in stamps { is_true(shapes, stamp) }
-    }
 
     if out_of_room.has(filler) { continue }
+    spec unshuffled = turns[Int(filler)]
     rng.shuffle(edit turns[Int(filler)])
+    proof shuffled_turns(shapes, unshuffled, turns[Int(filler)], :filler(filler))
+    spec before = tile
     match fill.add_filler(edit tile, turns[Int(filler)]) {
-      some(opening) => gaps.push(opening.size)
+      some(opening) => {
+        proof filler_added(shapes, before, tile, turns[Int(filler)], filler, opening, gaps)
+        gaps.push(opening.size)
+      }
       none => out_of_room.add(filler)
     }
   }

@@ -1,5 +1,6 @@
 // The words in which `pack` states the three rules. They speak only of a layout's placements, which
 // are what the page draws, and work out each footprint afresh from the order's shapes.
+import ../rules/gaps { GapSize, separation }
 import ../rules/grid { Cell }
 import ../rules/motif { Motif, Turn }
 import ./layout { Layout, Placement }
@@ -17,6 +18,8 @@ pub spec fn is_taken(shapes: Shapes, placements: [Placement], cell: Cell) -> Boo
 
 // No two shapes share a cell, even across the tile's edges.
 pub spec fn are_apart(shapes: Shapes, placements: [Placement]) -> Bool {
+  opaque
+
   every later in 0..placements.size {
     every earlier in 0..later {
       every cell: Cell {
@@ -47,6 +50,8 @@ pub spec fn can_take(shapes: Shapes, placements: [Placement], motif: Motif, midd
 }
 
 pub spec fn fits_nowhere(shapes: Shapes, placements: [Placement], motif: Motif) -> Bool {
+  opaque
+
   every middle: Cell { not can_take(shapes, placements, motif, middle) }
 }
 
@@ -58,5 +63,54 @@ pub spec fn dogs_among(placements: [Placement]) -> [Placement] {
 pub spec fn turns_no_dog_away(shapes: Shapes, layout: Layout) -> Bool {
   layout.dogs_left_out == 0 or every pose in 0..layout.order.poses.size {
     fits_nowhere(shapes, dogs_among(layout.placements), :dog(pose))
+  }
+}
+
+// No shape is inside the circle around `center` whose radius squared is `size`.
+pub spec fn is_clear(shapes: Shapes, placements: [Placement], center: Cell, size: Int) -> Bool {
+  every cell: Cell {
+    if is_taken(shapes, placements, cell) { size <= separation(center, cell) }
+  }
+}
+
+// The gap at a cell is the largest such circle.
+pub spec fn is_gap(shapes: Shapes, placements: [Placement], center: Cell, size: Int) -> Bool {
+  is_clear(shapes, placements, center, size) and every other: GapSize {
+    if is_clear(shapes, placements, center, other) { other <= size }
+  }
+}
+
+// A filler's gap has exactly this size, and no gap that could take it is larger.
+pub spec fn took_largest_gap(
+  shapes: Shapes,
+  before: [Placement],
+  filler: Placement,
+  size: Int,
+) -> Bool {
+  opaque
+
+  is_gap(shapes, before, filler.middle, size) and every center: Cell {
+    every other: GapSize {
+      if can_take(shapes, before, filler.motif, center)
+          and is_clear(shapes, before, center, other) {
+        other <= size
+      }
+    }
+  }
+}
+
+// The dogs come first. Each shape after them is a filler, in the largest gap that those before it
+// left.
+pub spec fn are_tucked(shapes: Shapes, placements: [Placement], sizes: [GapSize]) -> Bool {
+  opaque
+
+  dogs = placements.size - sizes.size
+  dogs >= 0 and every index, placement in placements {
+    if index < dogs {
+      placement.motif is :dog(_)
+    } else {
+      placement.motif is :filler(_)
+        and took_largest_gap(shapes, placements[..index], placement, sizes[index - dogs])
+    }
   }
 }

@@ -41,6 +41,7 @@ pub fn top_up(edit tile: Tile, wanted: Size, dogs: [Stamp]) -> Size {
 pub fn add_filler(edit tile: Tile, turns: [Stamp]) -> Opening? {
   require every stamp in turns { stamp.motif is :filler(_) }
   claim (result is none) == is_full(old tile, turns)
+  claim if result is none { identical(tile, old tile) }
   claim if result is some(opening) { is_tucked(old tile, tile, turns, opening) }
   claim dog_count(tile) == dog_count(old tile)
 

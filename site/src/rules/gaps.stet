@@ -12,7 +12,7 @@ spec fn squared_distance(from: Position, to: Position) -> Int {
   distance(from, to) * distance(from, to)
 }
 
-spec fn separation(a: Cell, b: Cell) -> Int {
+pub spec fn separation(a: Cell, b: Cell) -> Int {
   squared_distance(a.x, b.x) + squared_distance(a.y, b.y)
 }
 

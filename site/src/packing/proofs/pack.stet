@@ -7,6 +7,7 @@ spec fn is_finished(order: Order, shapes: Shapes, layout: Layout) -> Bool {
     and are_apart(shapes, layout.placements)
     and layout.dog_count() + layout.dogs_left_out == order.toss.dogs
     and turns_no_dog_away(shapes, layout)
+    and are_tucked(shapes, layout.placements, layout.gaps)
     and identical(layout.stripes, find_stripes(layout.placements, order, shapes))
 }
 
@@ -25,6 +26,11 @@ spec fn has_every_turn(stamps: [Stamp], motif: Motif) -> Bool {
   every step in 0..24 {
     any stamp in stamps { stamp.motif == motif and stamp.turn == usual_turn(step) }
   }
+}
+
+spec fn are_turns_of(shapes: Shapes, stamps: [Stamp], motif: Motif) -> Bool {
+  has_every_turn(stamps, motif)
+    and every stamp in stamps { is_true(shapes, stamp) and stamp.motif == motif }
 }
 
 proof fn same_cells(shapes: Shapes, tile: Tile) {
@@ -66,4 +72,84 @@ proof fn full_tile(shapes: Shapes, tile: Tile, stamps: [Stamp], motif: Motif) {
   prove every middle: Cell { not can_take(shapes, placed(tile), motif, middle) } by {
     same_room(shapes, tile, stamps, motif, middle)
   }
+}
+
+proof fn same_gap(shapes: Shapes, tile: Tile, center: Cell, size: Int) {
+  require are_true(shapes, tile.pieces) and gaps.is_gap(tile, center, size)
+  claim is_gap(shapes, placed(tile), center, size)
+
+  same_cells(shapes, tile)
+}
+
+proof fn same_largest_gap(
+  shapes: Shapes,
+  tile: Tile,
+  stamps: [Stamp],
+  opening: Opening,
+  filler: Placement,
+) {
+  require are_true(shapes, tile.pieces) and are_turns_of(shapes, stamps, filler.motif)
+  require tuck.is_largest(tile, stamps, opening) and filler.middle == opening.center
+  claim took_largest_gap(shapes, placed(tile), filler, opening.size)
+
+  same_gap(shapes, tile, opening.center, opening.size)
+  prove every center: Cell {
+    every other: GapSize {
+      if can_take(shapes, placed(tile), filler.motif, center)
+          and is_clear(shapes, placed(tile), center, other) {
+        other <= opening.size
+      }
+    }
+  } by {
+    same_room(shapes, tile, stamps, filler.motif, center)
+    same_gap(shapes, tile, center, gaps.measure(tile).at(center))
+  }
+}
+
+proof fn one_more_tucked(
+  shapes: Shapes,
+  before: [Placement],
+  after: [Placement],
+  sizes: [GapSize],
+  filler: Placement,
+  size: GapSize,
+) {
+  require are_tucked(shapes, before, sizes) and after == before + [filler]
+  require filler.motif is :filler(_) and took_largest_gap(shapes, before, filler, size)
+  claim are_tucked(shapes, after, sizes + [size])
+
+  prove every index in 0..=before.size { after[..index] == before[..index] }
+}
+
+proof fn shuffled_turns(shapes: Shapes, before: [Stamp], after: [Stamp], motif: Motif) {
+  require are_turns_of(shapes, before, motif) and is_permutation(after, before)
+  claim are_turns_of(shapes, after, motif)
+}
+
+proof fn filler_added(
+  shapes: Shapes,
+  before: Tile,
+  after: Tile,
+  stamps: [Stamp],
+  kind: Filler,
+  opening: Opening,
+  sizes: [GapSize],
+) {
+  require are_true(shapes, before.pieces) and are_tucked(shapes, placed(before), sizes)
+  require are_turns_of(shapes, stamps, :filler(kind))
+    and tuck.is_tucked(before, after, stamps, opening)
+
+  spec filler = Placement {
+    motif: :filler(kind),
+    turn: stamps[opening.turn].turn,
+    middle: opening.center,
+  }
+
+  claim placed(after) == placed(before) + [filler]
+  claim are_true(shapes, after.pieces)
+  claim are_tucked(shapes, placed(after), sizes + [opening.size])
+
+  prove placed(after) == placed(before) + [filler]
+  same_largest_gap(shapes, before, stamps, opening, filler)
+  one_more_tucked(shapes, placed(before), placed(after), sizes, filler, opening.size)
 }
