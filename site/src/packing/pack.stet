@@ -13,8 +13,8 @@ import ./footprint
 import ./layout { Layout, Placement }
 import ./order { Order, Toss }
 import ./promises {
-  are_apart, are_tucked, can_take, dogs_among, fits_nowhere, has_room, is_clear, is_gap, is_taken,
-  lies_on, took_largest_gap, turns_no_dog_away, usual_turn,
+  are_apart, are_tucked, can_take, count_of, dogs_among, fits_nowhere, has_room, is_clear, is_gap,
+  is_taken, lies_on, took_largest_gap, turns_no_dog_away, turns_no_filler_away, usual_turn,
 }
 import ./shapes { Shapes }
 import ./stripes { Sighting, Stripe }
@@ -33,6 +33,7 @@ export fn pack(order: Order) -> Layout {
   claim result.dog_count() + result.dogs_left_out == order.toss.dogs
   claim turns_no_dog_away(Shapes(order), result)
   claim are_tucked(Shapes(order), result.placements, result.gaps)
+  claim turns_no_filler_away(Shapes(order), result.placements, order.toss)
 
   // Breaking up stripes never costs a dog or adds a stripe, and is only done if it's asked for.
   claim result.dog_count() >= first.dog_count()
@@ -158,17 +159,31 @@ fn every_dog(shapes: Shapes, poses: Size) -> List<Stamp> {
 fn add_fillers(edit tile: Tile, toss: Toss, shapes: Shapes) -> List<GapSize> {
   proved require are_true(shapes, tile.pieces) and are_tucked(shapes, placed(tile), [])
   claim are_true(shapes, tile.pieces) and are_tucked(shapes, placed(tile), result)
+  claim turns_no_filler_away(shapes, placed(tile), toss)
   claim dog_count(tile) == dog_count(old tile)
   claim dogs_among(placed(tile)) == dogs_among(placed(old tile))
 
   var turns = Filler.all.map(filler => every_turn(shapes, :filler(filler)))
   var gaps = List<GapSize>(), out_of_room = Set<Filler>(), rng = random.new(toss.number)
-  for filler in filler_queue(toss) {
+  queue = filler_queue(toss)
+  proof no_fillers_yet(shapes, placed(tile))
+  for done, filler in queue {
     invariant turns.size == Filler.all.size
     invariant every kind: Filler { are_turns_of(shapes, turns[Int(kind)], :filler(kind)) }
     invariant are_true(shapes, tile.pieces)
     invariant are_tucked(shapes, placed(tile), gaps)
     invariant dogs_among(placed(tile)) == dogs_among(placed(old tile))
+    invariant every kind: Filler {
+      if out_of_room.has(kind) {
+        count_of(placed(tile), kind) < times_in(queue[..done], kind)
+      } else {
+        count_of(placed(tile), kind) == times_in(queue[..done], kind)
+      }
+    }
+
+    invariant every kind: Filler {
+      if out_of_room.has(kind) { fits_nowhere(shapes, placed(tile), :filler(kind)) }
+    }
 
     if out_of_room.has(filler) { continue }
     spec unshuffled = turns[Int(filler)]
@@ -180,7 +195,10 @@ fn add_fillers(edit tile: Tile, toss: Toss, shapes: Shapes) -> List<GapSize> {
         proof filler_added(shapes, before, tile, turns[Int(filler)], filler, opening, gaps)
         gaps.push(opening.size)
       }
-      none => out_of_room.add(filler)
+      none => {
+        proof full_tile(shapes, tile, turns[Int(filler)], :filler(filler))
+        out_of_room.add(filler)
+      }
     }
   }
 
@@ -188,9 +206,13 @@ fn add_fillers(edit tile: Tile, toss: Toss, shapes: Shapes) -> List<GapSize> {
 }
 
 fn filler_queue(toss: Toss) -> List<Filler> {
+  claim every kind: Filler { times_in(result, kind) == toss.wanted(kind) }
+
   rounds = max(toss.bones, max(toss.socks, toss.balls))
   var queue = List<Filler>()
   for round in 0..rounds {
+    invariant every kind: Filler { times_in(queue, kind) == min(round, toss.wanted(kind)) }
+
     queue.append(Filler.all.filter(filler => round < toss.wanted(filler)))
   }
 

@@ -97,6 +97,12 @@ test "each filler of a kind gets a gap no larger than the one before" {
   expect layout.gaps.size == 30 and layout.gaps == layout.gaps.sorted().reversed()
 }
 
+test "the kinds of filler take turns" {
+  layout = greyhounds(Toss { dogs: 1, bones: 3, socks: 1, balls: 2, breaks_stripes: false })
+  expect layout.placements[1..].map(placement => placement.motif)
+    == [Filler.bone, :sock, :ball, :bone, :ball, :bone].map(filler => Motif.filler(filler))
+}
+
 test "stripes are broken up only if that's asked for" {
   set_time_limit(2m)
   toss = Toss { dogs: 9, bones: 0, socks: 0, balls: 0 }

@@ -2,8 +2,9 @@
 // are what the page draws, and work out each footprint afresh from the order's shapes.
 import ../rules/gaps { GapSize, separation }
 import ../rules/grid { Cell }
-import ../rules/motif { Motif, Turn }
+import ../rules/motif { Filler, Motif, Turn }
 import ./layout { Layout, Placement }
+import ./order { Toss }
 import ./shapes { Shapes }
 
 pub spec fn lies_on(shapes: Shapes, placement: Placement, cell: Cell) -> Bool {
@@ -112,5 +113,20 @@ pub spec fn are_tucked(shapes: Shapes, placements: [Placement], sizes: [GapSize]
       placement.motif is :filler(_)
         and took_largest_gap(shapes, placements[..index], placement, sizes[index - dogs])
     }
+  }
+}
+
+pub spec fn count_of(placements: [Placement], filler: Filler) -> Int {
+  placements.count(placement => placement.motif == :filler(filler))
+}
+
+// Each kind is there as often as was asked, or else less often, and no gap is left for another.
+pub spec fn turns_no_filler_away(shapes: Shapes, placements: [Placement], toss: Toss) -> Bool {
+  opaque
+
+  every filler: Filler {
+    count_of(placements, filler) == toss.wanted(filler)
+      or (count_of(placements, filler) < toss.wanted(filler)
+        and fits_nowhere(shapes, placements, :filler(filler)))
   }
 }

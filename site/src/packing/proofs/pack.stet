@@ -8,6 +8,7 @@ spec fn is_finished(order: Order, shapes: Shapes, layout: Layout) -> Bool {
     and layout.dog_count() + layout.dogs_left_out == order.toss.dogs
     and turns_no_dog_away(shapes, layout)
     and are_tucked(shapes, layout.placements, layout.gaps)
+    and turns_no_filler_away(shapes, layout.placements, order.toss)
     and identical(layout.stripes, find_stripes(layout.placements, order, shapes))
 }
 
@@ -32,6 +33,8 @@ spec fn are_turns_of(shapes: Shapes, stamps: [Stamp], motif: Motif) -> Bool {
   has_every_turn(stamps, motif)
     and every stamp in stamps { is_true(shapes, stamp) and stamp.motif == motif }
 }
+
+spec fn times_in(queue: [Filler], kind: Filler) -> Int { queue.count(filler => filler == kind) }
 
 proof fn same_cells(shapes: Shapes, tile: Tile) {
   require are_true(shapes, tile.pieces)
@@ -126,6 +129,23 @@ proof fn shuffled_turns(shapes: Shapes, before: [Stamp], after: [Stamp], motif: 
   claim are_turns_of(shapes, after, motif)
 }
 
+proof fn no_fillers_yet(shapes: Shapes, dogs: [Placement]) {
+  require are_tucked(shapes, dogs, [])
+  claim every kind: Filler { count_of(dogs, kind) == 0 }
+
+  prove every dog in dogs { dog.motif is :dog(_) }
+}
+
+proof fn no_room_is_gained(shapes: Shapes, before: [Placement], after: [Placement], motif: Motif) {
+  require every placement in before { after.has(placement) }
+  require fits_nowhere(shapes, before, motif)
+  claim fits_nowhere(shapes, after, motif)
+
+  prove every cell: Cell {
+    if is_taken(shapes, before, cell) { is_taken(shapes, after, cell) }
+  }
+}
+
 proof fn filler_added(
   shapes: Shapes,
   before: Tile,
@@ -148,8 +168,21 @@ proof fn filler_added(
   claim placed(after) == placed(before) + [filler]
   claim are_true(shapes, after.pieces)
   claim are_tucked(shapes, placed(after), sizes + [opening.size])
+  claim every other: Filler {
+    count_of(placed(after), other)
+      == count_of(placed(before), other) + if other == kind { 1 } else { 0 }
+  }
+
+  claim every motif: Motif {
+    if fits_nowhere(shapes, placed(before), motif) { fits_nowhere(shapes, placed(after), motif) }
+  }
 
   prove placed(after) == placed(before) + [filler]
   same_largest_gap(shapes, before, stamps, opening, filler)
   one_more_tucked(shapes, placed(before), placed(after), sizes, filler, opening.size)
+  prove every motif: Motif {
+    if fits_nowhere(shapes, placed(before), motif) { fits_nowhere(shapes, placed(after), motif) }
+  } by {
+    no_room_is_gained(shapes, placed(before), placed(after), motif)
+  }
 }
