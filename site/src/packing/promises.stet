@@ -1,7 +1,7 @@
 // The words in which `pack` states the three rules. They speak only of a layout's placements, which
 // are what the page draws, and work out each footprint afresh from the order's shapes.
 import ../rules/gaps { GapSize, separation }
-import ../rules/grid { Cell }
+import ../rules/grid { Cell, Offset, side }
 import ../rules/motif { Filler, Motif, Turn }
 import ./layout { Layout, Placement }
 import ./order { Toss }
@@ -29,6 +29,35 @@ pub spec fn are_apart(shapes: Shapes, placements: [Placement]) -> Bool {
       }
     }
   }
+}
+
+// What that means on the printed cloth, with no wrapping. If a shape that's shifted by whole tiles
+// shares a cell with some shape, that's itself, and it hasn't moved.
+pub proof fn stay_apart_on_the_cloth(
+  shapes: Shapes,
+  placements: [Placement],
+  first: Size,
+  second: Size,
+  a: Offset,
+  b: Offset,
+  across: Int,
+  down: Int,
+) {
+  require are_apart(shapes, placements) and first < placements.size and second < placements.size
+
+  spec one = placements[first]
+  spec other = placements[second]
+
+  require shapes.stamp(one.motif, one.turn).footprint.has(a)
+  require shapes.stamp(other.motif, other.turn).footprint.has(b)
+  require one.middle.x + a.x + across * side == other.middle.x + b.x
+  require one.middle.y + a.y + down * side == other.middle.y + b.y
+
+  claim first == second and across == 0 and down == 0
+
+  shared = one.middle.plus(a)
+  prove shared == other.middle.plus(b)
+  prove lies_on(shapes, one, shared) and lies_on(shapes, other, shared)
 }
 
 // The 24 turns that a shape is tried at. Each is 15 degrees on from the last, and its mirror image.
