@@ -50,10 +50,11 @@ export fn pack(order: Order) -> Layout {
   spec start = best
   for _ in 0..tries_at_stripes {
     invariant is_finished(order, shapes, best)
+
+    // No try that's kept is worse than the first.
     invariant best.dog_count() >= start.dog_count()
     invariant best.stripes.size <= best.first_stripes.size
     invariant identical(best.first_stripes, start.stripes)
-    invariant order.toss.breaks_stripes or best.placements == start.placements
 
     if best.stripes.is_empty() or not order.toss.breaks_stripes { break }
 

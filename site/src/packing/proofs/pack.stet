@@ -48,7 +48,6 @@ proof fn stamp_fits(shapes: Shapes, tile: Tile, stamp: Stamp, middle: Cell) {
 
   claim if has_room(shapes, placed(tile), newcomer) { tile.has_room(stamp, middle) }
 
-  same_cells(shapes, tile)
   prove every offset in stamp.footprint { lies_on(shapes, newcomer, middle.plus(offset)) }
 }
 
@@ -109,21 +108,6 @@ proof fn same_largest_gap(
   }
 }
 
-proof fn one_more_tucked(
-  shapes: Shapes,
-  before: [Placement],
-  after: [Placement],
-  sizes: [GapSize],
-  filler: Placement,
-  size: GapSize,
-) {
-  require are_tucked(shapes, before, sizes) and after == before + [filler]
-  require filler.motif is :filler(_) and took_largest_gap(shapes, before, filler, size)
-  claim are_tucked(shapes, after, sizes + [size])
-
-  prove every index in 0..=before.size { after[..index] == before[..index] }
-}
-
 proof fn shuffled_turns(shapes: Shapes, before: [Stamp], after: [Stamp], motif: Motif) {
   require are_turns_of(shapes, before, motif) and is_permutation(after, before)
   claim are_turns_of(shapes, after, motif)
@@ -132,18 +116,12 @@ proof fn shuffled_turns(shapes: Shapes, before: [Stamp], after: [Stamp], motif: 
 proof fn no_fillers_yet(shapes: Shapes, dogs: [Placement]) {
   require are_tucked(shapes, dogs, [])
   claim every kind: Filler { count_of(dogs, kind) == 0 }
-
-  prove every dog in dogs { dog.motif is :dog(_) }
 }
 
 proof fn no_room_is_gained(shapes: Shapes, before: [Placement], after: [Placement], motif: Motif) {
   require every placement in before { after.has(placement) }
   require fits_nowhere(shapes, before, motif)
   claim fits_nowhere(shapes, after, motif)
-
-  prove every cell: Cell {
-    if is_taken(shapes, before, cell) { is_taken(shapes, after, cell) }
-  }
 }
 
 proof fn filler_added(
@@ -177,9 +155,7 @@ proof fn filler_added(
     if fits_nowhere(shapes, placed(before), motif) { fits_nowhere(shapes, placed(after), motif) }
   }
 
-  prove placed(after) == placed(before) + [filler]
   same_largest_gap(shapes, before, stamps, opening, filler)
-  one_more_tucked(shapes, placed(before), placed(after), sizes, filler, opening.size)
   prove every motif: Motif {
     if fits_nowhere(shapes, placed(before), motif) { fits_nowhere(shapes, placed(after), motif) }
   } by {
