@@ -18,17 +18,26 @@ saw. The design is kept in the browser.
 ## The rules
 
 Shapes are packed on a grid of 256 by 256 cells that wraps at its edges. A shape's *footprint* is
-the cells that it touches, with its inked edge and half the spacing. The proofs are about footprints.
+the cells that it touches, with its inked edge and half the spacing.
+
+The proofs are about the layout that `pack` hands to the page, and the footprints of the shapes that
+it places. They stop at two places: how an outline becomes a footprint, and how a layout is drawn
+and reported. Nor do they show that `pack` always returns.
 
 **No two shapes overlap, including across the tile's edges.**
-- Proved: no two footprints share a cell, and however the tile is repeated, none meets another or
-  its own next repeat.
-- Only tested: that a footprint covers its outline, and that a shape is drawn on its footprint.
+- Proved: no two footprints in a layout share a cell, and however the tile is repeated, none meets
+  another or its own next repeat.
+- Checked at run time: a footprint reaches less than half a tile from its middle, or packing panics.
+  The longest dog is tested at its fullest stretch and largest size.
+- Only tested: that a footprint covers the drawn shape, inside and out to its margin, and takes
+  little more. That's checked cell by cell, for generated builds, poses, sizes and turns. In eleven
+  packed tiles, of all four breeds and of adjusted dogs, the drawn shapes keep their spacing and
+  none is inside another.
 
 **The tile holds exactly the requested number of dogs, or reports how many didn't fit.**
-- Proved: the dogs in a packed tile and those counted as left out add up to the number asked for.
-  The last search for room gives up only when none of the shapes that it was given fits anywhere
-  among the dogs already there. It's given 24 turns of each chosen pose, which isn't proved.
+- Proved: the dogs in a layout and those counted as left out add up to the number asked for. If any
+  is left out, no chosen pose fits anywhere among the dogs that are there, at any of 24 turns, even
+  with the fillers taken away. Those turns are 15 degrees apart, and every other one is mirrored.
 - Only tested: that the page shows those numbers.
 - The packing is a search, so "didn't fit" is about this arrangement, and not the tightest one.
   Another toss may hold more, and asking for more may hold fewer. With the usual settings, asking
@@ -36,21 +45,29 @@ the cells that it touches, with its inked edge and half the spacing. The proofs 
 
 **Each filler goes into the largest remaining gap that can take it.** The gap at a cell is the
 largest empty circle centered there. It can take a filler if that fits with its middle on that cell,
-at one of 24 turns.
-- Proved: gaps are measured exactly, across the edges too. Adding a filler puts it in a gap no
-  smaller than any other that can take it, and fails only if none can.
-- Only tested: that each kind is added as often as was asked, and the report of those left out.
+at one of the 24 turns.
+- Proved: the dogs go in first. Each filler's gap is no smaller than any other that could take it,
+  among the shapes before it, and the layout gives that gap's exact size, across the edges too. Each
+  kind is there as often as was asked, or else less often, and no gap is left that can take another.
+- Only tested: that the kinds take turns, the report of those left out, and the numbered gaps.
 
 **Stripes** are looked for across, down and along both diagonals. A *lane* is an empty band at least
 a twentieth of a dog wide. A *row* is two or more dogs in one pose, in line to within a quarter of a
-dog, whose lengths add up to half of that line or more. The page makes three tries at breaking them
-up, and reports any that are left. A single dog's own repeats don't count as a row.
-- Proved: the choice between a tile and a try at mending it never takes a try with fewer dogs, and
-  the last tile lists no more stripes than it lists for the first toss.
-- Only tested: finding stripes, and that a try removes any.
+dog, whose lengths add up to half of that line or more. Here a dog's length is the *Dog size*
+setting, whatever its build or pose, and its own repeats don't count as a row. The page makes up to
+three tries at breaking stripes up, and reports any that are left.
+- Proved: the layout holds no fewer dogs than the first toss did, and lists no more stripes. With
+  *Break up stripes* off, it is the first toss. The stripes listed for each are just those that the
+  search finds among its shapes. Nothing says that it holds as many fillers.
+- Only tested: that the search is right, and that a try removes any stripes. The lanes and rows of
+  twelve packed tiles are set beside a fresh count, which tries each line across the drawn shapes.
 
-The drawing, the posing, the yardage, the saving and the SVG file are only tested. The PNG's size
-and resolution are tested, and its picture was compared with the SVG's by eye.
+**The files and the page** are only tested: the drawing, the posing, the yardage and the saving, and
+that the SVG has the preview's shapes. The PNG is downloaded and decoded for two designs. Every
+pixel on its edges, and 40,000 more, are compared with a plain painter of the endless cloth, apart
+from about a tenth that are within a pixel of a border between colors. Its opposite edges are also
+compared with each other. That painter is given the same pictures of a dog and the fillers, so it
+checks where and how they're painted, and not that they look right.
 
 ## The code
 
@@ -60,9 +77,11 @@ It's all in site/src. Check it with `stet prove --thorough` and `stet test --tho
 |-|-|
 | rules/ | The tile, its gaps, and the claims about them |
 | packing/ | Jostles soft dogs into place, has the rules accept or refuse them, and finds stripes. It runs as Wasm, in a worker |
+| packing/promises.stet | What the claims on `pack` mean. Their lemmas are in packing/proofs/ |
 | geometry/, dog/, art/ | Curves, the jointed dog, and the paint on it |
 | cloth/ | A tile's artwork, its real size, and its files |
 | views/, app.stet | The page |
+| tracing.tests | Plain geometry that tests judge shapes by. Keep it apart from the packer's |
 
 The page uses Stet's look, icons, tabs, toasts and zoomable. It leaves out extra/data_table, since
 the three findings under the preview aren't a table, and extra/undo, since a toss, a pose and

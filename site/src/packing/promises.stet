@@ -60,7 +60,7 @@ pub proof fn stay_apart_on_the_cloth(
   prove lies_on(shapes, one, shared) and lies_on(shapes, other, shared)
 }
 
-// The 24 turns that a shape is tried at. Each is 15 degrees on from the last, and its mirror image.
+// The 24 turns that a shape is tried at are 15 degrees apart, and every other one is mirrored.
 pub spec fn usual_turn(step: Int) -> Turn {
   require 0 <= step < 24
 
