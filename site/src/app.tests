@@ -67,6 +67,31 @@ test "starting over can be undone" {
   expect tab.value("Legs") == "10"
 }
 
+test "a build that was dialed in comes back after a breed is tried" {
+  set_time_limit(2m)
+  tab = open_studio()
+  tab.type("Legs", "10")
+  tab.click("Whippet")
+  tab.click("Undo")
+  expect tab.value("Legs") == "10" and tab.value("Snout") == "80"
+}
+
+test "going back past Start over loses nothing that was done since, in either tab" {
+  set_time_limit(2m)
+  (one, other) = (open_studio(), open_studio())
+  one.type("Legs", "10")
+  one.click("Start over")
+  each(one, other).type("Snout", "20")
+  for (button, legs, snout) in [
+    ("Undo", "80", "80"), ("Undo", "10", "80"), ("Redo", "80", "80"), ("Redo", "80", "20"),
+  ] {
+    one.click(button)
+    for tab in [one, other] {
+      expect tab.value("Legs") == legs and tab.value("Snout") == snout
+    }
+  }
+}
+
 test "every panel fits a phone" {
   set_time_limit(2m)
   tab = open_studio()
