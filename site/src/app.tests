@@ -1,4 +1,5 @@
-import test_tabs { css, open_blank_tab }
+import json
+import test_tabs { BrowserTab, css, open_blank_tab }
 import ./helpers { details, drawn, drawn_counts, headlines, open_studio, settle }
 
 with test_tabs
@@ -90,6 +91,58 @@ test "going back past Start over loses nothing that was done since, in either ta
       expect tab.value("Legs") == legs and tab.value("Snout") == snout
     }
   }
+}
+
+// The labels of the buttons and checkboxes that show.
+fn buttons(tab: BrowserTab) -> List<Text> {
+  screen = tab.screen()
+  screen.split('[').list()[1..].map(rest => Text(rest.cut(']').0.cut(',').0))
+}
+
+fn stored_design(tab: BrowserTab) -> Design {
+  json.try_decode<Design>(tab.stored(:local, "design") else "\{}") else panic("it's saved as JSON")
+}
+
+// Adds the saved design, if it has changed.
+fn note(tab: BrowserTab, edit versions: List<Design>) {
+  if versions.last() != stored_design(tab) { versions.push(stored_design(tab)) }
+}
+
+// It finds the controls for itself, so it also tries any that are added later.
+test "whatever a control does to the design, Undo takes back and Redo brings again" {
+  set_time_limit(2m)
+  tab = open_blank_tab()
+  tab.store(:local, "design", `{"toss": {"dogs": 1, "bones": 0, "socks": 0, "balls": 0}}`)
+  tab.visit("/")
+  settle(tab)
+  panel = each("Dog", "Poses", "Toss", "Print")
+  tab.click(panel)
+  var versions: List<Design> = [stored_design(tab)]
+  for _ in 0..30 {
+    tab.press("tab")
+    tab.press("up")
+    note(tab, edit versions)
+  }
+
+  passed_over = ["Undo", "Redo", "Start over", "Dog", "Poses", "Toss", "Print", "Download PNG"]
+  for label in buttons(tab).filter(label => not passed_over.has(label)) + ["Start over"] {
+    if tab.is_enabled(label) { tab.click(label) }
+    note(tab, edit versions)
+  }
+
+  expect versions.size >= 10
+  for version in reverse versions[..versions.size - 1] {
+    tab.click("Undo")
+    expect stored_design(tab) == version
+  }
+
+  expect tab.is_disabled("Undo")
+  for version in versions[1..] {
+    tab.click("Redo")
+    expect stored_design(tab) == version
+  }
+
+  expect tab.is_disabled("Redo")
 }
 
 test "every panel fits a phone" {
