@@ -13,7 +13,8 @@ Chromium.
 4. **Print:** choose the colors and the tile's size, and download it as a 150 dpi PNG or an SVG.
 
 *By the yard* previews up to six yards. *Mark stripes* and *Number the gaps* show what the packer
-saw. The design is kept in the browser.
+saw. The design is kept in the browser, and is the same in every tab. *Undo* and *Redo* go through
+its last 1,000 changes, including those made in another tab, until the page is reloaded.
 
 ## The rules
 
@@ -83,6 +84,5 @@ It's all in site/src. Check it with `stet prove --thorough` and `stet test --tho
 | views/, app.stet | The page |
 | tracing.tests | Plain geometry that tests judge shapes by. Keep it apart from the packer's |
 
-The page uses Stet's look, icons, tabs, toasts and zoomable. It leaves out extra/data_table, since
-the three findings under the preview aren't a table, and extra/undo, since a toss, a pose and
-*Start over* each have their own way back.
+The page uses Stet's look, icons, tabs, toasts, undo and zoomable. It leaves out extra/data_table,
+since the three findings under the preview aren't a table.

@@ -2,6 +2,7 @@ import icons { Icon }
 import site
 import storage
 import worker
+import extra/undo
 import widgets/toasts
 import ./cloth/artwork { Artwork }
 import ./design { Design }
@@ -31,14 +32,34 @@ task save {
   if @design != @saved.value { @saved.set(@design) }
 }
 
-fn adopt_saved() { @design = @saved.value }
+var history = undo.History<Design>.new()
 
-action start_over() {
-  overlap if running
+// A drag changes the design many times and is one step, so the design may be ahead of its last
+// step.
+var last_step: Design = @saved.value
+live is_mid_step = @design != @last_step
 
-  before = @design
-  @design = Design {}
-  if await toasts.show_with_button("Everything is back as it began.", "Undo") { @design = before }
+fn end_step() {
+  if @is_mid_step { @history.record(replace(edit @last_step, @design)) }
+}
+
+// Another tab's change is a step here too, so that Undo can't skip over it and lose it.
+fn adopt_saved() {
+  end_step()
+  @design = @saved.value
+  end_step()
+}
+
+fn go_back() {
+  end_step()
+  @history.undo(edit @design)
+  @last_step = @design
+}
+
+fn go_forward() {
+  end_step()
+  @history.redo(edit @design)
+  @last_step = @design
 }
 
 task repack {
@@ -51,12 +72,35 @@ task repack {
 }
 
 view Page() {
-  <div class="studio">
+  // Every control's events end up here, so none can change the design without a way back.
+  <div
+    class="studio"
+    on.click={end_step()}
+    on.change={end_step()}
+    on.pointerup={end_step()}
+    on.keyup={end_step()}
+  >
     <header>
       <hgroup><h1>"Sleeping Dogs"</h1><p>"Your own hound, by the yard"</p></hgroup>
-      <button class="ghost end" disabled={@design == Design {}} on.click={start_over()}>
-        "Start over"
-      </button>
+      <div class="row end">
+        <button
+          class="ghost"
+          disabled={not (@is_mid_step or @history.can_undo())}
+          on.click={go_back()}
+        >
+          "Undo"
+        </button>
+        <button
+          class="ghost"
+          disabled={@is_mid_step or not @history.can_redo()}
+          on.click={go_forward()}
+        >
+          "Redo"
+        </button>
+        <button class="ghost" disabled={@design == Design {}} on.click={@design = Design {}}>
+          "Start over"
+        </button>
+      </div>
       <TossButtons number={edit @design.toss.number}/>
     </header>
     <Sidebar
@@ -85,7 +129,7 @@ view TossButtons(edit number: TossNumber) {
       disabled={@number == 1}
       on.click={@number -= 1}
     >
-      <Icon name={icons.undo_2}/>
+      <Icon name={icons.chevron_left}/>
     </button>
     <span class="muted number">"Toss {@number}"</span>
     <button class="primary" on.click={@number = TossNumber.of(@number + 1) else 1}>

@@ -72,3 +72,18 @@ test "a drag that's interrupted is undone" {
   tab.point_at(css(".pose-editor"), x, y - 19.0)
   expect tab.is_disabled("Reset pose")
 }
+
+test "a whole drag is one step to undo, and so is a reset" {
+  set_time_limit(2m)
+  tab = open_poses()
+  (x, y) = handle_at(tab, "Nose")
+  tab.finger_down(css(".pose-editor"), x, y)
+  tab.finger_move(css(".pose-editor"), x, y - 14.0)
+  tab.finger_up()
+  dropped = tab.attribute("Nose", "cy")
+  tab.click("Reset pose")
+  tab.click("Undo")
+  expect tab.attribute("Nose", "cy") == dropped and tab.is_enabled("Reset pose")
+  tab.click("Undo")
+  expect tab.is_disabled("Reset pose") and tab.is_disabled("Undo")
+}
