@@ -45,3 +45,15 @@ test "one dog alone leaves lanes that can't be broken up" {
   expect headlines(tab) == ["1 of 1", "0 of 0", "4"]
   expect details(tab)[2] == "Couldn't break up 4 empty lanes. Try more dogs or fillers."
 }
+
+test "a ticked pose that gave way to a second dog in another is reported" {
+  set_time_limit(2m)
+  tab = toss_with([("How many", 6), ("Dog size", 50), ("Spacing", 4)])
+  for _ in 0..2 { tab.click("Toss again") }
+  helpers.settle(tab)
+  tab.click("Poses")
+  expect tab.texts(css(".tally")) == ["×0", "×1", "×2", "×1", "×1", "×1"]
+  expect headlines(tab)[0] == "6 of 6"
+  expect details(tab)[0]
+    == "The tile has no Flat out. Try smaller dogs, less spacing or another toss."
+}
