@@ -10,6 +10,13 @@ pub fn findings(layout: Layout) -> List<Finding> {
 }
 
 fn dogs(layout: Layout) -> Finding {
+  // The page warns just when the tile lacks a dog or a pose that was asked for.
+  spec has_every_pose = every pose in 0..layout.order.poses.size {
+    any placement in layout.placements { placement.motif == :dog(pose) }
+  }
+
+  claim result.is_warning == (layout.dogs_left_out > 0 or not has_every_pose)
+
   is_warning = layout.dogs_left_out > 0
   detail = if is_warning {
     "{layout.dogs_left_out} didn't fit. Try smaller dogs, less spacing or another toss."
