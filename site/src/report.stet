@@ -17,17 +17,26 @@ fn dogs(layout: Layout) -> Finding {
 
   claim result.is_warning == (layout.dogs_left_out > 0 or not has_every_pose)
 
-  is_warning = layout.dogs_left_out > 0
-  detail = if is_warning {
-    "{layout.dogs_left_out} didn't fit. Try smaller dogs, less spacing or another toss."
-  } else {
-    "Every dog fits, and nothing overlaps."
+  missing = layout.missing_poses()
+  var sentences = List<Text>()
+  if layout.dogs_left_out > 0 { sentences.push("{layout.dogs_left_out} didn't fit.") }
+  if not missing.is_empty() {
+    sentences.push("The tile has no {joined(missing.map(pose => Text(pose.nap.label)), "or")}.")
   }
+
+  is_warning = not sentences.is_empty()
+  sentences.push(if not is_warning {
+    "Every dog fits, and nothing overlaps."
+  } else if layout.dogs_left_out == 0 and layout.dog_count() < layout.order.poses.size {
+    "Try more dogs or fewer poses."
+  } else {
+    "Try smaller dogs, less spacing or another toss."
+  })
 
   Finding {
     topic: "Dogs",
     headline: "{layout.dog_count()} of {layout.order.toss.dogs}",
-    detail,
+    detail: sentences.join(" "),
     is_warning,
   }
 }
@@ -90,11 +99,15 @@ fn kinds(found: [Stripe]) -> Text {
 
 // Lists counts with their nouns, and leaves out the zeros.
 fn listed(counts: [(Int, Text, Text)]) -> Text {
-  var phrases = counts
+  phrases = counts
     .filter(((count, _, _)) => count > 0)
     .map(((count, one, many)) => count.with_noun(one, many))
+  joined(phrases, "and")
+}
+
+fn joined(take phrases: List<Text>, word: Str) -> Text {
   last = phrases.pop() else return ""
-  if phrases.is_empty() { last } else { "{phrases.join(", ")} and {last}" }
+  if phrases.is_empty() { last } else { "{phrases.join(", ")} {word} {last}" }
 }
 
 expect listed([(1, "bone", "bones"), (0, "sock", "socks"), (2, "ball", "balls")])

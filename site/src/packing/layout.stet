@@ -1,5 +1,5 @@
 // A finished tile, without the cells that it was packed by.
-import ../dog/pose { Nap }
+import ../dog/pose { Nap, Pose }
 import ../rules/gaps { GapSize }
 import ../rules/grid { Cell }
 import ../rules/motif { Motif, Turn }
@@ -25,6 +25,18 @@ pub fn Layout.dog_count(self) -> Int { @placements.count(placement => placement.
 pub fn Layout.dogs_in(self, nap: Nap) -> Int {
   pose = @order.poses.find_where(chosen => chosen.nap == nap) else return 0
   @count(:dog(pose))
+}
+
+// The chosen poses that no dog in the tile is in.
+pub fn Layout.missing_poses(self) -> List<Pose> {
+  var missing = List<Pose>()
+  for index, pose in @order.poses {
+    invariant missing.is_empty() == every earlier in 0..index { @count(:dog(earlier)) > 0 }
+
+    if @count(:dog(index)) == 0 { missing.push(pose) }
+  }
+
+  missing
 }
 
 pub fn Layout.count(self, motif: Motif) -> Int {

@@ -10,7 +10,7 @@ test "dogs that don't fit are reported, and the rest are drawn" {
   expect 5 <= dogs <= 9
   expect headlines(tab)[..2] == ["{dogs} of 30", "0 of 0"]
   expect details(tab)[0]
-    == "{30 - dogs} didn't fit. Try smaller dogs, less spacing or another toss."
+    == "{30 - dogs} didn't fit. The tile has no Big stretch. Try smaller dogs, less spacing or another toss."
 }
 
 test "fillers that don't fit are reported by kind" {
@@ -56,4 +56,18 @@ test "a ticked pose that gave way to a second dog in another is reported" {
   expect headlines(tab)[0] == "6 of 6"
   expect details(tab)[0]
     == "The tile has no Flat out. Try smaller dogs, less spacing or another toss."
+}
+
+test "with fewer dogs than poses, the poses that are missing are named" {
+  set_time_limit(2m)
+  tab = toss_with([("How many", 3)])
+  expect details(tab)[0]
+    == "The tile has no Chin on paws, Big stretch or Shrimp. Try more dogs or fewer poses."
+  expect tab.texts(css(".needs-attention dt")).has("Dogs")
+  tab.click("Poses")
+  for label in ["Flat out", "Roach", "Chin on paws"] { tab.click(label) }
+  tab.click("Toss")
+  tab.type("How many", "2")
+  helpers.settle(tab)
+  expect details(tab)[0] == "The tile has no Shrimp. Try more dogs or fewer poses."
 }
