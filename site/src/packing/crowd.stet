@@ -102,12 +102,18 @@ fn Crowd.settle(edit self, rounds: Int) {
 
 // Tries random moves of one dog, and keeps each that makes it more comfortable.
 fn Crowd.jostle(edit self, index: Size, moves: Int) {
-  var least = @contact(index).discomfort() + @stripiness()
+  // The other dogs lie still meanwhile, so they're sighted only once.
+  var sightings = if @minds_stripes { @sightings() } else { List<Sighting>() }
+  var least = @contact(index).discomfort() + @stripiness(sightings)
   for _ in 0..moves {
     moved = random_move(@sleepers[index], edit @rng)
     before = replace(edit @sleepers[index], moved)
     var discomfort = @contact(index).discomfort()
-    if discomfort < least { discomfort += @stripiness() }
+    if discomfort < least and @minds_stripes {
+      sightings[index] = @sighting(@sleepers[index])
+      discomfort += @stripiness(sightings)
+    }
+
     if discomfort < least { least = discomfort } else { @sleepers[index] = before }
   }
 }
@@ -176,17 +182,18 @@ fn Crowd.feel(self, sleeper: Sleeper, other: Sleeper, apart: Point, edit contact
   }
 }
 
-fn Crowd.stripiness(self) -> F64 {
-  if not @minds_stripes { return 0.0 }
-  sightings = @sleepers.map(sleeper => {
-    discs = @cushions[sleeper.pose].discs.map(disc => Disc {
-      center: sleeper.to_tile(disc.center) * @scale,
-      radius: disc.radius * @scale,
-    })
+fn Crowd.sightings(self) -> List<Sighting> { @sleepers.map(sleeper => @sighting(sleeper)) }
 
-    Sighting(:dog(sleeper.pose), sleeper.middle, discs)
+fn Crowd.sighting(self, sleeper: Sleeper) -> Sighting {
+  discs = @cushions[sleeper.pose].discs.map(disc => Disc {
+    center: sleeper.to_tile(disc.center) * @scale,
+    radius: disc.radius * @scale,
   })
 
+  Sighting(:dog(sleeper.pose), sleeper.middle, discs)
+}
+
+fn Crowd.stripiness(self, sightings: [Sighting]) -> F64 {
   stripes.find(sightings, @cushions.size, 100.0 * @scale).sum(stripe => match stripe.kind {
     :lane => 4.0 + (stripe.width() / @scale).pow(1.5) / 4.0
     :row(_, dogs) => 8.0 * F64(dogs)

@@ -33,9 +33,8 @@ test "dogs that settled into stripes are jostled out of them" {
     5,
     index => Sleeper(0, Point(F64(index) * 64.0, F64(index / 4) * 128.0), Turn {}),
   )
-  crowd.minds_stripes = true
-  before = crowd.stripiness()
+  before = crowd.stripiness(crowd.sightings())
   crowd.break_up_stripes()
-  expect crowd.stripiness() < before / 10.0
+  expect crowd.stripiness(crowd.sightings()) < before / 10.0
   expect crowd.sleepers.size == 5 and closest_pair(crowd) >= 59.0
 }

@@ -95,25 +95,33 @@ fn lanes(shapes: [Sighting], direction: Direction, dog_length: F64) -> List<Stri
 fn rows(shapes: [Sighting], pose: Size, direction: Direction, dog_length: F64) -> List<Stripe> {
   var offsets = List<F64>()
   for shape in shapes {
-    if shape.motif == :dog(pose) { offsets.push(direction.offset(shape.middle)) }
+    if shape.motif == :dog(pose) { offsets.push(direction.offset(shape.middle).floor_mod(side)) }
   }
 
+  // The crowd searches after every move of every dog, so each band's dogs are counted only once.
   breadth = dog_length / 4.0 * direction.stretch
+  var lineups = offsets.map(start => Lineup { start, dogs: count_within(offsets, start, breadth) })
   var found = List<Stripe>()
-  while offsets.max_by(from => count_within(offsets, from, breadth)) is some(start) {
-    dogs = count_within(offsets, start, breadth)
+  while lineups.max_by(lineup => lineup.dogs) is some(fullest) {
+    Lineup { start, dogs } = fullest
     if dogs < 2 or F64(dogs) * dog_length < side * direction.stretch / 2.0 { break }
     found.push(Stripe { kind: :row(pose, dogs), direction, band: Band(start, start + breadth) })
-    offsets.retain(offset => not is_within(offset, start, breadth))
+    in_row = lineups.map(lineup => lineup.start).filter(offset => is_within(offset, start, breadth))
+    lineups.retain(lineup => not is_within(lineup.start, start, breadth))
+    for edit lineup in lineups { lineup.dogs -= count_within(in_row, lineup.start, breadth) }
   }
 
   found
 }
 
+// The band that starts at a dog, and how many dogs lie in it that aren't in a row yet.
+data Lineup { start: F64, dogs: Int }
+
 fn count_within(offsets: [F64], start: F64, breadth: F64) -> Int {
   offsets.count(offset => is_within(offset, start, breadth))
 }
 
+// Both offsets are within the tile.
 fn is_within(offset: F64, start: F64, breadth: F64) -> Bool {
-  (offset - start).floor_mod(side) <= breadth
+  offset - start + (if offset < start { side } else { 0.0 }) <= breadth
 }
