@@ -87,3 +87,13 @@ test "a whole drag is one step to undo, and so is a reset" {
   tab.click("Undo")
   expect tab.is_disabled("Reset pose") and tab.is_disabled("Undo")
 }
+
+test "a second finger on the picture doesn't pull the limb that the first is holding" {
+  set_time_limit(2m)
+  tab = open_poses()
+  (x, y) = handle_at(tab, "Nose")
+  tab.finger_down(css(".pose-editor"), x, y)
+  tab.finger_down(css(".pose-editor"), -70.0, -50.0, finger: 2)
+  tab.finger_move(css(".pose-editor"), -72.0, -50.0, finger: 2)
+  expect tab.is_disabled("Reset pose")
+}
