@@ -97,3 +97,18 @@ test "a second finger on the picture doesn't pull the limb that the first is hol
   tab.finger_move(css(".pose-editor"), -72.0, -50.0, finger: 2)
   expect tab.is_disabled("Reset pose")
 }
+
+test "a drag follows its own finger, wherever another lands and whenever that lifts" {
+  set_time_limit(2m)
+  (tab, editor) = (open_poses(), css(".pose-editor"))
+  (x, y) = handle_at(tab, "Upper hind paw")
+  (stray_x, stray_y) = each(handle_at(tab, "Tail"), (-70.0, -50.0))
+  tail = tab.attribute("Tail", "cy")
+  tab.finger_down(editor, x, y)
+  tab.finger_down(editor, stray_x, stray_y, finger: 2)
+  if each(true, false) { tab.finger_up(finger: 2) }
+  tab.finger_move(editor, x - 14.0, y + 5.0)
+  (held_x, held_y) = handle_at(tab, "Upper hind paw")
+  expect held_x.is_near(x - 14.0, 1.4) and held_y.is_near(y + 5.0, 1.4)
+  expect tab.attribute("Tail", "cy") == tail
+}
