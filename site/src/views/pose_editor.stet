@@ -11,7 +11,7 @@ const width = 176.0
 const height = 126.0
 
 // The picture stays centered on `middle` during a drag, or it would slide from under the pointer.
-data Drag { limb: Limb, middle: Point, before: Pose }
+data Drag { pointer: Int, limb: Limb, middle: Point, before: Pose }
 
 table nudge(key: Str) -> Point? {
   "ArrowLeft"  => Point(-4.0, 0.0)
@@ -26,8 +26,17 @@ pub view PoseEditor(design: Design, pose: Pose, on.adjust: Pose) {
   live figure = Figure(design.build, pose)
   live middle = @drag?.middle else @figure.middle()
 
+  // A drag belongs to the pointer that began it, and a stray finger has no say.
+  fn is_stray(event: PointerEvent) -> Bool { @drag is some(held) and held.pointer != event.id }
+
+  fn grab(limb: Limb, event: PointerEvent) {
+    if is_stray(event) { return }
+    @drag = Drag { pointer: event.id, limb, middle: @middle, before: pose }
+  }
+
   fn follow(event: PointerEvent) {
     held = @drag else return
+    if is_stray(event) { return }
     target =
       held.middle + Point(event.x, event.y) * (width / event.width) - Point(width, height) * 0.5
     on.adjust(posing.pull(design.build, pose, held.limb, target))
@@ -50,7 +59,7 @@ pub view PoseEditor(design: Design, pose: Pose, on.adjust: Pose) {
     aria-label="Pose editor"
     style.background-color="{color_of(design.colorway.ground)}"
     on.pointermove={follow(event)}
-    on.pointerup={@drag = none}
+    on.pointerup={if not is_stray(event) { @drag = none }}
     on.pointercancel={cancel()}
     on.keydown.escape={cancel()}
   >
@@ -67,7 +76,7 @@ pub view PoseEditor(design: Design, pose: Pose, on.adjust: Pose) {
           role="button"
           aria-label={limb.label}
           aria-describedby="posing-hint"
-          on.pointerdown={@drag = Drag { limb, middle: @middle, before: pose }}
+          on.pointerdown={grab(limb, event)}
           on.pointermove={}
           on.keydown={press(limb, event)}
         />
