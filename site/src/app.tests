@@ -1,5 +1,5 @@
 import json
-import test_tabs { BrowserTab, css, open_blank_tab }
+import test_tabs { BrowserTab, becomes_true, css, open_blank_tab, role }
 import ./helpers { details, drawn, drawn_counts, headlines, open_studio, settle }
 
 with test_tabs
@@ -143,6 +143,22 @@ test "whatever a control does to the design, Undo takes back and Redo brings aga
   }
 
   expect tab.is_disabled("Redo")
+}
+
+test "the keyboard can find out a swatch's name, and nothing is told only to a mouse" {
+  set_time_limit(2m)
+  tab = open_studio()
+  for (panel, swatch, next) in [("Dog", "Blue", "Black tuxedo"), ("Print", "Sage", "Blush")] {
+    tab.click(panel)
+    tab.press_in(swatch, "tab")
+    expect becomes_true(1s, () => tab.texts(role(:tooltip)) == [next])
+  }
+
+  // A browser shows a title only under the pointer.
+  for panel in ["Dog", "Poses", "Toss", "Print"] {
+    tab.click(panel)
+    expect tab.count(css(".sidebar [title]")) == 0
+  }
 }
 
 test "every panel fits a phone" {
