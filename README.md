@@ -84,5 +84,5 @@ It's all in site/src. Check it with `stet prove --thorough` and `stet test --tho
 | views/, app.stet | The page |
 | tracing.tests | Plain geometry that tests judge shapes by. Keep it apart from the packer's |
 
-The page uses Stet's look, icons, tabs, toasts, undo and zoomable. It leaves out extra/data_table,
-since the three findings under the preview aren't a table.
+The page uses Stet's look, icons, tabs, toasts, tooltips, undo and zoomable. It leaves out
+extra/data_table, since the three findings under the preview aren't a table.

@@ -4,6 +4,7 @@ import storage
 import worker
 import extra/undo
 import widgets/toasts
+import widgets/tooltips
 import ./cloth/artwork { Artwork }
 import ./design { Design }
 import ./packing/layout { Layout }
@@ -117,6 +118,7 @@ view Page() {
       }
     </main>
     <toasts.ToastList/>
+    <tooltips.Tooltips/>
   </div>
 }
 

@@ -16,7 +16,7 @@ pub view DyeField(label: Str, edit dye: Dye) {
 pub view Swatch(label: Str, main: Dye, accent: Dye, is_chosen: Bool, on.choose) {
   <button
     class="swatch plain"
-    title={label}
+    data-tip={label}
     aria-label={label}
     aria-pressed={is_chosen}
     on.click={on.choose()}

@@ -9,7 +9,9 @@ pub view PosesPanel(edit design: Design, layout: Layout?) {
   live pose = @design.poses.pose(@editing)
 
   <section>
-    <p>"Tick the poses to print. Pick a picture to adjust it."</p>
+    <p>
+      "Tick the poses to print. Each picture says how many are in the tile. Pick one to adjust it."
+    </p>
     <div class="naps">
       for nap in Nap.all {
         <div class="nap" class.unused={not @design.poses.has(nap)}>
@@ -21,9 +23,7 @@ pub view PosesPanel(edit design: Design, layout: Layout?) {
           >
             <Portrait group="nap" design={@design} pose={@design.poses.pose(nap)}/>
           </button>
-          <span class="tally" title="How many are in the tile">
-            "×{layout?.dogs_in(nap) else 0}"
-          </span>
+          <span class="tally">"×{layout?.dogs_in(nap) else 0}"</span>
           <label>
             <input
               type="checkbox"
