@@ -25,13 +25,15 @@ fn dogs(layout: Layout) -> Finding {
   }
 
   is_warning = not sentences.is_empty()
-  sentences.push(if not is_warning {
-    "Every dog fits, and nothing overlaps."
-  } else if layout.dogs_left_out == 0 and layout.dog_count() < layout.order.poses.size {
-    "Try more dogs or fewer poses."
-  } else {
-    "Try smaller dogs, less spacing or another toss."
-  })
+  sentences.push(
+    if not is_warning {
+      "Every dog fits, and nothing overlaps."
+    } else if layout.dogs_left_out == 0 and layout.dog_count() < layout.order.poses.size {
+      "Try more dogs or fewer poses."
+    } else {
+      "Try smaller dogs, less spacing or another toss."
+    }
+  )
 
   Finding {
     topic: "Dogs",
