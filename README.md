@@ -16,6 +16,29 @@ Chromium.
 saw. The design is kept in the browser, and is the same in every tab. *Undo* and *Redo* go through
 its last 1,000 changes, including those made in another tab, until the page is reloaded.
 
+## Questions for the owner
+
+The spec doesn't settle these. Each says what the page does today. Any of these changes would also
+change the tile that some saved designs give.
+
+1. **Should stripes be looked for at more slants?** Five dogs at 4.5 in, with no fillers, leave a
+   lane nearly half a dog wide that goes two across for each one down, and the page reports no
+   stripes. That's common with five or six dogs and no fillers, and was seen in one of 240 random
+   orders. More directions would find it, and make packing slower.
+2. **Should asking for more dogs ever hold fewer?** With the usual settings, asking for 17 holds 17,
+   for 19 holds 16, and for 20 holds 18. The count that's reported is true. Ruling this out means
+   also packing each smaller count whenever dogs are left out, which would take many times as long.
+3. **Is every ticked pose worth more than another dog?** A crowded tile may drop a pose and hold two
+   of another, as the usual one does at the largest *Dog size*. The page names the missing pose. It
+   could keep one of each, and sometimes hold fewer dogs.
+4. **May breaking up stripes cost fillers, or widen a lane?** It changed 178 of 240 random tiles. Of
+   those, 50 lost fillers, up to six, and 68 gained some. None that held all its fillers lost any,
+   and the page reports those left out. One tile ended with fewer lanes but a wider one. Refusing
+   such tries would leave more stripes.
+5. **Should a row go by a dog's real length?** It goes by *Dog size*, so two dogs in line are a row
+   at 4.5 in, even if they're curled up, and aren't at 4.3 in, even if they're stretched out. Real
+   lengths would find more rows of long poses, and fewer of short ones.
+
 ## The rules
 
 Shapes are packed on a grid of 256 by 256 cells that wraps at its edges. A shape's *footprint* is
@@ -23,7 +46,7 @@ the cells that it touches, with its inked edge and half the spacing.
 
 The proofs are about the layout that `pack` hands to the page, and the footprints of the shapes that
 it places. They stop at two places: how an outline becomes a footprint, and how a layout is drawn
-and reported. Nor do they show that `pack` always returns.
+and put into words. Nor do they show that `pack` always returns.
 
 **No two shapes overlap, including across the tile's edges.**
 - Proved: no two footprints in a layout share a cell, and however the tile is repeated, none meets
@@ -39,10 +62,10 @@ and reported. Nor do they show that `pack` always returns.
 - Proved: the dogs in a layout and those counted as left out add up to the number asked for. If any
   is left out, no chosen pose fits anywhere among the dogs that are there, at any of 24 turns, even
   with the fillers taken away. Those turns are 15 degrees apart, and every other one is mirrored.
-- Only tested: that the page shows those numbers.
+- Proved: the report on the dogs is a warning just when a dog is left out, or a ticked pose isn't in
+  the tile. Its words and numbers, and that the page shows it, are only tested.
 - The packing is a search, so "didn't fit" is about this arrangement, and not the tightest one.
-  Another toss may hold more, and asking for more may hold fewer. With the usual settings, asking
-  for 17 holds 17, asking for 19 holds 16, and asking for 20 holds 18.
+  Another toss may hold more, and asking for more may hold fewer.
 
 **Each filler goes into the largest remaining gap that can take it.** The gap at a cell is the
 largest empty circle centered there. It can take a filler if that fits with its middle on that cell,
@@ -63,16 +86,20 @@ three tries at breaking stripes up, and reports any that are left.
 - Only tested: that the search is right, and that a try removes any stripes. The lanes and rows of
   twelve packed tiles are set beside a fresh count, which tries each line across the drawn shapes.
 
-**The files and the page** are only tested: the drawing, the posing, the yardage and the saving, and
-that the SVG has the preview's shapes. The PNG is downloaded and decoded for two designs. Every
+**The files and the page** are only tested: the drawing, the posing, the yardage, the saving, Undo
+and Redo, and that the SVG has the preview's shapes. The PNG is decoded for two designs. Every
 pixel on its edges, and 40,000 more, are compared with a plain painter of the endless cloth, apart
 from about a tenth that are within a pixel of a border between colors. Its opposite edges are also
 compared with each other. That painter is given the same pictures of a dog and the fillers, so it
 checks where and how they're painted, and not that they look right.
 
+**Packing** takes about a second for the usual tile, and about five for 40 dogs in one pose. Scripts
+limit the work done for that order, and for 18 more at the corners of the settings.
+
 ## The code
 
 It's all in site/src. Check it with `stet prove --thorough` and `stet test --thorough --scripts`.
+After a change to the packing, run slow/effort.sh too.
 
 | | |
 |-|-|
