@@ -46,6 +46,13 @@ test "one dog alone leaves lanes that can't be broken up" {
   expect details(tab)[2] == "Couldn't break up 4 empty lanes. Try more dogs or fillers."
 }
 
+test "one small dog leaves a lane in each of the eight directions" {
+  set_time_limit(2m)
+  tab = toss_with([("How many", 1), ("Dog size", 20), ("Bones", 0), ("Socks", 0), ("Balls", 0)])
+  expect headlines(tab) == ["1 of 1", "0 of 0", "8"]
+  expect details(tab)[2] == "Couldn't break up 8 empty lanes. Try more dogs or fillers."
+}
+
 test "a ticked pose that gave way to a second dog in another is reported" {
   set_time_limit(2m)
   tab = toss_with([("How many", 6), ("Dog size", 50), ("Spacing", 4)])
