@@ -53,33 +53,81 @@ test "a stripe's corners lie on its two edges" (direction: Direction) {
 
 expect find([], 1, 80.0) == []
 
-// The rest of this file counts a packed tile's stripes afresh, by README.md's words and the drawn
-// outlines. It tries every line across the cloth in turn.
+// The rest of this file counts stripes afresh, by README.md's words. It has its own list of
+// directions, each as so many tiles across and down, and tells a stripe's by its corners.
 
-fn line_through(at: Point, direction: Direction) -> F64 {
-  match direction {
-    :level => at.y
-    :upright => at.x
-    :rising => at.x + at.y
-    :falling => at.x - at.y
+const row_slants = [Point(1.0, 0.0), Point(0.0, 1.0), Point(1.0, -1.0), Point(1.0, 1.0)]
+
+const lane_slants: List<Point> =
+  row_slants + [Point(2.0, -1.0), Point(2.0, 1.0), Point(1.0, -2.0), Point(1.0, 2.0)]
+
+// Lines are numbered so that the numbers repeat with the tile. Those at a slant are
+// `slant.length()` times as long as a level one, and as closely numbered.
+fn line_through(at: Point, slant: Point) -> F64 { at.y * slant.x - at.x * slant.y }
+
+fn runs_at(stripe: Stripe, slant: Point) -> Bool {
+  along = stripe.corners()[3] - stripe.corners()[0]
+  min((along - slant * 256.0).length(), (along + slant * 256.0).length()) < 0.001
+}
+
+// The lines that a stripe covers. They reach a hair past its corners, which have been rounded.
+fn lines_of(stripe: Stripe, slant: Point) -> Band {
+  lines = stripe.corners().map(at => line_through(at, slant)).sorted()
+  Band(lines[0] - 0.000001, lines[3] + 0.000001)
+}
+
+fn lanes_at(found: [Stripe], slant: Point) -> List<Band> {
+  found
+    .filter(stripe => stripe.kind == :lane and runs_at(stripe, slant))
+    .map(lane => lines_of(lane, slant))
+}
+
+// How much empty cloth there is around a line, measured square to it, or 0 if a disc is on it.
+fn room_around(line: F64, slant: Point, discs: [Disc]) -> F64 {
+  var ahead = F64.infinity(), behind = F64.infinity()
+  for disc in discs {
+    apart = (line_through(disc.center, slant) - line).floor_mod(256.0)
+    ahead = min(ahead, apart / slant.length() - disc.radius)
+    behind = min(behind, (256.0 - apart) / slant.length() - disc.radius)
+  }
+
+  if ahead > 0.0 and behind > 0.0 { ahead + behind } else { 0.0 }
+}
+
+test "a line is in just one lane if there's room around it, and otherwise in none" (
+  first: (u8, u8, u8),
+  others: List<(u8, u8, u8)>,
+) {
+  discs = ([first] + others).map(((x, y, size)) => Disc {
+    center: Point(F64(x), F64(y)),
+    radius: 1.0 + F64(size) / 2.0 / F64(1 + others.size),
+  })
+
+  shapes = discs.map(disc => round_shape(:filler(:ball), disc.center.x, disc.center.y, disc.radius))
+  found = find(shapes, 1, 77.7)
+  expect found.all(stripe => lane_slants.any(slant => runs_at(stripe, slant)))
+  for slant in lane_slants {
+    reported = lanes_at(found, slant)
+    for step in 0..256 {
+      line = F64(step) + 0.3141
+      is_in_lane = room_around(line, slant, discs) >= 77.7 / 20.0
+      expect reported.count(band => lies_in(line, band)) == if is_in_lane { 1 } else { 0 }
+    }
   }
 }
 
-// Diagonal lines are this many times as long as the others, and as closely numbered.
-fn slant(direction: Direction) -> F64 {
-  if direction is :rising | :falling { 2.0.sqrt() } else { 1.0 }
-}
+// For a packed tile, it tries every line across the drawn outlines in turn.
 
 fn length_of_dog(layout: Layout) -> F64 { 256.0 * F64(layout.order.toss.dog_size) / 100.0 }
 
 const lines_tried = 256 * 50
 const line_pitch = 256.0 / F64(lines_tried)
 
-fn blocked_lines(layout: Layout, direction: Direction) -> List<Bool> {
+fn blocked_lines(layout: Layout, slant: Point) -> List<Bool> {
   var blocked = List.filled(lines_tried, false)
   for outline in layout.placements.flat_map(placement => outlines_of(layout.order, placement)) {
     lines = outline.points
-      .map(at => (line_through(at, direction) / line_pitch).round().to_int_clamped())
+      .map(at => (line_through(at, slant) / line_pitch).round().to_int_clamped())
       .sorted()
     for line in lines[0]..=lines[lines.size - 1] { blocked[line.floor_mod(lines_tried)] = true }
   }
@@ -87,14 +135,14 @@ fn blocked_lines(layout: Layout, direction: Direction) -> List<Bool> {
   blocked
 }
 
-fn counted_lanes(layout: Layout, direction: Direction) -> List<Band> {
-  blocked = blocked_lines(layout, direction)
+fn counted_lanes(layout: Layout, slant: Point) -> List<Band> {
+  blocked = blocked_lines(layout, slant)
   var found = List<Band>()
   for start in 0..lines_tried {
     if not blocked[start] { continue }
     var end = start + 1
     while not blocked[end % lines_tried] { end += 1 }
-    if F64(end - start) * line_pitch / slant(direction) >= length_of_dog(layout) / 20.0 {
+    if F64(end - start) * line_pitch / slant.length() >= length_of_dog(layout) / 20.0 {
       found.push(Band { start: F64(start) * line_pitch, end: F64(end) * line_pitch })
     }
   }
@@ -102,13 +150,12 @@ fn counted_lanes(layout: Layout, direction: Direction) -> List<Band> {
   found
 }
 
-fn expect_true_lanes(layout: Layout, direction: Direction) {
-  reported = layout.stripes.filter(stripe => stripe.kind == :lane and stripe.direction == direction)
-  counted = counted_lanes(layout, direction)
+fn expect_true_lanes(layout: Layout, slant: Point) {
+  (reported, counted) = (lanes_at(layout.stripes, slant), counted_lanes(layout, slant))
   expect reported.size == counted.size
   for band in counted {
     expect reported.any(
-      lane => lane.band.start.is_near(band.start, 0.1) and lane.band.end.is_near(band.end, 0.1)
+      lane => lane.start.is_near(band.start, 0.1) and lane.end.is_near(band.end, 0.1)
     )
   }
 }
@@ -118,12 +165,12 @@ fn lies_in(line: F64, band: Band) -> Bool {
 }
 
 // The most dogs that make a row, or 0 if none do.
-fn fullest_row(layout: Layout, direction: Direction, lines: [F64]) -> Int {
-  breadth = length_of_dog(layout) / 4.0 * slant(direction)
+fn fullest_row(layout: Layout, slant: Point, lines: [F64]) -> Int {
+  breadth = length_of_dog(layout) / 4.0 * slant.length()
   var most = 0
   for start in 0..256 {
     dogs = lines.count(line => lies_in(line, Band { start: F64(start), end: F64(start) + breadth }))
-    if dogs >= 2 and F64(dogs) * length_of_dog(layout) >= 128.0 * slant(direction) {
+    if dogs >= 2 and F64(dogs) * length_of_dog(layout) >= 128.0 * slant.length() {
       most = max(most, dogs)
     }
   }
@@ -133,30 +180,33 @@ fn fullest_row(layout: Layout, direction: Direction, lines: [F64]) -> Int {
 
 // Rows can tie for a dog. So each that's reported has to be a fullest one among the dogs that are
 // left, and the last has to leave no row.
-fn expect_true_rows(layout: Layout, direction: Direction, pose: Size) {
+fn expect_true_rows(layout: Layout, slant: Point, pose: Size) {
   var lines = layout.placements
     .filter(placement => placement.motif == :dog(pose))
-    .map(dog => line_through(Point(F64(dog.middle.x), F64(dog.middle.y)), direction))
+    .map(dog => line_through(Point(F64(dog.middle.x), F64(dog.middle.y)), slant).floor_mod(256.0))
   for stripe in layout.stripes {
     :row(row_pose, dogs) = stripe.kind else continue
-    if row_pose != pose or stripe.direction != direction { continue }
-    expect ((stripe.band.end - stripe.band.start) / slant(direction)).is_near(
-      length_of_dog(layout) / 4.0,
-      0.001,
-    )
-    expect dogs >= 2 and dogs == fullest_row(layout, direction, lines)
-    expect dogs == lines.count(line => lies_in(line, stripe.band))
-    lines.retain(line => not lies_in(line, stripe.band))
+    if row_pose != pose or not runs_at(stripe, slant) { continue }
+    band = lines_of(stripe, slant)
+    expect ((band.end - band.start) / slant.length()).is_near(length_of_dog(layout) / 4.0, 0.001)
+    expect dogs >= 2 and dogs == fullest_row(layout, slant, lines)
+    expect dogs == lines.count(line => lies_in(line, band))
+    lines.retain(line => not lies_in(line, band))
   }
 
-  expect fullest_row(layout, direction, lines) == 0
+  expect fullest_row(layout, slant, lines) == 0
 }
 
 fn packed_and_recounted(order: Order) -> Layout {
   layout = pack.pack(order)
-  for direction in Direction.all {
-    expect_true_lanes(layout, direction)
-    for pose in 0..order.poses.size { expect_true_rows(layout, direction, pose) }
+  for slant in lane_slants { expect_true_lanes(layout, slant) }
+  for slant in row_slants {
+    for pose in 0..order.poses.size { expect_true_rows(layout, slant, pose) }
+  }
+
+  for stripe in layout.stripes {
+    slants = if stripe.kind == :lane { lane_slants[..] } else { row_slants[..] }
+    expect slants.any(slant => runs_at(stripe, slant))
   }
 
   layout
@@ -177,8 +227,14 @@ test "a first toss reports just the stripes that a fresh count finds" {
   ]
   found = orders.flat_map(order => packed_and_recounted(order).stripes)
 
-  // Between them, these tiles have both kinds of stripe in all four directions.
-  expect Set.of(found.map(stripe => (stripe.kind == :lane, stripe.direction))).size == 8
+  // Between them, these tiles have lanes in all eight directions, and rows in all four.
+  expect Set.of(found.map(stripe => (stripe.kind == :lane, stripe.direction))).size == 12
+}
+
+test "five small dogs and no fillers leave just the lanes that are reported" {
+  set_time_limit(2m)
+  toss = Toss { ..bare, number: each(1, 2, 3, 4, 5), dogs: 5, dog_size: 25, breaks_stripes: true }
+  _ = packed_and_recounted(stock_order(:greyhound, toss))
 }
 
 test "a mended tile reports just the stripes that it still has, and has lost no dog" {
