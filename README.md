@@ -21,10 +21,6 @@ its last 1,000 changes, including those made in another tab, until the page is r
 The spec doesn't settle these. Each says what the page does today. Any of these changes would also
 change the tile that some saved designs give.
 
-1. **Should stripes be looked for at more slants?** Five dogs at 4.5 in, with no fillers, leave a
-   lane nearly half a dog wide that goes two across for each one down, and the page reports no
-   stripes. That's common with five or six dogs and no fillers, and was seen in one of 240 random
-   orders. More directions would find it, and make packing slower.
 2. **Should asking for more dogs ever hold fewer?** With the usual settings, asking for 17 holds 17,
    for 19 holds 16, and for 20 holds 18. The count that's reported is true. Ruling this out means
    also packing each smaller count whenever dogs are left out, which would take many times as long.
@@ -75,8 +71,11 @@ at one of the 24 turns.
   kind is there as often as was asked, or else less often, and no gap is left that can take another.
 - Only tested: that the kinds take turns, the report of those left out, and the numbered gaps.
 
-**Stripes** are looked for across, down and along both diagonals. A *lane* is an empty band at least
-a twentieth of a dog wide. A *row* is two or more dogs in one pose, in line to within a quarter of a
+**Stripes** are looked for across, down and along both diagonals. Lanes are also looked for at four
+more slants: two across for each one down, and one across for each two down, both rising and
+falling. No other slants are looked at. A *lane* is an empty band at least a twentieth of a dog wide,
+measured square to it between the shapes' outlines, and counts once however often it crosses the
+tile. A *row* is two or more dogs in one pose, in line to within a quarter of a
 dog, whose lengths add up to half of that line or more. Here a dog's length is the *Dog size*
 setting, whatever its build or pose, and its own repeats don't count as a row. The page makes up to
 three tries at breaking stripes up, and reports any that are left.

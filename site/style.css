@@ -61,7 +61,8 @@ hgroup p { margin: 0; color: var(--muted-foreground) }
 .tile-edge { fill: none; stroke: white; stroke-width: 0.9; stroke-dasharray: 3 2 }
 
 .definitions { position: absolute; width: 0; height: 0 }
-.lane-mark { fill: #18c8ff70 }
+.lane-mark { fill: #18c8ff40 }
+.lane-edges { stroke: #0060d0 }
 .row-mark { fill: #ff2d8770 }
 .gap-mark circle { fill: #0005; stroke: white; stroke-width: 0.35 }
 .gap-mark text {

@@ -14,7 +14,7 @@ import ./rules/motif { Motif }
 // Straight steps along a curve, and the box around them.
 pub data Trail { points: List<Point>, low: Point, high: Point }
 
-fn Trail.new(points: [Point]) -> Trail {
+pub fn Trail.new(points: [Point]) -> Trail {
   var low = points[0], high = points[0]
   for at in points {
     low = Point(min(low.x, at.x), min(low.y, at.y))

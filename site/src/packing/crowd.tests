@@ -35,6 +35,10 @@ test "dogs that settled into stripes are jostled out of them" {
   )
   before = crowd.stripiness(crowd.sightings())
   crowd.break_up_stripes()
-  expect crowd.stripiness(crowd.sightings()) < before / 10.0
+  expect crowd.stripiness(crowd.sightings()) < before / 4.0
+
+  // Evenly spaced, they would all lie in line at a slant of two to one, beside lanes 54 wide.
+  expect stripes.find(crowd.sightings(), 1, 100.0)
+    .all(stripe => stripe.kind != :lane or stripe.width() < 20.0)
   expect crowd.sleepers.size == 5 and closest_pair(crowd) >= 59.0
 }

@@ -5,14 +5,20 @@ import ../rules/motif { Motif }
 
 const side = F64(grid.side)
 const root_two = 1.4142135623730951
+const root_five = 2.23606797749979
 
 // The lines that run one way are told apart by their offset, which is `x * per_x + y * per_y` at
 // every point on them. Offsets repeat with the tile, and `stretch` of them make a cell's width.
-pub table Direction | per_x: F64 | per_y: F64 | stretch: F64 {
-  level             | 0.0        | 1.0        | 1.0
-  upright           | 1.0        | 0.0        | 1.0
-  rising            | 1.0        | 1.0        | root_two
-  falling           | 1.0        | -1.0       | root_two
+// A shallow line goes two across for each one down, and a steep one goes one across for two down.
+pub table Direction | per_x: F64 | per_y: F64 | stretch: F64 | has_rows: Bool {
+  level             | 0.0        | 1.0        | 1.0          | true
+  upright           | 1.0        | 0.0        | 1.0          | true
+  rising            | 1.0        | 1.0        | root_two     | true
+  falling           | 1.0        | -1.0       | root_two     | true
+  shallow_rising    | 1.0        | 2.0        | root_five    | false
+  shallow_falling   | 1.0        | -2.0       | root_five    | false
+  steep_rising      | 2.0        | 1.0        | root_five    | false
+  steep_falling     | -2.0       | 1.0        | root_five    | false
 }
 
 pub fn Direction.offset(self, at: Point) -> F64 { at.x * @per_x + at.y * @per_y }
@@ -31,14 +37,15 @@ pub data Stripe { kind: Kind, direction: Direction, band: Band }
 
 pub fn Stripe.width(self) -> F64 { (@band.end - @band.start) / @direction.stretch }
 
-// The corners of one tile's length of the stripe.
+// The corners of as much of the stripe as there is before it repeats. That's one tile high or wide,
+// and may reach from two tiles before this one to three after it.
 pub fn Stripe.corners(self) -> List<Point> {
   [(@band.start, 0.0), (@band.end, 0.0), (@band.end, side), (@band.start, side)].map(
     ((offset, along)) => {
-      if @direction == :level {
-        Point(along, offset)
-      } else {
+      if @direction.per_x == 1.0 {
         Point(offset - along * @direction.per_y, along)
+      } else {
+        Point(along, offset - along * @direction.per_x)
       }
     }
   )
@@ -68,6 +75,7 @@ pub fn find(shapes: [Sighting], poses: Size, dog_length: F64) -> List<Stripe> {
   var found = List<Stripe>()
   for direction in Direction.all {
     found.append(lanes(shapes, direction, dog_length))
+    if not direction.has_rows { continue }
     for pose in 0..poses { found.append(rows(shapes, pose, direction, dog_length)) }
   }
 

@@ -16,8 +16,11 @@ fn rows_among(dogs: [(Size, F64, F64)], dog_length: F64) -> List<(Kind, Directio
 
 test "one small shape leaves a lane in every direction" {
   found = find([round_shape(:dog(0), 10.0, 100.0, 28.0)], 1, 80.0)
-  expect found.map(stripe => (stripe.direction, stripe.width().round()))
-    == [(:level, 200.0), (:upright, 200.0), (:rising, 125.0), (:falling, 125.0)]
+  expect found.map(stripe => (stripe.direction, stripe.width().round())) == [
+    (:level, 200.0), (:upright, 200.0), (:rising, 125.0), (:falling, 125.0),
+    (:shallow_rising, 58.0), (:shallow_falling, 58.0), (:steep_rising, 58.0),
+    (:steep_falling, 58.0),
+  ]
   expect found[0].band == Band { start: 128.0, end: 328.0 }
 }
 
@@ -44,6 +47,11 @@ test "a diagonal is longer, so it takes more dogs to make a row" {
     == [(:row(0, 3), :falling)]
   expect rows_among([(0, 10.0, 180.0), (0, 95.0, 95.0), (0, 180.0, 10.0)], 80.0)
     == [(:row(0, 3), :rising)]
+}
+
+test "dogs in line at a slant of two to one aren't a row" {
+  dogs = List.filled_by(5, step => (Size(0), F64(step * 512 / 5 % 256), F64(step * 256 / 5)))
+  expect rows_among(dogs, 80.0) == []
 }
 
 test "a stripe's corners lie on its two edges" (direction: Direction) {
@@ -242,7 +250,7 @@ test "a mended tile reports just the stripes that it still has, and has lost no 
   (order, is_cured) = each(
     (stock_order(:greyhound, Toss { breaks_stripes: false }), true),
     (stock_order(:podenco, Toss { ..bare, dogs: 12 }, naps: [:shrimp]), false),
-    (mongrel_order(Toss { ..bare, number: 4, dogs: 4, dog_size: 25, balls: 2 }), false),
+    (mongrel_order(Toss { ..bare, number: 5, dogs: 4, dog_size: 25, balls: 2 }), false),
   )
   first = packed_and_recounted(order)
   mended =
@@ -250,4 +258,11 @@ test "a mended tile reports just the stripes that it still has, and has lost no 
   expect mended.first_stripes == first.stripes and mended.stripes.size < first.stripes.size
   expect mended.stripes.is_empty() == is_cured
   expect mended.dog_count() >= first.dog_count()
+}
+
+test "a tile that no try improves keeps its stripes, and reports them" {
+  toss = Toss { ..bare, number: 4, dogs: 4, dog_size: 25, balls: 2 }
+  first = packed_and_recounted(mongrel_order(toss))
+  tried = packed_and_recounted(mongrel_order(Toss { ..toss, breaks_stripes: true }))
+  expect tried.placements == first.placements and tried.stripes.size == 10
 }

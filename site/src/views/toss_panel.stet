@@ -36,7 +36,7 @@ pub view TossPanel(edit toss: Toss, tile_inches: Int) {
       <input type="checkbox" role="switch" checked={edit @toss.breaks_stripes}/>"Break up stripes"
     </label>
     <p>
-      "An empty lane or a row of one pose is easy to miss in a tile, and hard to miss across a duvet. The page looks across, down and at 45°, so check By the yard for other slants."
+      "An empty lane or a row of one pose is easy to miss in a tile, and hard to miss across a duvet. The page looks for both across, down and at 45°. It also looks for lanes that go two across for each one down, or one across for each two down, rising or falling. It looks at no other slants, so check By the yard for those."
     </p>
   </section>
 }

@@ -42,8 +42,8 @@ test "the stripes that were broken up come back when that's switched off" {
 test "one dog alone leaves lanes that can't be broken up" {
   set_time_limit(2m)
   tab = toss_with([("How many", 1), ("Bones", 0), ("Socks", 0), ("Balls", 0)])
-  expect headlines(tab) == ["1 of 1", "0 of 0", "4"]
-  expect details(tab)[2] == "Couldn't break up 4 empty lanes. Try more dogs or fillers."
+  expect headlines(tab) == ["1 of 1", "0 of 0", "8"]
+  expect details(tab)[2] == "Couldn't break up 8 empty lanes. Try more dogs or fillers."
 }
 
 test "one small dog leaves a lane in each of the eight directions" {
