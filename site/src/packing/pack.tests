@@ -48,12 +48,12 @@ test "the usual toss holds all that was asked for" {
   expect Filler.all.map(filler => layout.count(:filler(filler))) == [12, 10, 20]
 }
 
-// README.md gives these numbers. Each count asked for starts a search of its own.
-test "near capacity, asking for more dogs may hold more of them or fewer" {
+// Each row is a toss, how many dogs were asked for, and how many it has been known to hold by then.
+test "asking for another dog or two loses none that a toss has held" {
   set_time_limit(2m)
-  (asked, held) = each((17, 17), (19, 16), (20, 18))
-  layout = greyhounds(Toss { dogs: asked })
-  expect (layout.dog_count(), layout.dogs_left_out) == (held, asked - held)
+  (number, dogs, held) = each((1, 17, 17), (1, 19, 17), (1, 20, 18), (2, 18, 18), (2, 19, 18))
+  layout = greyhounds(Toss { number, dogs })
+  expect layout.dog_count() >= held and layout.dog_count() + layout.dogs_left_out == dogs
 }
 
 fn expect_spaced(order: Order) {
