@@ -11,7 +11,7 @@ import ../rules/tuck { Opening }
 import ./crowd { Crowd }
 import ./footprint
 import ./layout { Layout, Placement }
-import ./order { Order, Toss }
+import ./order { DogCount, Order, Toss }
 import ./promises {
   are_apart, are_tucked, can_take, count_of, dogs_among, fits_nowhere, has_room, is_clear, is_gap,
   is_taken, lies_on, took_largest_gap, turns_no_dog_away, turns_no_filler_away, usual_turn,
@@ -64,6 +64,15 @@ export fn pack(order: Order) -> Layout {
   }
 
   best
+}
+
+// With everything else the same, and whether or not stripes are broken up.
+pub proof fn asking_for_more_never_holds_fewer(order: Order, more: DogCount) {
+  require more >= order.toss.dogs
+
+  spec larger = Order { ..order, toss: Toss { ..order.toss, dogs: more } }
+
+  claim pack(larger).dog_count() >= pack(order).dog_count()
 }
 
 // The tile as it is before any stripes are broken up.

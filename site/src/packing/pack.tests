@@ -56,6 +56,22 @@ test "asking for another dog or two loses none that a toss has held" {
   expect layout.dog_count() >= held and layout.dog_count() + layout.dogs_left_out == dogs
 }
 
+// Asks for each count in turn, and returns how many dogs the tiles hold.
+fn held_along_slider(order: Order, counts: [DogCount]) -> List<Int> {
+  layouts = counts.map(dogs => pack(Order { ..order, toss: Toss { ..order.toss, dogs } }))
+  expect layouts.all(layout => layout.dog_count() + layout.dogs_left_out == layout.order.toss.dogs)
+  held = layouts.map(layout => layout.dog_count())
+  expect held == held.sorted()
+  held
+}
+
+test "the number of large dogs held never falls along the slider" {
+  set_time_limit(5m)
+  toss = Toss { dog_size: 44, bones: 0, socks: 0, balls: 0, breaks_stripes: each(true, false) }
+  held = held_along_slider(mongrel_order(toss, naps: [:roach, :shrimp]), [6, 7, 8, 9, 10, 40])
+  expect held[0] == 6 and held[5] < 40
+}
+
 fn expect_spaced(order: Order) {
   inked = edge_width * (1.0 + min(F64(order.toss.filler_size) / 100.0, 1.0))
   expect closest_approach(order, pack(order).placements) >= F64(order.toss.spacing) + inked
