@@ -5,7 +5,7 @@ import ../geometry/point { Disc, Point, heading }
 import ../rules/grid
 import ../rules/motif { Turn }
 import ./cushion { Cushion }
-import ./stripes { Sighting }
+import ./stripes { Sighting, Stripe }
 
 const side = F64(grid.side)
 
@@ -105,16 +105,25 @@ fn Crowd.jostle(edit self, index: Size, moves: Int) {
   // The other dogs lie still meanwhile, so they're sighted only once.
   var sightings = if @minds_stripes { @sightings() } else { List<Sighting>() }
   var least = @contact(index).discomfort() + @stripiness(sightings)
+
+  // Wherever this dog goes, the others' rows remain. So a move is hopeless unless it beats
+  // the rest of the discomfort, and there's no need to look for stripes after it.
+  lasting = if @minds_stripes { @rows_without(index, sightings) } else { 0.0 }
   for _ in 0..moves {
     moved = random_move(@sleepers[index], edit @rng)
     before = replace(edit @sleepers[index], moved)
-    var discomfort = @contact(index).discomfort()
-    if discomfort < least and @minds_stripes {
+    var discomfort = @contact(index, enough: least - lasting).discomfort()
+    may_be_better = discomfort < least - lasting
+    if may_be_better and @minds_stripes {
       sightings[index] = @sighting(@sleepers[index])
       discomfort += @stripiness(sightings)
     }
 
-    if discomfort < least { least = discomfort } else { @sleepers[index] = before }
+    if may_be_better and discomfort < least {
+      least = discomfort
+    } else {
+      @sleepers[index] = before
+    }
   }
 }
 
@@ -138,9 +147,11 @@ data Contact { overlap: F64 = 0.0, nearness: F64 = 0.0 }
 
 fn Contact.discomfort(self) -> F64 { @nearness + 3.0 * @overlap }
 
-fn Crowd.contact(self, index: Size) -> Contact {
+// Most moves are for the worse, so this feels the nearest dogs first, and stops once the discomfort
+// reaches `enough`.
+fn Crowd.contact(self, index: Size, enough: F64 = F64.infinity()) -> Contact {
   sleeper = @sleepers[index]
-  var contact = Contact {}
+  var contact = Contact {}, neighbors = List<(Size, Point)>()
   for other_index, other in @sleepers {
     if other_index == index { continue }
     reach = @cushions[sleeper.pose].radius + @cushions[other.pose].radius + cushion.range
@@ -153,11 +164,16 @@ fn Crowd.contact(self, index: Size) -> Contact {
         // A faint push from afar spreads a thin crowd, and keeps twins from lying side by side.
         push = if sleeper.pose == other.pose { 9000.0 } else { 3000.0 }
         contact.nearness += push / (apart.dot(apart) + 100.0)
-        if apart.length() > reach { continue }
-        @feel(sleeper, other, apart, edit contact)
-        @feel(other, sleeper, apart * -1.0, edit contact)
+        if apart.length() <= reach { neighbors.push((other_index, apart)) }
       }
     }
+  }
+
+  neighbors.sort_by(((_, apart)) => apart.dot(apart))
+  for (other_index, apart) in neighbors {
+    if contact.discomfort() >= enough { break }
+    @feel(sleeper, @sleepers[other_index], apart, edit contact)
+    @feel(@sleepers[other_index], sleeper, apart * -1.0, edit contact)
   }
 
   contact
@@ -171,14 +187,21 @@ fn Crowd.feel(self, sleeper: Sleeper, other: Sleeper, apart: Point, edit contact
   x_axis = other.from_tile(sleeper.to_tile(Point(1.0, 0.0)))
   y_axis = other.from_tile(sleeper.to_tile(Point(0.0, 1.0)))
   surface = @cushions[other.pose]
-  for disc in @cushions[sleeper.pose].discs {
-    gap = surface.distance(origin + x_axis * disc.center.x + y_axis * disc.center.y)
-      - disc.radius
-      - @spacing
-    if gap >= personal_space { continue }
-    closeness = 1.0 - max(gap, 0.0) / personal_space
-    contact.nearness += closeness * closeness * closeness
-    contact.overlap += max(-gap, 0.0)
+  for clump in @cushions[sleeper.pose].clumps {
+    center = origin + x_axis * clump.bound.center.x + y_axis * clump.bound.center.y
+    if surface.least_distance(Disc { ..clump.bound, center }) - @spacing >= personal_space {
+      continue
+    }
+
+    for disc in clump.discs {
+      gap = surface.distance(origin + x_axis * disc.center.x + y_axis * disc.center.y)
+        - disc.radius
+        - @spacing
+      if gap >= personal_space { continue }
+      closeness = 1.0 - max(gap, 0.0) / personal_space
+      contact.nearness += closeness * closeness * closeness
+      contact.overlap += max(-gap, 0.0)
+    }
   }
 }
 
@@ -194,8 +217,23 @@ fn Crowd.sighting(self, sleeper: Sleeper) -> Sighting {
 }
 
 fn Crowd.stripiness(self, sightings: [Sighting]) -> F64 {
-  stripes.find(sightings, @cushions.size, 100.0 * @scale).sum(stripe => match stripe.kind {
+  @stripes_among(sightings).sum(stripe => @penalty(stripe))
+}
+
+// The stripiness of just the rows that the other dogs make.
+fn Crowd.rows_without(self, index: Size, sightings: [Sighting]) -> F64 {
+  @stripes_among(sightings[..index] + sightings[index + 1..])
+    .filter(stripe => stripe.kind != :lane)
+    .sum(stripe => @penalty(stripe))
+}
+
+fn Crowd.stripes_among(self, sightings: [Sighting]) -> List<Stripe> {
+  stripes.find(sightings, @cushions.size, 100.0 * @scale)
+}
+
+fn Crowd.penalty(self, stripe: Stripe) -> F64 {
+  match stripe.kind {
     :lane => 4.0 + (stripe.width() / @scale).pow(1.5) / 4.0
     :row(_, dogs) => 8.0 * F64(dogs)
-  })
+  }
 }
