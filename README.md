@@ -21,9 +21,6 @@ its last 1,000 changes, including those made in another tab, until the page is r
 The spec doesn't settle these. Each says what the page does today. Any of these changes would also
 change the tile that some saved designs give.
 
-2. **Should asking for more dogs ever hold fewer?** With the usual settings, asking for 17 holds 17,
-   for 19 holds 16, and for 20 holds 18. The count that's reported is true. Ruling this out means
-   also packing each smaller count whenever dogs are left out, which would take many times as long.
 3. **Is every ticked pose worth more than another dog?** A crowded tile may drop a pose and hold two
    of another, as the usual one does at the largest *Dog size*. The page names the missing pose. It
    could keep one of each, and sometimes hold fewer dogs.
@@ -61,7 +58,14 @@ and put into words. Nor do they show that `pack` always returns.
 - Proved: the report on the dogs is a warning just when a dog is left out, or a ticked pose isn't in
   the tile. Its words and numbers, and that the page shows it, are only tested.
 - The packing is a search, so "didn't fit" is about this arrangement, and not the tightest one.
-  Another toss may hold more, and asking for more may hold fewer.
+  Another toss may hold more.
+
+**With everything else the same, asking for more dogs never holds fewer.** If the dogs don't all fit
+when they're tossed at once, the page starts from the tile for one dog fewer and tries to squeeze
+another in: first in any pose that's missing, and then in the most compact one.
+- Proved: for any two orders that differ only in *How many*, with *Break up stripes* on or off.
+- Only tested: that tiles are well filled. The usual design holds 15 of 15, and at least 17 of 40, on
+  six tosses.
 
 **Each filler goes into the largest remaining gap that can take it.** The gap at a cell is the
 largest empty circle centered there. It can take a filler if that fits with its middle on that cell,
@@ -79,7 +83,7 @@ tile. A *row* is two or more dogs in one pose, in line to within a quarter of a
 dog, whose lengths add up to half of that line or more. Here a dog's length is the *Dog size*
 setting, whatever its build or pose, and its own repeats don't count as a row. The page makes up to
 three tries at breaking stripes up, and reports any that are left.
-- Proved: the layout holds no fewer dogs than the first toss did, and lists no more stripes. With
+- Proved: the layout holds just as many dogs as the first toss did, and lists no more stripes. With
   *Break up stripes* off, it is the first toss. The stripes listed for each are just those that the
   search finds among its shapes. Nothing says that it holds as many fillers.
 - Only tested: that the search is right, and that a try removes any stripes. The lanes and rows of

@@ -9,4 +9,15 @@ for naps in '[:chin_on_paws]' '[:bagel, :shrimp]' 'Nap.all'; do
     done
   done
 done
+
+# Gangly dogs fit far fewer than their area suggests, so they're tossed the most times. Asking for
+# just as many as fit is the most work that a tile which holds them all can take.
+gangly='Build { ..longest, chest: 0, weight: 0 }'
+for case in 'roach 25' 'big_stretch 28' 'chin_on_paws 39'; do
+  read -r nap fit <<<"$case"
+  for dogs in "$fit" 40; do
+    toss="Toss { dogs: $dogs, dog_size: 20, spacing: 0, bones: 40, socks: 40, balls: 40, filler_size: 60 }"
+    test/effort.sh "Order { build: $gangly, poses: [Nap.$nap.pose()], toss: $toss }" || status=1
+  done
+done
 exit $status

@@ -12,6 +12,8 @@ const side = F64(grid.side)
 // Dogs start to feel each other this many units before they touch.
 const personal_space = 12.0
 
+const tries_at_squeezing = 6
+
 // Where a dog lies, in cells.
 pub data Sleeper { pose: Size, middle: Point, turn: Turn, direction: Point }
 
@@ -39,16 +41,38 @@ pub type Crowd {
   rng: Rng,
 }
 
-// Drops dogs at random, taking the poses in turn.
-pub fn Crowd.toss(cushions: [Cushion], dogs: Size, scale: F64, spacing: F64, seed: Int) -> Crowd {
+// A crowd with no dogs in it yet.
+pub fn Crowd.new(cushions: [Cushion], scale: F64, spacing: F64, seed: Int) -> Crowd {
   require not cushions.is_empty()
 
-  var rng = random.new(seed)
-  sleepers = List.filled_by(dogs, index => anywhere(index % cushions.size, edit rng))
-  var crowd = Crowd { sleepers, cushions, scale, spacing, rng }
+  Crowd { sleepers: [], cushions, scale, spacing, rng: random.new(seed) }
+}
+
+// Drops dogs at random, taking the poses in turn. If there are too many, some are left tangled.
+pub fn Crowd.tossed(self, dogs: Size) -> Crowd {
+  var crowd = self
+  crowd.sleepers = List.filled_by(dogs, index => anywhere(index % @cushions.size, edit crowd.rng))
   crowd.grow_from(64)
-  crowd.thin_out()
+  _ = crowd.untangle()
   crowd
+}
+
+// Tries to make room for one more dog: in each pose that's missing, and then in the most compact.
+// If it can't, it returns false and no dog has moved.
+pub fn Crowd.squeeze_in(edit self) -> Bool {
+  before = @sleepers
+  poses = List.filled_by(@cushions.size, pose => Size(pose))
+  missing = poses.filter(pose => before.all(sleeper => sleeper.pose != pose))
+  most_compact = poses.min_by(pose => @cushions[pose].radius) else panic("a crowd has a pose")
+  for attempt in 0..tries_at_squeezing {
+    @sleepers.push(anywhere(missing.get(attempt) else most_compact, edit @rng))
+    @jostle(before.size, 400)
+    @grow_from(84)
+    if @untangle() { return true }
+    @sleepers = before
+  }
+
+  false
 }
 
 // Loosens the dogs and settles them again, this time out of line as well as apart.
@@ -70,22 +94,15 @@ fn Crowd.grow_from(edit self, first_percent: Int) {
   @settle(8)
 }
 
-// The rest settle afresh after each dog goes, or they'd stay tangled beside the hole that it left.
-fn Crowd.thin_out(edit self) {
-  while @untangle() is some(index) {
-    _ = @sleepers.remove(index)
-    @grow_from(76)
-  }
-}
-
-// Tries to part the dogs that touch. If some still do, it returns the most cramped.
-fn Crowd.untangle(edit self) -> Size? {
-  for _ in 0..6 {
-    @jostle(try @most_cramped(), 200)
+// Tries to part the dogs that touch, and returns false if some still do.
+fn Crowd.untangle(edit self) -> Bool {
+  for _ in 0..18 {
+    index = @most_cramped() else return true
+    @jostle(index, 200)
     @settle(2)
   }
 
-  @most_cramped()
+  @most_cramped() is none
 }
 
 fn Crowd.most_cramped(self) -> Size? {

@@ -1,7 +1,7 @@
 // Round dogs, 30 units in radius, make it easy to tell whether two of them touch.
 fn round_dogs(count: Size, seed: Int) -> Crowd {
   rim = List.filled_by(12, hour => Disc { center: heading(F64(hour) * 30.0) * 15.0, radius: 15.0 })
-  Crowd.toss([Cushion(rim, rim)], count, 1.0, 2.0, seed)
+  Crowd([Cushion(rim, rim)], 1.0, 2.0, seed).tossed(count)
 }
 
 fn closest_pair(crowd: Crowd) -> F64 {
@@ -21,10 +21,21 @@ test "a thin crowd spreads out over the whole tile" {
   expect crowd.sleepers.size == 4 and closest_pair(crowd) > 120.0
 }
 
-test "too thick a crowd is thinned until no dogs touch, and is still closely packed" {
-  crowd = round_dogs(22, 1)
+test "dogs are squeezed in until the crowd is closely packed, and none touch" {
+  var crowd = round_dogs(12, 1), before = crowd.sleepers
+  while crowd.squeeze_in() { before = crowd.sleepers }
+  expect crowd.sleepers == before
   expect closest_pair(crowd) >= 59.0
   expect crowd.sleepers.size >= 15
+}
+
+test "a missing pose is squeezed in first, and then the most compact" {
+  cushions = [30.0, 10.0, 20.0]
+    .map(radius => Disc { center: Point {}, radius })
+    .map(disc => Cushion([disc], [disc]))
+  var crowd = Crowd(cushions, 1.0, 2.0, 1).tossed(2)
+  for _ in 0..3 { expect crowd.squeeze_in() }
+  expect crowd.sleepers.map(sleeper => sleeper.pose) == [0, 1, 2, 1, 1]
 }
 
 test "dogs that settled into stripes are jostled out of them" {

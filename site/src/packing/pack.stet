@@ -24,6 +24,9 @@ part proofs/pack
 // No jostling nests dogs more closely than this, so it would be wasted on any more of them.
 const most_coverage = 0.7
 
+// Once more dogs than this are left out, there's little hope of squeezing another in.
+const most_to_squeeze = 3
+
 const tries_at_stripes = 3
 
 export fn pack(order: Order) -> Layout {
@@ -32,11 +35,13 @@ export fn pack(order: Order) -> Layout {
   claim are_apart(Shapes(order), result.placements)
   claim result.dog_count() + result.dogs_left_out == order.toss.dogs
   claim turns_no_dog_away(Shapes(order), result)
+  claim settles(order, result.dog_count())
   claim are_tucked(Shapes(order), result.placements, result.gaps)
   claim turns_no_filler_away(Shapes(order), result.placements, order.toss)
 
-  // Breaking up stripes never costs a dog or adds a stripe, and is only done if it's asked for.
-  claim result.dog_count() >= first.dog_count()
+  // Breaking up stripes keeps the number of dogs, adds no stripe, and is only done if it's asked
+  // for.
+  claim result.dog_count() == first.dog_count()
   claim result.stripes.size <= result.first_stripes.size
   claim order.toss.breaks_stripes or result.placements == first.placements
 
@@ -45,14 +50,14 @@ export fn pack(order: Order) -> Layout {
   claim identical(result.first_stripes, find_stripes(first.placements, order, Shapes(order)))
 
   shapes = Shapes(order)
-  var crowd = toss_dogs(order.toss, shapes)
-  var best = finish(order, shapes, crowd)
+  litter = settle_dogs(shapes, empty_crowd(order.toss, shapes), order.toss.dogs)
+  var crowd = litter.crowd, best = finish(order, shapes, litter.tile)
   spec start = best
   for _ in 0..tries_at_stripes {
     invariant is_finished(order, shapes, best)
 
     // No try that's kept is worse than the first.
-    invariant best.dog_count() >= start.dog_count()
+    invariant best.dog_count() == start.dog_count()
     invariant best.stripes.size <= best.first_stripes.size
     invariant identical(best.first_stripes, start.stripes)
 
@@ -60,7 +65,7 @@ export fn pack(order: Order) -> Layout {
 
     // Once the dogs have moved the gaps are different, so the fillers all go in afresh.
     crowd.break_up_stripes()
-    best = better_of(best, finish(order, shapes, crowd))
+    best = better_of(best, finish(order, shapes, lay_dogs(shapes, crowd, order.toss.dogs)))
   }
 
   best
@@ -72,35 +77,90 @@ pub proof fn asking_for_more_never_holds_fewer(order: Order, more: DogCount) {
 
   spec larger = Order { ..order, toss: Toss { ..order.toss, dogs: more } }
 
-  claim pack(larger).dog_count() >= pack(order).dog_count()
+  claim if pack(order) returns less {
+    if pack(larger) returns most { most.dog_count() >= less.dog_count() }
+  } by {
+    settles_no_fewer(Shapes(order), empty_crowd(order.toss, Shapes(order)), order.toss.dogs, more)
+  }
 }
 
 // The tile as it is before any stripes are broken up.
 spec fn first_toss(order: Order) -> Layout {
-  finish(order, Shapes(order), toss_dogs(order.toss, Shapes(order)))
+  shapes = Shapes(order)
+  finish(order, shapes, settle_dogs(shapes, empty_crowd(order.toss, shapes), order.toss.dogs).tile)
 }
 
 fn better_of(before: Layout, after: Layout) -> Layout {
-  // Breaking up a stripe never costs a dog.
-  claim result.dog_count() >= before.dog_count()
+  // Breaking up a stripe never costs a dog. Nor may it gain one, which asking for more could lose.
+  claim result.dog_count() == before.dog_count()
 
-  is_better = after.dog_count() >= before.dog_count() and after.stripes.size < before.stripes.size
+  is_better = after.dog_count() == before.dog_count() and after.stripes.size < before.stripes.size
   if is_better { Layout { ..after, first_stripes: before.first_stripes } } else { before }
 }
 
-fn toss_dogs(toss: Toss, shapes: Shapes) -> Crowd {
-  cells_each = F64(shapes.dogs.sum(dog => dog.footprint(Turn {}).size)) / F64(shapes.dogs.size)
-  room_for = (most_coverage * F64(grid.side * grid.side) / cells_each).to_int_clamped(1, toss.dogs)
+fn empty_crowd(toss: Toss, shapes: Shapes) -> Crowd {
   scale = toss.scale(:dog(0))
   spacing = F64(toss.spacing) + 2.0 * (edge_width + footprint.allowance / scale) + 1.5
-  Crowd.toss(shapes.cushions, room_for, scale, spacing, toss.number)
+  Crowd(shapes.cushions, scale, spacing, toss.number)
 }
 
-fn finish(order: Order, shapes: Shapes, crowd: Crowd) -> Layout {
+// The dogs on a tile, and the crowd that goes on proposing places for them.
+data Litter { crowd: Crowd, tile: Tile }
+
+// Tosses all the dogs at once. If they don't fit, it starts from the very tile that asking for one
+// fewer gives, which is why asking for more can't hold fewer.
+fn settle_dogs(shapes: Shapes, empty: Crowd, wanted: Size) -> Litter {
+  claim is_laid(shapes, result.tile, wanted)
+  claim identical(settled(shapes, empty, wanted), some(result))
+
+  toss_all(shapes, empty, wanted)
+    else with_another(shapes, settle_dogs(shapes, empty, wanted - 1), wanted)
+}
+
+// This is none unless they all fit.
+fn toss_all(shapes: Shapes, empty: Crowd, wanted: Size) -> Litter? {
+  claim if result is some(litter) {
+    has_only_dogs(shapes, litter.tile) and dog_count(litter.tile) == wanted
+  } else {
+    wanted > 0
+  }
+
+  if wanted > 0 and not may_fit(shapes, wanted) { return none }
+  crowd = empty.tossed(wanted)
+  tile = fill.lay_out(proposals(shapes, crowd), wanted)
+  if dog_count(tile) == wanted { Litter { crowd, tile } } else { none }
+}
+
+// Looks for room for one more dog than `fewer` was asked to hold.
+fn with_another(shapes: Shapes, fewer: Litter, wanted: Size) -> Litter {
+  proved require dog_count(fewer.tile) < wanted
+  claim dog_count(fewer.tile) <= dog_count(result.tile) <= wanted
+  claim if is_laid(shapes, fewer.tile, wanted - 1) { is_laid(shapes, result.tile, wanted) }
+
+  var crowd = fewer.crowd, tile = fewer.tile
+
+  // A tile that left a dog out is full already.
+  if dog_count(tile) == wanted - 1 { top_up(edit tile, shapes, wanted) }
+  if wanted - dog_count(tile) <= most_to_squeeze and crowd.squeeze_in() {
+    squeezed = lay_dogs(shapes, crowd, wanted)
+    if dog_count(squeezed) >= dog_count(tile) { tile = squeezed }
+  }
+
+  Litter { crowd, tile }
+}
+
+fn may_fit(shapes: Shapes, dogs: Size) -> Bool {
+  cells_each = F64(shapes.dogs.sum(dog => dog.footprint(Turn {}).size)) / F64(shapes.dogs.size)
+  F64(dogs) * cells_each <= most_coverage * F64(grid.side * grid.side)
+}
+
+fn finish(order: Order, shapes: Shapes, take tile: Tile) -> Layout {
+  proved require is_laid(shapes, tile, order.toss.dogs) and shapes.dogs.size == order.poses.size
+  claim result.dog_count() == dog_count(old tile)
   claim is_finished(order, shapes, result)
   claim identical(result.stripes, result.first_stripes)
 
-  var (tile, dogs_left_out) = lay_dogs(order, shapes, crowd)
+  dogs_left_out = order.toss.dogs - dog_count(tile)
   prove dogs_among(placed(tile)) == placed(tile)
   gaps = add_fillers(edit tile, order.toss, shapes)
   placements = tile.pieces.map(placement_of)
@@ -112,26 +172,28 @@ fn placement_of(piece: Piece) -> Placement {
   Placement { motif: piece.stamp.motif, turn: piece.stamp.turn, middle: piece.middle }
 }
 
-// Also returns how many dogs didn't fit.
-fn lay_dogs(order: Order, shapes: Shapes, crowd: Crowd) -> (Tile, Size) {
-  claim are_true(shapes, result.0.pieces)
-  claim every piece in result.0.pieces { piece.stamp.motif is :dog(_) }
-  claim dog_count(result.0) + result.1 == order.toss.dogs
-  claim result.1 == 0
-    or every pose in 0..order.poses.size { fits_nowhere(shapes, placed(result.0), :dog(pose)) }
+fn lay_dogs(shapes: Shapes, crowd: Crowd, wanted: Size) -> Tile {
+  claim is_laid(shapes, result, wanted)
 
-  wanted = order.toss.dogs
   var tile = fill.lay_out(proposals(shapes, crowd), wanted)
-  if dog_count(tile) == wanted { return (tile, 0) }
-  dogs = every_dog(shapes, order.poses.size)
+  if dog_count(tile) < wanted { top_up(edit tile, shapes, wanted) }
+  tile
+}
+
+fn top_up(edit tile: Tile, shapes: Shapes, wanted: Size) {
+  proved require dog_count(tile) <= wanted
+  claim dog_count(old tile) <= dog_count(tile) <= wanted
+  claim if has_only_dogs(shapes, old tile) { is_laid(shapes, tile, wanted) }
+
+  dogs = every_dog(shapes, shapes.dogs.size)
   left_out = fill.top_up(edit tile, wanted, dogs)
-  prove every pose in 0..order.poses.size {
-    if left_out > 0 { fits_nowhere(shapes, placed(tile), :dog(pose)) }
+  prove every pose in 0..shapes.dogs.size {
+    if left_out > 0 and has_only_dogs(shapes, tile) {
+      fits_nowhere(shapes, placed(tile), :dog(pose))
+    }
   } by {
     full_tile(shapes, tile, dogs, :dog(pose))
   }
-
-  (tile, left_out)
 }
 
 fn proposals(shapes: Shapes, crowd: Crowd) -> List<Piece> {

@@ -1,7 +1,9 @@
 // An order's dogs and fillers, in the forms that packing needs.
 import ../art/filler_picture
 import ../art/picture { edge_width }
+import ../dog/build { Build }
 import ../dog/figure { Figure }
+import ../dog/pose { Pose }
 import ../geometry/curve { Curve }
 import ../rules/motif { Filler, Motif, Turn }
 import ../rules/tile { Stamp }
@@ -11,14 +13,22 @@ import ./order { Order, Toss }
 
 pub data Shapes { dogs: List<Silhouette>, fillers: List<Silhouette>, cushions: List<Cushion> }
 
+// Of the toss, only the sizes and the spacing shape anything.
 pub fn Shapes.new(order: Order) -> Shapes {
-  figures = order.poses.map(pose => Figure(order.build, pose).centered())
+  Toss { dog_size, spacing, filler_size, .. } = order.toss
+  shapes_of(order.build, order.poses, Toss { dog_size, spacing, filler_size })
+}
+
+fn shapes_of(build: Build, poses: [Pose], toss: Toss) -> Shapes {
+  claim result.dogs.size == poses.size
+
+  figures = poses.map(pose => Figure(build, pose).centered())
   Shapes {
     dogs: List.filled_by(
       figures.size,
-      pose => silhouette(order.toss, :dog(pose), figures[pose].outlines()),
+      pose => silhouette(toss, :dog(pose), figures[pose].outlines()),
     ),
-    fillers: Filler.all.map(filler => silhouette(order.toss, :filler(filler), [
+    fillers: Filler.all.map(filler => silhouette(toss, :filler(filler), [
       filler_picture.outline(filler),
     ])),
     cushions: figures.map(figure => Cushion(figure.discs(8.0), figure.discs(3.5))),

@@ -24,7 +24,7 @@ pub fn lay_out(proposed: [Piece], wanted: Size) -> Tile {
 pub fn top_up(edit tile: Tile, wanted: Size, dogs: [Stamp]) -> Size {
   proved require dog_count(tile) <= wanted
   require every stamp in dogs { stamp.motif is :dog(_) }
-  claim dog_count(tile) + result == wanted
+  claim dog_count(tile) + result == wanted and dog_count(tile) >= dog_count(old tile)
   claim every piece in tile.pieces { (old tile).pieces.has(piece) or dogs.has(piece.stamp) }
 
   // Nobody is told that a dog didn't fit while there's still room for one.

@@ -5,12 +5,14 @@ with test_tabs
 
 test "dogs that don't fit are reported, and the rest are drawn" {
   set_time_limit(2m)
-  tab = toss_with([("How many", 30), ("Dog size", 50), ("Bones", 0), ("Socks", 0), ("Balls", 0)])
+  tab = toss_with([
+    ("How many", 30), ("Dog size", 50), ("Spacing", 7), ("Bones", 0), ("Socks", 0), ("Balls", 0),
+  ])
   dogs = drawn_counts(tab).sum()
   expect 5 <= dogs <= 9
   expect headlines(tab)[..2] == ["{dogs} of 30", "0 of 0"]
   expect details(tab)[0]
-    == "{30 - dogs} didn't fit. The tile has no Big stretch. Try smaller dogs, less spacing or another toss."
+    == "{30 - dogs} didn't fit. The tile has no Shrimp. Try smaller dogs, less spacing or another toss."
 }
 
 test "fillers that don't fit are reported by kind" {
@@ -55,14 +57,14 @@ test "one small dog leaves a lane in each of the eight directions" {
 
 test "a ticked pose that gave way to a second dog in another is reported" {
   set_time_limit(2m)
-  tab = toss_with([("How many", 6), ("Dog size", 50), ("Spacing", 4)])
+  tab = toss_with([("How many", 6), ("Dog size", 50), ("Spacing", 10)])
   for _ in 0..2 { tab.click("Toss again") }
   helpers.settle(tab)
   tab.click("Poses")
-  expect tab.texts(css(".tally")) == ["×0", "×1", "×2", "×1", "×1", "×1"]
+  expect tab.texts(css(".tally")) == ["×1", "×1", "×2", "×1", "×0", "×1"]
   expect headlines(tab)[0] == "6 of 6"
   expect details(tab)[0]
-    == "The tile has no Flat out. Try smaller dogs, less spacing or another toss."
+    == "The tile has no Big stretch. Try smaller dogs, less spacing or another toss."
 }
 
 test "with fewer dogs than poses, the poses that are missing are named" {

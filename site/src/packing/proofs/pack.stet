@@ -12,6 +12,44 @@ spec fn is_finished(order: Order, shapes: Shapes, layout: Layout) -> Bool {
     and identical(layout.stripes, find_stripes(layout.placements, order, shapes))
 }
 
+spec fn has_only_dogs(shapes: Shapes, tile: Tile) -> Bool {
+  are_true(shapes, tile.pieces) and every piece in tile.pieces { piece.stamp.motif is :dog(_) }
+}
+
+// The tile has the dogs that are wanted, or else fewer and no room for another.
+spec fn is_laid(shapes: Shapes, tile: Tile, wanted: Size) -> Bool {
+  is_full = every pose in 0..shapes.dogs.size { fits_nowhere(shapes, placed(tile), :dog(pose)) }
+  has_only_dogs(shapes, tile)
+    and (dog_count(tile) == wanted or (dog_count(tile) < wanted and is_full))
+}
+
+// What `settle_dogs` gives, or none if it doesn't return. A proof can't look into recursive code,
+// so this gives it the outline.
+spec fn settled(shapes: Shapes, empty: Crowd, wanted: Size) -> Litter? {
+  claim if result is some(litter) { dog_count(litter.tile) <= wanted }
+
+  if toss_all(shapes, empty, wanted) is some(litter) { return litter }
+  if wanted == 0 { return none }
+  fewer = try settled(shapes, empty, wanted - 1)
+  if not (with_another(shapes, fewer, wanted) returns _) { return none }
+  with_another(shapes, fewer, wanted)
+}
+
+spec fn settles(order: Order, dogs: Int) -> Bool {
+  settled(Shapes(order), empty_crowd(order.toss, Shapes(order)), order.toss.dogs) is some(litter)
+    and dog_count(litter.tile) == dogs
+}
+
+proof fn settles_no_fewer(shapes: Shapes, empty: Crowd, fewer: Size, more: Size) {
+  require fewer <= more
+  claim if settled(shapes, empty, fewer) is some(less)
+      and settled(shapes, empty, more) is some(most) {
+    dog_count(less.tile) <= dog_count(most.tile)
+  }
+
+  if fewer < more { settles_no_fewer(shapes, empty, fewer, more - 1) }
+}
+
 spec fn placed(tile: Tile) -> [Placement] { tile.pieces.map(placement_of) }
 
 // A stamp is true if its footprint is that of its own motif, at its own turn.
