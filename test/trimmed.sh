@@ -11,34 +11,37 @@ expect_trimmed() {
 <body><script>
 const file = $quoted, side = 512
 
-async function paint(change) {
+// The frame reaches this many tiles past each edge.
+async function paint(change, beyond) {
   const svg = new DOMParser().parseFromString(file, "image/svg+xml").documentElement
+  const tiles = 1 + 2 * beyond, size = { width: tiles * side, height: tiles * side }
   change(svg)
-  svg.setAttribute("viewBox", "-256 -256 768 768")
-  for (const name of ["width", "height"]) svg.setAttribute(name, 3 * side)
+  svg.setAttribute("viewBox", [-beyond, -beyond, tiles, tiles].map(part => 256 * part).join(" "))
+  for (const name in size) svg.setAttribute(name, size[name])
   const image = new Image()
   image.src = "data:image/svg+xml," + encodeURIComponent(new XMLSerializer().serializeToString(svg))
   await new Promise(resolve => image.onload = resolve)
-  const pen = Object.assign(document.createElement("canvas"), { width: 3 * side, height: 3 * side }).getContext("2d")
+  const pen = Object.assign(document.createElement("canvas"), size).getContext("2d")
   pen.drawImage(image, 0, 0)
-  return pen.getImageData(0, 0, 3 * side, 3 * side).data
+  return pen
 }
+
+const keep = svg => {}
 
 // The same ground and shapes, with nothing around them that could trim them.
-function untrim(svg) {
-  svg.replaceChildren(...svg.querySelectorAll("defs, rect[fill], use"))
+const untrim = svg => svg.replaceChildren(...svg.querySelectorAll("defs, rect[fill], use"))
+
+const pixels = pen => new Uint32Array(pen.getImageData(0, 0, pen.canvas.width, pen.canvas.height).data.buffer)
+
+function count_outside(pen) {
+  pen.clearRect(side, side, side, side)
+  return pixels(pen).filter(pixel => pixel != 0).length
 }
 
-Promise.all([paint(() => {}), paint(untrim)]).then(([shown, whole]) => {
-  let stray = 0, changed = 0, overhang = 0
-  for (let at = 0; at < 9 * side * side; at++) {
-    if (Math.floor(at % (3 * side) / side) == 1 && Math.floor(at / (3 * side * side)) == 1) {
-      changed += [0, 1, 2, 3].some(part => Math.abs(shown[4 * at + part] - whole[4 * at + part]) > 64)
-    } else {
-      stray += shown[4 * at + 3] > 0
-      overhang += whole[4 * at + 3] > 0
-    }
-  }
+Promise.all([paint(keep, 1), paint(untrim, 1), paint(keep, 0), paint(untrim, 0)]).then(pens => {
+  const [stray, overhang] = pens.slice(0, 2).map(count_outside)
+  const [shown, whole] = pens.slice(2).map(pixels)
+  const changed = shown.filter((pixel, at) => pixel != whole[at]).length
   document.title = [stray, "pixels outside,", changed, "changed inside, shapes cross the edges:", overhang > 0].join(" ")
 })
 </script>

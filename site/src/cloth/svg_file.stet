@@ -1,4 +1,5 @@
-// Writes one tile as an SVG file, at its real size.
+// Writes one tile as an SVG file, at its real size. The shapes are trimmed to the tile, since a
+// program that lays copies side by side may not cut them off at the file's frame.
 import markup
 import ../art/picture { Layer, Mark, edge_width }
 import ../rules/grid { side }
@@ -18,9 +19,10 @@ pub fn write(artwork: Artwork, inches: Int) -> Text {
   file: Html = """
     <svg xmlns='http://www.w3.org/2000/svg' width='{inches}in' height='{inches}in' viewBox='0 0 {side} {side}'
       stroke-linecap='round' stroke-linejoin='round'>
-    <defs>{plates}</defs>
+    <defs>{plates}<clipPath id='tile'><rect width='{side}' height='{side}'/></clipPath></defs>
     <rect width='{side}' height='{side}' fill='{artwork.ground}'/>
-    {copies}</svg>
+    <g clip-path='url(#tile)'>
+    {copies}</g></svg>
     """
   file.xml()
 }
