@@ -80,3 +80,15 @@ test "with fewer dogs than poses, the poses that are missing are named" {
   helpers.settle(tab)
   expect details(tab)[0] == "The tile has no Shrimp. Try more dogs or fewer poses."
 }
+
+test "with no spacing, less spacing isn't advised" {
+  set_time_limit(5m)
+  tab = toss_with([("How many", 40), ("Dog size", 40), ("Spacing", 0)])
+  expect details(tab)[0].ends_with("didn't fit. Try smaller dogs or another toss.")
+}
+
+test "with the smallest dogs, smaller ones aren't advised" {
+  set_time_limit(5m)
+  tab = toss_with([("How many", 40), ("Dog size", 20), ("Spacing", 10)])
+  expect details(tab)[0].ends_with("didn't fit. Try less spacing or another toss.")
+}
