@@ -1,0 +1,93 @@
+import ./dog/pose { Nap }
+import ./packing/helpers { stock_order }
+import ./packing/layout { Placement }
+import ./packing/order { Toss }
+import ./packing/stripes { Band, Kind }
+import ./rules/grid { Cell }
+import ./rules/motif { Turn }
+
+// The report only counts, so the dogs needn't be packed. They're all in the first pose.
+fn layout_of(toss: Toss, poses: Size, dogs_left_out: Size, stripe: Kind) -> Layout {
+  dog = Placement { motif: :dog(0), turn: Turn {}, middle: Cell { x: 0, y: 0 } }
+  left = [Stripe { kind: stripe, direction: :level, band: Band { start: 0.0, end: 9.0 } }]
+  Layout {
+    order: stock_order(:greyhound, toss, naps: Nap.all[..poses]),
+    placements: List.filled(toss.dogs - dogs_left_out, dog),
+    dogs_left_out,
+    gaps: [],
+    stripes: left,
+    first_stripes: left,
+  }
+}
+
+// Each thing that a card says to try.
+fn advised(finding: Finding) -> List<Text> {
+  advice = finding.detail.cut_text("Try ").1 else return []
+  advice
+    .replace("dogs or fillers", "dogs or more fillers")
+    .replace(" or ", ", ")
+    .replace(".", "")
+    .split_text(", ")
+    .list()
+    .map(words => Text(words))
+}
+
+// This goes by the ends of the sliders, and knows every piece of advice that a card may give.
+fn can_follow(words: Str, toss: Toss, poses: Size) -> Bool {
+  match words {
+    "smaller dogs" => toss.dog_size > 20
+    "less spacing" => toss.spacing > 0
+    "more dogs" => toss.dogs < 40
+    "fewer dogs" => toss.dogs > 1
+    "more fillers" => toss.bones + toss.socks + toss.balls < 120
+    "more poses" => poses < 6
+    "fewer poses" => poses > 1
+    "another toss" => true
+    else => panic("say when this advice can be followed")
+  }
+}
+
+test "each card gives just that part of its advice which can be followed" {
+  (bones, socks, balls) = each((0, 0, 0), (39, 40, 40), (40, 39, 40), (40, 40, 39), (40, 40, 40))
+  toss = Toss {
+    dogs: each(1, 2, 39, 40),
+    dog_size: each(20, 21),
+    spacing: each(0, 1),
+    bones,
+    socks,
+    balls,
+  }
+
+  (poses, left_out, stripe) = (each(1, 2, 5, 6), each(0, 1), each(Kind.lane, Kind.row(0, 2)))
+
+  for_dogs: List<Text> = if left_out == 0 and poses == 1 {
+    []
+  } else if left_out == 0 and toss.dogs < poses {
+    ["more dogs", "fewer poses"]
+  } else {
+    ["smaller dogs", "less spacing", "another toss"]
+  }
+
+  for_stripes: List<Text> = if stripe == :lane {
+    ["more dogs", "more fillers"]
+  } else {
+    ["more poses", "fewer dogs", "another toss"]
+  }
+
+  cards = findings(layout_of(toss, poses, left_out, stripe))
+  expect cards.map(advised)
+    == [for_dogs, [], for_stripes].map(all => all.filter(words => can_follow(words, toss, poses)))
+}
+
+test "advice that has lost some of its parts still reads well" {
+  full = Toss { dogs: 40, dog_size: 20, spacing: 0, bones: 40, socks: 40, balls: 40 }
+  expect dogs(layout_of(full, 1, 3, :lane)).detail == "3 didn't fit. Try another toss."
+  for (toss, stripe, detail) in [
+    (full, Kind.lane, "1 empty lane."),
+    (Toss { ..full, dogs: 39 }, Kind.lane, "1 empty lane. Try more dogs."),
+    (Toss { ..full, socks: 39 }, Kind.lane, "1 empty lane. Try more fillers."),
+    (full, Kind.row(0, 2), "1 row of one pose. Try fewer dogs or another toss."),
+  ] {
+    expect stripes(layout_of(toss, 6, 0, stripe)).detail == "Couldn't break up {detail}"
+  }
+}
