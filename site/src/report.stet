@@ -1,5 +1,7 @@
 // What the page says about a tile.
+import ./dog/pose { Nap }
 import ./packing/layout { Layout }
+import ./packing/order { DogCount, DogSize, FillerCount, Order, Spacing }
 import ./packing/stripes { Stripe }
 import ./rules/motif { Filler }
 
@@ -17,7 +19,7 @@ fn dogs(layout: Layout) -> Finding {
 
   claim result.is_warning == (layout.dogs_left_out > 0 or not has_every_pose)
 
-  missing = layout.missing_poses()
+  (toss, missing) = (layout.order.toss, layout.missing_poses())
   var sentences = List<Text>()
   if layout.dogs_left_out > 0 { sentences.push("{layout.dogs_left_out} didn't fit.") }
   if not missing.is_empty() {
@@ -31,13 +33,19 @@ fn dogs(layout: Layout) -> Finding {
     } else if layout.dogs_left_out == 0 and layout.dog_count() < layout.order.poses.size {
       "Try more dogs or fewer poses."
     } else {
-      "Try smaller dogs, less spacing or another toss."
+      options = any_of([
+        ("smaller dogs", DogSize.of(toss.dog_size - 1) is not none),
+        ("less spacing", Spacing.of(toss.spacing - 1) is not none),
+        ("another toss", true),
+      ])
+
+      "Try {options}."
     }
   )
 
   Finding {
     topic: "Dogs",
-    headline: "{layout.dog_count()} of {layout.order.toss.dogs}",
+    headline: "{layout.dog_count()} of {toss.dogs}",
     detail: sentences.join(" "),
     is_warning,
   }
@@ -70,7 +78,7 @@ fn stripes(layout: Layout) -> Finding {
   } else if left.is_empty() {
     "Broke up {kinds(found)}."
   } else if layout.order.toss.breaks_stripes {
-    "Couldn't break up {kinds(left)}. {advice(left)}"
+    "Couldn't break up {kinds(left)}.{advice(left, layout.order)}"
   } else {
     "Found {kinds(left)}."
   }
@@ -79,12 +87,30 @@ fn stripes(layout: Layout) -> Finding {
   Finding { topic: "Stripes", headline, detail, is_warning: not left.is_empty() }
 }
 
-fn advice(left: [Stripe]) -> Str {
+// A sentence to follow another, or nothing if no setting can be moved the way that would help.
+fn advice(left: [Stripe], order: Order) -> Text {
+  toss = order.toss
   if left.any(stripe => stripe.kind == :lane) {
-    "Try more dogs or fillers."
+    options = any_of([
+      ("dogs", DogCount.of(toss.dogs + 1) is not none),
+      ("fillers", Filler.all.any(filler => FillerCount.of(toss.wanted(filler) + 1) is not none)),
+    ])
+
+    if options.is_empty() { "" } else { " Try more {options}." }
   } else {
-    "Try more poses, fewer dogs or another toss."
+    options = any_of([
+      ("more poses", order.poses.size < Nap.all.size),
+      ("fewer dogs", DogCount.of(toss.dogs - 1) is not none),
+      ("another toss", true),
+    ])
+
+    " Try {options}."
   }
+}
+
+// Lists things to try, and leaves out those whose setting is at the end of its range.
+fn any_of(options: [(Str, Bool)]) -> Text {
+  joined(options.filter(((_, is_possible)) => is_possible).map(((words, _)) => Text(words)), "or")
 }
 
 fn tally(count: fn(Filler) -> Int) -> Text {
