@@ -16,22 +16,6 @@ Chromium.
 saw. The design is kept in the browser, and is the same in every tab. *Undo* and *Redo* go through
 its last 1,000 changes, including those made in another tab, until the page is reloaded.
 
-## Questions for the owner
-
-The spec doesn't settle these. Each says what the page does today. Any of these changes would also
-change the tile that some saved designs give.
-
-3. **Is every ticked pose worth more than another dog?** A crowded tile may drop a pose and hold two
-   of another, as the usual one does at the largest *Dog size*. The page names the missing pose. It
-   could keep one of each, and sometimes hold fewer dogs.
-4. **May breaking up stripes cost fillers, or widen a lane?** It changed 178 of 240 random tiles. Of
-   those, 50 lost fillers, up to six, and 68 gained some. None that held all its fillers lost any,
-   and the page reports those left out. One tile ended with fewer lanes but a wider one. Refusing
-   such tries would leave more stripes.
-5. **Should a row go by a dog's real length?** It goes by *Dog size*, so two dogs in line are a row
-   at 4.5 in, even if they're curled up, and aren't at 4.3 in, even if they're stretched out. Real
-   lengths would find more rows of long poses, and fewer of short ones.
-
 ## The rules
 
 Shapes are packed on a grid of 256 by 256 cells that wraps at its edges. A shape's *footprint* is
@@ -59,13 +43,15 @@ and put into words. Nor do they show that `pack` always returns.
   the tile. Its words and numbers, and that the page shows it, are only tested.
 - The packing is a search, so "didn't fit" is about this arrangement, and not the tightest one.
   Another toss may hold more.
+- A crowded tile may drop a ticked pose, so long as the page names it.
 
 **With everything else the same, asking for more dogs never holds fewer.** If the dogs don't all fit
 when they're tossed at once, the page starts from the tile for one dog fewer and tries to squeeze
 another in: first in any pose that's missing, and then in the most compact one.
-- Proved: for any two orders that differ only in *How many*, with *Break up stripes* on or off.
-- Only tested: that tiles are well filled. The usual design holds 15 of 15, and at least 17 of 40, on
-  six tosses.
+- Proved: of any two orders that differ only in *How many*, the larger one's layout has at least as
+  many dogs, with *Break up stripes* on or off.
+- Only tested: that squeezing gains any dogs. On six tosses, the usual design holds 15 of 15, and at
+  least 17 of 40.
 
 **Each filler goes into the largest remaining gap that can take it.** The gap at a cell is the
 largest empty circle centered there. It can take a filler if that fits with its middle on that cell,
@@ -75,34 +61,44 @@ at one of the 24 turns.
   kind is there as often as was asked, or else less often, and no gap is left that can take another.
 - Only tested: that the kinds take turns, the report of those left out, and the numbered gaps.
 
-**Stripes** are looked for across, down and along both diagonals. Lanes are also looked for at four
-more slants: two across for each one down, and one across for each two down, both rising and
-falling. No other slants are looked at. A *lane* is an empty band at least a twentieth of a dog wide,
-measured square to it between the shapes' outlines, and counts once however often it crosses the
-tile. A *row* is two or more dogs in one pose, in line to within a quarter of a
-dog, whose lengths add up to half of that line or more. Here a dog's length is the *Dog size*
-setting, whatever its build or pose, and its own repeats don't count as a row. The page makes up to
-three tries at breaking stripes up, and reports any that are left.
+**If the page says "Stripes: None", the cloth has no lane in any of eight directions, and no row in
+any of four.** Both are looked for across, down and along both diagonals. Lanes are also looked for
+at two across for each one down, and one across for each two down, both rising and falling. No other
+slants are looked at. The page makes up to three tries at breaking stripes up, and reports any that
+are left. The fuller a tile is, the less room those tries have.
+- A *lane* is an empty band at least a twentieth of a dog wide, measured square to it between the
+  shapes' outlines. It counts once, however often it crosses the tile.
+- A *row* is two or more dogs in one pose, in line to within a quarter of a dog, whose lengths add
+  up to half of that line or more. A dog's own repeats don't count as a row.
+- Both go by *Dog size*, and not by a dog's real length in its build and pose.
+- Breaking up stripes may cost fillers or widen a lane, so long as the page reports what's left out
+  and what's left.
 - Proved: the layout holds just as many dogs as the first toss did, and lists no more stripes. With
   *Break up stripes* off, it is the first toss. The stripes listed for each are just those that the
-  search finds among its shapes. Nothing says that it holds as many fillers.
-- Only tested: that the search is right, and that a try removes any stripes. The lanes and rows of
-  twelve packed tiles are set beside a fresh count, which tries each line across the drawn shapes.
+  search finds among its shapes.
+- Only tested: that the search is right, that a try removes any stripes, and the marks. The lanes
+  and rows of twenty packed tiles are set beside a fresh count, which tries each line across the
+  drawn shapes. The lanes among generated discs are checked too.
+
+**No card advises moving a setting past the end of its range.** That's only tested, at both ends of
+each setting that a card names.
 
 **The files and the page** are only tested: the drawing, the posing, the yardage, the saving, Undo
-and Redo, and that the SVG has the preview's shapes. The PNG is decoded for two designs. Every
+and Redo, and that the SVG has the preview's shapes. Those are trimmed to the tile by a clip path,
+and for two designs Chromium paints nothing outside it. The PNG is decoded for two designs. Every
 pixel on its edges, and 40,000 more, are compared with a plain painter of the endless cloth, apart
 from about a tenth that are within a pixel of a border between colors. Its opposite edges are also
 compared with each other. That painter is given the same pictures of a dog and the fillers, so it
 checks where and how they're painted, and not that they look right.
 
-**Packing** takes about a second for the usual tile, and about five for 40 dogs in one pose. Scripts
-limit the work done for that order, and for 18 more at the corners of the settings.
+**Packing** takes about a second for the usual tile, and about four for 40 dogs in one pose. A tile
+that leaves dogs out takes five to ten, or up to 25 for 40 small, gangly dogs. Scripts limit the work
+done for 25 orders at the corners of the settings, and allow twice as much if dogs are left out.
 
 ## The code
 
 It's all in site/src. Check it with `stet prove --thorough` and `stet test --thorough --scripts`.
-After a change to the packing, run slow/effort.sh too.
+After a change to the packing, run slow/effort.sh and slow/slider.sh too.
 
 | | |
 |-|-|
