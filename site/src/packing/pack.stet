@@ -39,8 +39,7 @@ export fn pack(order: Order) -> Layout {
   claim are_tucked(Shapes(order), result.placements, result.gaps)
   claim turns_no_filler_away(Shapes(order), result.placements, order.toss)
 
-  // Breaking up stripes keeps the number of dogs, adds no stripe, and is only done if it's asked
-  // for.
+  // Breaking up stripes keeps the count of dogs, adds no stripe, and is only done on request.
   claim result.dog_count() == first.dog_count()
   claim result.stripes.size <= result.first_stripes.size
   claim order.toss.breaks_stripes or result.placements == first.placements

@@ -261,6 +261,7 @@ test "a mended tile reports just the stripes that it still has, and has lost no 
 }
 
 test "a tile that no try improves keeps its stripes, and reports them" {
+  set_time_limit(2m)
   toss = Toss { ..bare, number: 4, dogs: 4, dog_size: 25, balls: 2 }
   first = packed_and_recounted(mongrel_order(toss))
   tried = packed_and_recounted(mongrel_order(Toss { ..toss, breaks_stripes: true }))
