@@ -16,6 +16,26 @@ Chromium.
 saw. The design is kept in the browser, and is the same in every tab. *Undo* and *Redo* go through
 its last 1,000 changes, including those made in another tab, until the page is reloaded.
 
+## Arranging by hand
+
+In *One tile*, press on any repeat of a dog to choose it, or pick it under *Chosen dog*. Drag it,
+move it with the arrow keys, or type where its middle goes. The controls under the tile also turn
+it, flip it and change its pose. Dragging bare cloth pans.
+
+- Any of those changes pins the dog. Pinning or unpinning alone changes nothing on the cloth. Pins
+  show only in *One tile*, and the Dogs card counts them.
+- If no dog is in the way of a change, no other dog moves. Loose dogs in the way shuffle aside, and
+  any that then don't fit are reported. If a pinned dog is in the way, the change is refused.
+- After a change the fillers go in afresh. Stripes are reported, and left for the next toss.
+- No toss, setting or breaking up of stripes moves a pinned dog. Pinned dogs count toward *How
+  many*. When they're all pinned, the cards advise unpinning in place of another toss.
+- Pins are honored oldest first, and changing a pinned dog doesn't change its age. A pin is *set
+  aside* if its pose is unticked, if older pins fill *How many*, or if it's too close to an older
+  pin that's kept. The Dogs card gives the first of those reasons that applies. The pin comes back
+  when the settings allow, unless a dog is changed, pinned or unpinned in the meantime.
+- The arrangement is part of the design. A drag is one step of *Undo*, and a refused change is none.
+  A design that was never arranged or pinned gives the same tile as it always has.
+
 ## The rules
 
 Shapes are packed on a grid of 256 by 256 cells that wraps at its edges. A shape's *footprint* is
