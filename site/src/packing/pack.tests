@@ -1,3 +1,4 @@
+import crc
 import ../dog/build { Build }
 import ../dog/figure { Figure }
 import ../dog/pose { Joint, Nap, Pose }
@@ -172,4 +173,31 @@ test "the longest dog can be packed at its fullest stretch and largest size" {
   pose = stretched(each(:big_stretch, :roach, :flat_out), each(1, 2))
   expect pack(Order { build: longest, poses: [pose], toss }).dog_count() == 1
   expect reach(pose) < most_reach
+}
+
+// Changes if any shape's motif, turn or place does.
+fn fingerprint(layout: Layout) -> u32 {
+  words = layout.placements.map(placement => {
+    Placement { motif, turn, middle } = placement
+    plate = match motif {
+      :dog(pose) => "{pose}"
+      :filler(filler) => "{filler.name}"
+    }
+
+    "{plate} {turn.degrees} {turn.is_mirrored} {middle.x} {middle.y}"
+  })
+
+  crc.crc32(0, words.join(","))
+}
+
+// These were taken before dogs could be pinned. A design is saved as its settings, so a change here
+// changes the cloth of everyone who has one.
+test "a design that was never arranged gives the tile that it always has" {
+  set_time_limit(2m)
+  (toss, naps, expected) = each(
+    (Toss {}, Nap.all[..], 289070396),
+    (Toss { number: 2, dogs: 9 }, [Nap.bagel, :shrimp][..], 4080482669),
+    (Toss { dogs: 9, dog_size: 50, breaks_stripes: false }, Nap.all[..], 327592644),
+  )
+  expect Int(fingerprint(greyhounds(toss, naps: naps))) == expected
 }
