@@ -5,6 +5,7 @@ import ../geometry/point { Disc, Point, heading }
 import ../rules/grid
 import ../rules/motif { Turn }
 import ./cushion { Cushion }
+import ./layout { Placement }
 import ./stripes { Sighting, Stripe }
 
 const side = F64(grid.side)
@@ -32,6 +33,8 @@ fn Sleeper.from_tile(self, at: Point) -> Point {
 
 pub type Crowd {
   pub readonly sleepers: List<Sleeper>,
+  // The first so many sleepers are pinned. The rest feel them, but never move them.
+  pinned: Size = 0,
   cushions: List<Cushion>,
   // How many cells there are to each of a dog's units.
   scale: F64,
@@ -48,20 +51,47 @@ pub fn Crowd.new(cushions: [Cushion], scale: F64, spacing: F64, seed: Int) -> Cr
   Crowd { sleepers: [], cushions, scale, spacing, rng: random.new(seed) }
 }
 
-// Drops dogs at random, taking the poses in turn. If there are too many, some are left tangled.
+// The same crowd with just these dogs in it, of which the first so many are pinned.
+pub fn Crowd.holding(self, dogs: [Placement], pinned: Size) -> Crowd {
+  require pinned <= dogs.size
+
+  sleepers = dogs.map(dog => {
+    :dog(pose) = dog.motif else panic("a crowd has only dogs")
+    Sleeper(pose, Point(F64(dog.middle.x), F64(dog.middle.y)), dog.turn)
+  })
+
+  Crowd { ..self, sleepers, pinned }
+}
+
+pub fn Crowd.loose(self) -> [Sleeper] { @sleepers[@pinned..] }
+
+// Drops dogs at random around the pinned ones, until there are this many in all. Each takes the
+// pose that's rarest so far. If there are too many, some are left tangled.
 pub fn Crowd.tossed(self, dogs: Size) -> Crowd {
   var crowd = self
-  crowd.sleepers = List.filled_by(dogs, index => anywhere(index % @cushions.size, edit crowd.rng))
+  crowd.sleepers.truncate(@pinned)
+  for _ in @pinned..dogs {
+    pose = crowd.rarest_pose()
+    crowd.sleepers.push(anywhere(pose, edit crowd.rng))
+  }
+
   crowd.grow_from(64)
   _ = crowd.untangle()
   crowd
+}
+
+fn Crowd.poses(self) -> List<Size> { List.filled_by(@cushions.size, pose => Size(pose)) }
+
+fn Crowd.rarest_pose(self) -> Size {
+  @poses().min_by(pose => @sleepers.count(sleeper => sleeper.pose == pose))
+    else panic("a crowd has a pose")
 }
 
 // Tries to make room for one more dog: in each pose that's missing, and then in the most compact.
 // If it can't, it returns false and no dog has moved.
 pub fn Crowd.squeeze_in(edit self) -> Bool {
   before = @sleepers
-  poses = List.filled_by(@cushions.size, pose => Size(pose))
+  poses = @poses()
   missing = poses.filter(pose => before.all(sleeper => sleeper.pose != pose))
   most_compact = poses.min_by(pose => @cushions[pose].radius) else panic("a crowd has a pose")
   for attempt in 0..tries_at_squeezing {
@@ -105,15 +135,16 @@ fn Crowd.untangle(edit self) -> Bool {
   @most_cramped() is none
 }
 
+// Pinned dogs may lie closer to each other than the crowd would like, and that's their business.
 fn Crowd.most_cramped(self) -> Size? {
-  overlaps = List.filled_by(@sleepers.size, index => @contact(index).overlap)
+  overlaps = List.filled_by(@loose().size, index => @contact(@pinned + index).overlap)
   worst = try overlaps.max()
-  if worst > 1.0 { overlaps.find(worst) } else { none }
+  if worst > 1.0 { @pinned + (try overlaps.find(worst)) } else { none }
 }
 
 fn Crowd.settle(edit self, rounds: Int) {
   for _ in 0..rounds {
-    for index in 0..@sleepers.size { @jostle(index, 24) }
+    for index in @pinned..@sleepers.size { @jostle(index, 24) }
   }
 }
 

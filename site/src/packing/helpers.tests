@@ -1,7 +1,24 @@
 import random { Rng }
 import ../dog/build { Breed, Build, Ears }
 import ../dog/pose { Joint, Nap, Pose }
+import ../rules/grid { Cell }
+import ../rules/motif { Turn }
+import ./arrangement { Arrangement, Dog }
 import ./order { Order, Toss }
+
+pub const no_fillers = Toss { bones: 0, socks: 0, balls: 0 }
+
+pub fn dog_at(nap: Nap, x: Int, y: Int, degrees: Int = 0) -> Dog {
+  Dog { nap, turn: Turn { degrees }, middle: Cell { x, y } }
+}
+
+// The order with these dogs pinned, oldest first.
+pub fn with_pins(order: Order, dogs: [Dog]) -> Order {
+  Order {
+    ..order,
+    arrangement: Arrangement { dogs, pins: List.filled_by(dogs.size, at => Size(at)) },
+  }
+}
 
 pub fn stock_order(breed: Breed, toss: Toss, naps: [Nap] = Nap.all) -> Order {
   Order { build: breed.build, poses: naps.map(nap => nap.pose()), toss }

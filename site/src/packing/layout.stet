@@ -4,6 +4,7 @@ import ../rules/gaps { GapSize }
 import ../rules/grid { Cell }
 import ../rules/motif { Motif, Turn }
 import ./order { Order }
+import ./pins { Pin }
 import ./stripes { Stripe }
 
 pub data Placement { motif: Motif, turn: Turn, middle: Cell }
@@ -18,6 +19,8 @@ pub data Layout {
   stripes: List<Stripe>,
   // The stripes that there were before any were broken up.
   first_stripes: List<Stripe>,
+  // What became of each of the order's pins, oldest first.
+  pins: List<Pin> = [],
 }
 
 pub fn Layout.dog_count(self) -> Int { @placements.count(placement => placement.motif is :dog(_)) }

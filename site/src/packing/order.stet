@@ -4,6 +4,7 @@ import ../dog/build { Build }
 import ../dog/pose { Pose }
 import ../rules/grid
 import ../rules/motif { Filler, Motif }
+import ./arrangement { Arrangement, Dog }
 
 pub type DogCount = Int where 1 <= it <= 40
 pub type FillerCount = Int where 0 <= it <= 40
@@ -51,4 +52,8 @@ pub fn Toss.scale(self, motif: Motif) -> F64 {
   @dog_length() / 100.0 * F64(percent) / 100.0
 }
 
-pub data Order { build: Build, poses: List<Pose>, toss: Toss } where not poses.is_empty()
+pub data Order { build: Build, poses: List<Pose>, toss: Toss, arrangement: Arrangement? = none }
+  where not poses.is_empty()
+
+// Oldest first, and including any that will be set aside.
+pub fn Order.pinned(self) -> List<Dog> { @arrangement?.pinned() else [] }

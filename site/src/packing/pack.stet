@@ -12,6 +12,7 @@ import ./crowd { Crowd }
 import ./footprint
 import ./layout { Layout, Placement }
 import ./order { DogCount, Order, Toss }
+import ./pins { Pin, Pinboard }
 import ./promises {
   are_apart, are_tucked, can_take, count_of, dogs_among, fits_nowhere, has_room, is_clear, is_gap,
   is_taken, lies_on, took_largest_gap, turns_no_dog_away, turns_no_filler_away, usual_turn,
@@ -49,22 +50,25 @@ export fn pack(order: Order) -> Layout {
   claim identical(result.first_stripes, find_stripes(first.placements, order, Shapes(order)))
 
   shapes = Shapes(order)
-  litter = settle_dogs(shapes, empty_crowd(order.toss, shapes), order.toss.dogs)
-  var crowd = litter.crowd, best = finish(order, shapes, litter.tile)
-  spec start = best
+  start = Start(order, shapes)
+  litter = settle_dogs(shapes, start, order.toss.dogs)
+  (pinned, pins) = (start.pinned(order.toss.dogs), start.board.pins(order.toss.dogs))
+  var crowd = litter.crowd, best = finish(order, shapes, litter.tile, pins)
+  spec unbroken = best
   for _ in 0..tries_at_stripes {
     invariant is_finished(order, shapes, best)
 
     // No try that's kept is worse than the first.
-    invariant best.dog_count() == start.dog_count()
+    invariant best.dog_count() == unbroken.dog_count()
     invariant best.stripes.size <= best.first_stripes.size
-    invariant identical(best.first_stripes, start.stripes)
+    invariant identical(best.first_stripes, unbroken.stripes)
 
     if best.stripes.is_empty() or not order.toss.breaks_stripes { break }
 
     // Once the dogs have moved the gaps are different, so the fillers all go in afresh.
     crowd.break_up_stripes()
-    best = better_of(best, finish(order, shapes, lay_dogs(shapes, crowd, order.toss.dogs)))
+    tile = lay_dogs(shapes, pinned, crowd, order.toss.dogs)
+    best = better_of(best, finish(order, shapes, tile, pins))
   }
 
   best
@@ -79,14 +83,15 @@ pub proof fn asking_for_more_never_holds_fewer(order: Order, more: DogCount) {
   claim if pack(order) returns less {
     if pack(larger) returns most { most.dog_count() >= less.dog_count() }
   } by {
-    settles_no_fewer(Shapes(order), empty_crowd(order.toss, Shapes(order)), order.toss.dogs, more)
+    settles_no_fewer(Shapes(order), Start(order, Shapes(order)), order.toss.dogs, more)
   }
 }
 
 // The tile as it is before any stripes are broken up.
 spec fn first_toss(order: Order) -> Layout {
   shapes = Shapes(order)
-  finish(order, shapes, settle_dogs(shapes, empty_crowd(order.toss, shapes), order.toss.dogs).tile)
+  (start, wanted) = (Start(order, shapes), order.toss.dogs)
+  finish(order, shapes, settle_dogs(shapes, start, wanted).tile, start.board.pins(wanted))
 }
 
 fn better_of(before: Layout, after: Layout) -> Layout {
@@ -106,32 +111,55 @@ fn empty_crowd(toss: Toss, shapes: Shapes) -> Crowd {
 // The dogs on a tile, and the crowd that goes on proposing places for them.
 data Litter { crowd: Crowd, tile: Tile }
 
-// Tosses all the dogs at once. If they don't fit, it starts from the very tile that asking for one
-// fewer gives, which is why asking for more can't hold fewer.
-fn settle_dogs(shapes: Shapes, empty: Crowd, wanted: Size) -> Litter {
-  claim is_laid(shapes, result.tile, wanted)
-  claim identical(settled(shapes, empty, wanted), some(result))
+// What's settled before any dog is tossed. None of it depends on How many.
+data Start { board: Pinboard, empty: Crowd }
 
-  toss_all(shapes, empty, wanted)
-    else with_another(shapes, settle_dogs(shapes, empty, wanted - 1), wanted)
+fn Start.new(order: Order, shapes: Shapes) -> Start {
+  Start {
+    board: Pinboard(shapes, order.poses, order.pinned()),
+    empty: empty_crowd(order.toss, shapes),
+  }
+}
+
+// The pinned dogs that are kept when this many dogs are wanted.
+fn Start.pinned(self, wanted: Size) -> Tile {
+  @board.tile.first(min(wanted, @board.tile.pieces.size))
+}
+
+// The tile begins with as many of the pinned dogs as it has room for.
+fn Start.crowd_of(self, tile: Tile) -> Crowd {
+  @empty.holding(tile.pieces.map(placement_of), min(tile.pieces.size, @board.tile.pieces.size))
+}
+
+// Tosses all the loose dogs at once. If they don't fit, it starts from the very tile that asking
+// for one fewer gives, which is why asking for more can't hold fewer.
+fn settle_dogs(shapes: Shapes, start: Start, wanted: Size) -> Litter {
+  claim is_laid(shapes, result.tile, wanted)
+  claim identical(settled(shapes, start, wanted), some(result))
+
+  if wanted <= start.board.tile.pieces.size {
+    tile = start.pinned(wanted)
+    return Litter { crowd: start.crowd_of(tile), tile }
+  }
+
+  toss_all(shapes, start, wanted)
+    else with_another(shapes, start.board.tile, settle_dogs(shapes, start, wanted - 1), wanted)
 }
 
 // This is none unless they all fit.
-fn toss_all(shapes: Shapes, empty: Crowd, wanted: Size) -> Litter? {
+fn toss_all(shapes: Shapes, start: Start, wanted: Size) -> Litter? {
   claim if result is some(litter) {
     has_only_dogs(shapes, litter.tile) and dog_count(litter.tile) == wanted
-  } else {
-    wanted > 0
   }
 
-  if wanted > 0 and not may_fit(shapes, wanted) { return none }
-  crowd = empty.tossed(wanted)
-  tile = fill.lay_out(proposals(shapes, crowd), wanted)
+  if not may_fit(shapes, wanted) { return none }
+  crowd = start.crowd_of(start.board.tile).tossed(wanted)
+  tile = fill.lay_out(start.board.tile, proposals(shapes, crowd), wanted)
   if dog_count(tile) == wanted { Litter { crowd, tile } } else { none }
 }
 
 // Looks for room for one more dog than `fewer` was asked to hold.
-fn with_another(shapes: Shapes, fewer: Litter, wanted: Size) -> Litter {
+fn with_another(shapes: Shapes, pinned: Tile, fewer: Litter, wanted: Size) -> Litter {
   proved require dog_count(fewer.tile) < wanted
   claim dog_count(fewer.tile) <= dog_count(result.tile) <= wanted
   claim if is_laid(shapes, fewer.tile, wanted - 1) { is_laid(shapes, result.tile, wanted) }
@@ -141,7 +169,7 @@ fn with_another(shapes: Shapes, fewer: Litter, wanted: Size) -> Litter {
   // A tile that left a dog out is full already.
   if dog_count(tile) == wanted - 1 { top_up(edit tile, shapes, wanted) }
   if wanted - dog_count(tile) <= most_to_squeeze and crowd.squeeze_in() {
-    squeezed = lay_dogs(shapes, crowd, wanted)
+    squeezed = lay_dogs(shapes, pinned, crowd, wanted)
     if dog_count(squeezed) >= dog_count(tile) { tile = squeezed }
   }
 
@@ -153,7 +181,7 @@ fn may_fit(shapes: Shapes, dogs: Size) -> Bool {
   F64(dogs) * cells_each <= most_coverage * F64(grid.side * grid.side)
 }
 
-fn finish(order: Order, shapes: Shapes, take tile: Tile) -> Layout {
+fn finish(order: Order, shapes: Shapes, take tile: Tile, pins: [Pin]) -> Layout {
   proved require is_laid(shapes, tile, order.toss.dogs) and shapes.dogs.size == order.poses.size
   claim result.dog_count() == dog_count(old tile)
   claim is_finished(order, shapes, result)
@@ -164,17 +192,17 @@ fn finish(order: Order, shapes: Shapes, take tile: Tile) -> Layout {
   gaps = add_fillers(edit tile, order.toss, shapes)
   placements = tile.pieces.map(placement_of)
   found = find_stripes(placements, order, shapes)
-  Layout { order, placements, dogs_left_out, gaps, stripes: found, first_stripes: found }
+  Layout { order, placements, dogs_left_out, gaps, stripes: found, first_stripes: found, pins }
 }
 
 fn placement_of(piece: Piece) -> Placement {
   Placement { motif: piece.stamp.motif, turn: piece.stamp.turn, middle: piece.middle }
 }
 
-fn lay_dogs(shapes: Shapes, crowd: Crowd, wanted: Size) -> Tile {
+fn lay_dogs(shapes: Shapes, pinned: Tile, crowd: Crowd, wanted: Size) -> Tile {
   claim is_laid(shapes, result, wanted)
 
-  var tile = fill.lay_out(proposals(shapes, crowd), wanted)
+  var tile = fill.lay_out(pinned, proposals(shapes, crowd), wanted)
   if dog_count(tile) < wanted { top_up(edit tile, shapes, wanted) }
   tile
 }
@@ -200,7 +228,7 @@ fn proposals(shapes: Shapes, crowd: Crowd) -> List<Piece> {
     is_true(shapes, piece.stamp) and piece.stamp.motif is :dog(_)
   }
 
-  crowd.sleepers.map(sleeper => Piece {
+  crowd.loose().map(sleeper => Piece {
     stamp: shapes.stamp(:dog(sleeper.pose), sleeper.turn),
     middle: Cell { x: sleeper.middle.x.to_int_clamped(), y: sleeper.middle.y.to_int_clamped() },
   })

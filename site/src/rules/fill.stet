@@ -5,12 +5,13 @@ import ./tuck { Opening, is_full, is_tucked }
 
 pub fn dog_count(tile: Tile) -> Int { tile.pieces.count(piece => piece.stamp.motif is :dog(_)) }
 
-// Starts a tile with those of the proposed dogs that really fit.
-pub fn lay_out(proposed: [Piece], wanted: Size) -> Tile {
+// Lays those of the proposed dogs that really fit around the ones that are pinned.
+pub fn lay_out(pinned: Tile, proposed: [Piece], wanted: Size) -> Tile {
+  proved require dog_count(pinned) <= wanted
   claim dog_count(result) <= wanted
-  claim every piece in result.pieces { proposed.has(piece) }
+  claim every piece in result.pieces { pinned.pieces.has(piece) or proposed.has(piece) }
 
-  var tile = Tile()
+  var tile = pinned
   for piece in proposed {
     invariant dog_count(tile) <= wanted
 

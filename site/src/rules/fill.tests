@@ -9,13 +9,13 @@ fn at_heights(heights: [Int]) -> List<Piece> {
 }
 
 test "a proposed dog is refused if it overlaps another, or is one too many" {
-  expect lay_out(at_heights([0, 60, 61]), 3).pieces.map(piece => piece.middle.y) == [0, 61]
-  expect dog_count(lay_out(at_heights([0, 61, 122]), 2)) == 2
+  expect lay_out(Tile(), at_heights([0, 60, 61]), 3).pieces.map(piece => piece.middle.y) == [0, 61]
+  expect dog_count(lay_out(Tile(), at_heights([0, 61, 122]), 2)) == 2
 }
 
 test "a tile is topped up to the number asked for, and the rest are reported" {
   (wanted, held, left_out) = each((3, 3, 0), (4, 4, 0), (7, 4, 3))
-  var tile = lay_out(at_heights([0, 61, 122]), wanted)
+  var tile = lay_out(Tile(), at_heights([0, 61, 122]), wanted)
   expect top_up(edit tile, wanted, [long_dog()]) == left_out
   expect dog_count(tile) == held
 }

@@ -48,6 +48,16 @@ pub fn Tile.add(edit self, stamp: Stamp, middle: Cell) -> Bool {
   true
 }
 
+// A tile with just the first so many of these shapes.
+pub fn Tile.first(self, count: Size) -> Tile {
+  require count <= @pieces.size
+  claim result.pieces == @pieces[..count]
+
+  var taken = [[false; side]; side]
+  for piece in @pieces[..count] { mark(edit taken, piece) }
+  Tile { pieces: @pieces[..count], taken }
+}
+
 fn mark(edit taken: [[Bool; side]; side], piece: Piece) {
   claim every cell: Cell {
     taken[cell.y][cell.x] == ((old taken)[cell.y][cell.x] or covers(piece, cell))

@@ -25,29 +25,29 @@ spec fn is_laid(shapes: Shapes, tile: Tile, wanted: Size) -> Bool {
 
 // What `settle_dogs` gives, or none if it doesn't return. A proof can't look into recursive code,
 // so this gives it the outline.
-spec fn settled(shapes: Shapes, empty: Crowd, wanted: Size) -> Litter? {
+spec fn settled(shapes: Shapes, start: Start, wanted: Size) -> Litter? {
   claim if result is some(litter) { dog_count(litter.tile) <= wanted }
 
-  if toss_all(shapes, empty, wanted) is some(litter) { return litter }
+  if toss_all(shapes, start, wanted) is some(litter) { return litter }
   if wanted == 0 { return none }
-  fewer = try settled(shapes, empty, wanted - 1)
-  if not (with_another(shapes, fewer, wanted) returns _) { return none }
-  with_another(shapes, fewer, wanted)
+  fewer = try settled(shapes, start, wanted - 1)
+  if not (with_another(shapes, start.board.tile, fewer, wanted) returns _) { return none }
+  with_another(shapes, start.board.tile, fewer, wanted)
 }
 
 spec fn settles(order: Order, dogs: Int) -> Bool {
-  settled(Shapes(order), empty_crowd(order.toss, Shapes(order)), order.toss.dogs) is some(litter)
+  settled(Shapes(order), Start(order, Shapes(order)), order.toss.dogs) is some(litter)
     and dog_count(litter.tile) == dogs
 }
 
-proof fn settles_no_fewer(shapes: Shapes, empty: Crowd, fewer: Size, more: Size) {
+proof fn settles_no_fewer(shapes: Shapes, start: Start, fewer: Size, more: Size) {
   require fewer <= more
-  claim if settled(shapes, empty, fewer) is some(less)
-      and settled(shapes, empty, more) is some(most) {
+  claim if settled(shapes, start, fewer) is some(less)
+      and settled(shapes, start, more) is some(most) {
     dog_count(less.tile) <= dog_count(most.tile)
   }
 
-  if fewer < more { settles_no_fewer(shapes, empty, fewer, more - 1) }
+  if fewer < more { settles_no_fewer(shapes, start, fewer, more - 1) }
 }
 
 spec fn placed(tile: Tile) -> [Placement] { tile.pieces.map(placement_of) }

@@ -1,0 +1,22 @@
+// The dogs as a person last left them, and which of them are pinned.
+import ../dog/pose { Nap, Pose }
+import ../rules/grid { Cell }
+import ../rules/motif { Turn }
+import ./layout { Placement }
+
+// Its pose goes by name, which stays the same when other poses are ticked or unticked.
+pub data Dog { nap: Nap, turn: Turn, middle: Cell } where 0 <= turn.degrees < 360
+
+// This is none if the dog's pose isn't among those that are ticked.
+pub fn Dog.placement(self, poses: [Pose]) -> Placement? {
+  pose = try poses.find_where(ticked => ticked.nap == @nap)
+  Placement { motif: :dog(pose), turn: @turn, middle: @middle }
+}
+
+pub data Arrangement {
+  dogs: List<Dog>,
+  // The positions of the pinned dogs among those, oldest pin first.
+  pins: List<Size>,
+} where every pin in pins { pin < dogs.size }
+
+pub fn Arrangement.pinned(self) -> List<Dog> { @pins.map(pin => @dogs[pin]) }
