@@ -1,8 +1,10 @@
 // The dogs as a person last left them, and which of them are pinned.
+import ../dog/build { Build }
 import ../dog/pose { Nap, Pose }
 import ../rules/grid { Cell }
 import ../rules/motif { Turn }
 import ./layout { Placement }
+import ./order { Toss }
 
 // Its pose goes by name, which stays the same when other poses are ticked or unticked.
 pub data Dog { nap: Nap, turn: Turn, middle: Cell } where 0 <= turn.degrees < 360
@@ -14,9 +16,23 @@ pub fn Dog.placement(self, poses: [Pose]) -> Placement? {
 }
 
 pub data Arrangement {
+  // The settings that the dogs were left under.
+  build: Build,
+  poses: List<Pose>,
+  toss: Toss,
+  // In the tile's order. The last one to be changed may lie on loose ones, which packing moves.
   dogs: List<Dog>,
   // The positions of the pinned dogs among those, oldest pin first.
   pins: List<Size>,
-} where every pin in pins { pin < dogs.size }
+} where pins.size <= dogs.size <= toss.dogs and every pin in pins { pin < dogs.size }
 
 pub fn Arrangement.pinned(self) -> List<Dog> { @pins.map(pin => @dogs[pin]) }
+
+pub fn Arrangement.loose(self) -> List<Dog> {
+  var loose = List<Dog>()
+  for index, dog in @dogs {
+    if not @pins.has(index) { loose.push(dog) }
+  }
+
+  loose
+}

@@ -2,7 +2,7 @@
 // overlapping. The tile has the last word.
 import random { Rng }
 import ../geometry/point { Disc, Point, heading }
-import ../rules/grid
+import ../rules/grid { Cell }
 import ../rules/motif { Turn }
 import ./cushion { Cushion }
 import ./layout { Placement }
@@ -63,7 +63,14 @@ pub fn Crowd.holding(self, dogs: [Placement], pinned: Size) -> Crowd {
   Crowd { ..self, sleepers, pinned }
 }
 
-pub fn Crowd.loose(self) -> [Sleeper] { @sleepers[@pinned..] }
+// Where the crowd proposes that the loose dogs go.
+pub fn Crowd.loose(self) -> List<Placement> {
+  @sleepers[@pinned..].map(sleeper => Placement {
+    motif: :dog(sleeper.pose),
+    turn: sleeper.turn,
+    middle: Cell { x: sleeper.middle.x.to_int_clamped(), y: sleeper.middle.y.to_int_clamped() },
+  })
+}
 
 // Drops dogs at random around the pinned ones, until there are this many in all. Each takes the
 // pose that's rarest so far. If there are too many, some are left tangled.
@@ -137,7 +144,7 @@ fn Crowd.untangle(edit self) -> Bool {
 
 // Pinned dogs may lie closer to each other than the crowd would like, and that's their business.
 fn Crowd.most_cramped(self) -> Size? {
-  overlaps = List.filled_by(@loose().size, index => @contact(@pinned + index).overlap)
+  overlaps = List.filled_by(@sleepers.size - @pinned, index => @contact(@pinned + index).overlap)
   worst = try overlaps.max()
   if worst > 1.0 { @pinned + (try overlaps.find(worst)) } else { none }
 }

@@ -12,12 +12,16 @@ pub fn dog_at(nap: Nap, x: Int, y: Int, degrees: Int = 0) -> Dog {
   Dog { nap, turn: Turn { degrees }, middle: Cell { x, y } }
 }
 
-// The order with these dogs pinned, oldest first.
+// The order with these dogs left in it, and with pins in these of them, oldest first.
+pub fn arranged(order: Order, dogs: [Dog], pins: [Size]) -> Order {
+  Order { build, poses, toss, .. } = order
+  Order { ..order, arrangement: Arrangement { build, poses, toss, dogs, pins } }
+}
+
+// The order with these dogs pinned, oldest first, on an earlier toss.
 pub fn with_pins(order: Order, dogs: [Dog]) -> Order {
-  Order {
-    ..order,
-    arrangement: Arrangement { dogs, pins: List.filled_by(dogs.size, at => Size(at)) },
-  }
+  earlier = Order { ..order, toss: Toss { number: 9999, dogs: 40 } }
+  Order { ..arranged(earlier, dogs, List.filled_by(dogs.size, at => Size(at))), toss: order.toss }
 }
 
 pub fn stock_order(breed: Breed, toss: Toss, naps: [Nap] = Nap.all) -> Order {

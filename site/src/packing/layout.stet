@@ -3,6 +3,7 @@ import ../dog/pose { Nap, Pose }
 import ../rules/gaps { GapSize }
 import ../rules/grid { Cell }
 import ../rules/motif { Motif, Turn }
+import ./arrangement { Dog }
 import ./order { Order }
 import ./pins { Pin }
 import ./stripes { Stripe }
@@ -24,6 +25,13 @@ pub data Layout {
 }
 
 pub fn Layout.dog_count(self) -> Int { @placements.count(placement => placement.motif is :dog(_)) }
+
+pub fn Layout.dogs(self) -> List<Dog> {
+  @placements.filter_map(placement => match placement.motif {
+    :dog(pose) => some(Dog { nap: @order.poses[pose].nap, turn: placement.turn, middle: placement.middle })
+    :filler(_) => none
+  })
+}
 
 pub fn Layout.dogs_in(self, nap: Nap) -> Int {
   pose = @order.poses.find_where(chosen => chosen.nap == nap) else return 0

@@ -57,3 +57,15 @@ pub data Order { build: Build, poses: List<Pose>, toss: Toss, arrangement: Arran
 
 // Oldest first, and including any that will be set aside.
 pub fn Order.pinned(self) -> List<Dog> { @arrangement?.pinned() else [] }
+
+// The arrangement, if its loose dogs still have their places. They lose them to another toss, or to
+// any setting that changes a dog's footprint.
+pub fn Order.in_force(self) -> read Arrangement? {
+  arrangement = try @arrangement
+  Toss { number, dog_size, spacing, .. } = arrangement.toss
+  is_same = (number, dog_size, spacing) == (@toss.number, @toss.dog_size, @toss.spacing)
+  if is_same and arrangement.build == @build and arrangement.poses == @poses { arrangement } else { none }
+}
+
+// Whether the dogs are to be just as a person left them, stripes and all.
+pub fn Order.is_as_left(self) -> Bool { @in_force()?.toss.dogs == @toss.dogs }

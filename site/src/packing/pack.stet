@@ -18,6 +18,7 @@ import ./promises {
   is_taken, lies_on, took_largest_gap, turns_no_dog_away, turns_no_filler_away, usual_turn,
 }
 import ./shapes { Shapes }
+import ./shuffle
 import ./stripes { Sighting, Stripe }
 
 part proofs/pack
@@ -53,7 +54,7 @@ export fn pack(order: Order) -> Layout {
   start = Start(order, shapes)
   litter = settle_dogs(shapes, start, order.toss.dogs)
   (pinned, pins) = (start.pinned(order.toss.dogs), start.board.pins(order.toss.dogs))
-  var crowd = litter.crowd, best = finish(order, shapes, litter.tile, pins)
+  var crowd = litter.crowd, best = finish(order, shapes, in_order(order, litter.tile), pins)
   spec unbroken = best
   for _ in 0..tries_at_stripes {
     invariant is_finished(order, shapes, best)
@@ -63,11 +64,11 @@ export fn pack(order: Order) -> Layout {
     invariant best.stripes.size <= best.first_stripes.size
     invariant identical(best.first_stripes, unbroken.stripes)
 
-    if best.stripes.is_empty() or not order.toss.breaks_stripes { break }
+    if best.stripes.is_empty() or not order.toss.breaks_stripes or order.is_as_left() { break }
 
     // Once the dogs have moved the gaps are different, so the fillers all go in afresh.
     crowd.break_up_stripes()
-    tile = lay_dogs(shapes, pinned, crowd, order.toss.dogs)
+    tile = lay_dogs(shapes, pinned, crowd.loose(), order.toss.dogs)
     best = better_of(best, finish(order, shapes, tile, pins))
   }
 
@@ -91,7 +92,17 @@ pub proof fn asking_for_more_never_holds_fewer(order: Order, more: DogCount) {
 spec fn first_toss(order: Order) -> Layout {
   shapes = Shapes(order)
   (start, wanted) = (Start(order, shapes), order.toss.dogs)
-  finish(order, shapes, settle_dogs(shapes, start, wanted).tile, start.board.pins(wanted))
+  tile = in_order(order, settle_dogs(shapes, start, wanted).tile)
+  finish(order, shapes, tile, start.board.pins(wanted))
+}
+
+// Which of two rows is reported can depend on the order of the dogs, so pinning one mustn't change
+// that. Dogs that have shuffled aside go last.
+fn in_order(order: Order, take tile: Tile) -> Tile {
+  arrangement = order.in_force() else return tile
+  left = arrangement.dogs.filter_map(dog => dog.placement(order.poses))
+  tile.sort_by(piece => left.find(placement_of(piece)) else left.size)
+  tile
 }
 
 fn better_of(before: Layout, after: Layout) -> Layout {
@@ -112,13 +123,23 @@ fn empty_crowd(toss: Toss, shapes: Shapes) -> Crowd {
 data Litter { crowd: Crowd, tile: Tile }
 
 // What's settled before any dog is tossed. None of it depends on How many.
-data Start { board: Pinboard, empty: Crowd }
+data Start {
+  board: Pinboard,
+  empty: Crowd,
+  // The pinned dogs, and then any loose ones that still have the places where they were left.
+  tile: Tile,
+  // How many dogs that tile was asked to hold.
+  asked: Size,
+}
 
 fn Start.new(order: Order, shapes: Shapes) -> Start {
-  Start {
-    board: Pinboard(shapes, order.poses, order.pinned()),
-    empty: empty_crowd(order.toss, shapes),
-  }
+  (board, empty) = (Pinboard(shapes, order.poses, order.pinned()), empty_crowd(order.toss, shapes))
+  arrangement = order.in_force()
+    else return Start { board, empty, tile: board.tile, asked: board.tile.pieces.size }
+  loose = arrangement.loose().filter_map(dog => dog.placement(order.poses))
+  asked = arrangement.toss.dogs
+  tile = lay_dogs(shapes, board.tile, shuffle.make_way(shapes, board.tile, loose), asked)
+  Start { board, empty, tile, asked }
 }
 
 // The pinned dogs that are kept when this many dogs are wanted.
@@ -137,8 +158,8 @@ fn settle_dogs(shapes: Shapes, start: Start, wanted: Size) -> Litter {
   claim is_laid(shapes, result.tile, wanted)
   claim identical(settled(shapes, start, wanted), some(result))
 
-  if wanted <= start.board.tile.pieces.size {
-    tile = start.pinned(wanted)
+  if wanted <= start.asked {
+    tile = start.tile.first(min(wanted, start.tile.pieces.size))
     return Litter { crowd: start.crowd_of(tile), tile }
   }
 
@@ -154,7 +175,7 @@ fn toss_all(shapes: Shapes, start: Start, wanted: Size) -> Litter? {
 
   if not may_fit(shapes, wanted) { return none }
   crowd = start.crowd_of(start.board.tile).tossed(wanted)
-  tile = fill.lay_out(start.board.tile, proposals(shapes, crowd), wanted)
+  tile = fill.lay_out(start.board.tile, proposals(shapes, crowd.loose()), wanted)
   if dog_count(tile) == wanted { Litter { crowd, tile } } else { none }
 }
 
@@ -169,7 +190,7 @@ fn with_another(shapes: Shapes, pinned: Tile, fewer: Litter, wanted: Size) -> Li
   // A tile that left a dog out is full already.
   if dog_count(tile) == wanted - 1 { top_up(edit tile, shapes, wanted) }
   if wanted - dog_count(tile) <= most_to_squeeze and crowd.squeeze_in() {
-    squeezed = lay_dogs(shapes, pinned, crowd, wanted)
+    squeezed = lay_dogs(shapes, pinned, crowd.loose(), wanted)
     if dog_count(squeezed) >= dog_count(tile) { tile = squeezed }
   }
 
@@ -199,10 +220,10 @@ fn placement_of(piece: Piece) -> Placement {
   Placement { motif: piece.stamp.motif, turn: piece.stamp.turn, middle: piece.middle }
 }
 
-fn lay_dogs(shapes: Shapes, pinned: Tile, crowd: Crowd, wanted: Size) -> Tile {
+fn lay_dogs(shapes: Shapes, pinned: Tile, loose: [Placement], wanted: Size) -> Tile {
   claim is_laid(shapes, result, wanted)
 
-  var tile = fill.lay_out(pinned, proposals(shapes, crowd), wanted)
+  var tile = fill.lay_out(pinned, proposals(shapes, loose), wanted)
   if dog_count(tile) < wanted { top_up(edit tile, shapes, wanted) }
   tile
 }
@@ -223,15 +244,13 @@ fn top_up(edit tile: Tile, shapes: Shapes, wanted: Size) {
   }
 }
 
-fn proposals(shapes: Shapes, crowd: Crowd) -> List<Piece> {
+fn proposals(shapes: Shapes, dogs: [Placement]) -> List<Piece> {
+  require every dog in dogs { dog.motif is :dog(_) }
   claim every piece in result {
     is_true(shapes, piece.stamp) and piece.stamp.motif is :dog(_)
   }
 
-  crowd.loose().map(sleeper => Piece {
-    stamp: shapes.stamp(:dog(sleeper.pose), sleeper.turn),
-    middle: Cell { x: sleeper.middle.x.to_int_clamped(), y: sleeper.middle.y.to_int_clamped() },
-  })
+  dogs.map(dog => Piece { stamp: shapes.stamp(dog.motif, dog.turn), middle: dog.middle })
 }
 
 // The turns that are tried in a gap are 15 degrees apart, and every other one is mirrored.

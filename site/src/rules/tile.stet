@@ -58,6 +58,13 @@ pub fn Tile.first(self, count: Size) -> Tile {
   Tile { pieces: @pieces[..count], taken }
 }
 
+// Lists the same shapes in another order.
+pub fn Tile.sort_by(edit self, rank: fn(Piece) -> Int) {
+  claim is_permutation(@pieces, old @pieces)
+
+  @pieces.sort_by(rank)
+}
+
 fn mark(edit taken: [[Bool; side]; side], piece: Piece) {
   claim every cell: Cell {
     taken[cell.y][cell.x] == ((old taken)[cell.y][cell.x] or covers(piece, cell))
