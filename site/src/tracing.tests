@@ -142,6 +142,29 @@ pub fn Trail.clearance(self, other: Trail, most: F64) -> F64 {
   least
 }
 
+// The least distance between two shapes on the cloth, in a dog's units, if that's under 15. A
+// shape's own repeats count as other shapes.
+pub fn closest_approach(order: Order, placements: [Placement]) -> F64 {
+  var parts = List<(Int, Trail)>()
+  for shape, placement in placements {
+    for outline in outlines_of(order, placement) { parts.push((shape, outline)) }
+  }
+
+  scale = order.toss.scale(:dog(0))
+  shifts = [-256.0, 0.0, 256.0].flat_map(x => [-256.0, 0.0, 256.0].map(y => Point(x, y)))
+  var closest = 15.0 * scale
+  for (shape, outline) in parts {
+    for shift in shifts {
+      repeat = outline.moved(shift)
+      for (other_shape, other) in parts {
+        if shape != other_shape or shift != Point {} { closest = repeat.clearance(other, closest) }
+      }
+    }
+  }
+
+  closest / scale
+}
+
 test "a trail knows its inside, and how far away its sides and corners are" {
   corners = [(0.0, 0.0), (10.0, 0.0), (10.0, 10.0), (0.0, 0.0)]
   triangle = Trail(corners.map(((x, y)) => Point(x, y)))

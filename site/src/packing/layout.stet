@@ -33,6 +33,11 @@ pub fn Layout.dogs(self) -> List<Dog> {
   })
 }
 
+// The pinned dogs that are in the tile, oldest pin first.
+pub fn Layout.kept_pins(self) -> List<Dog> {
+  @pins.filter(pin => pin.fate == :kept).map(pin => pin.dog)
+}
+
 pub fn Layout.dogs_in(self, nap: Nap) -> Int {
   pose = @order.poses.find_where(chosen => chosen.nap == nap) else return 0
   @count(:dog(pose))

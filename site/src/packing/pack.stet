@@ -97,9 +97,9 @@ spec fn first_toss(order: Order) -> Layout {
 }
 
 // Which of two rows is reported can depend on the order of the dogs, so pinning one mustn't change
-// that. Dogs that have shuffled aside go last.
+// that. Dogs that have moved since go last.
 fn in_order(order: Order, take tile: Tile) -> Tile {
-  arrangement = order.in_force() else return tile
+  arrangement = order.arrangement else return tile
   left = arrangement.dogs.filter_map(dog => dog.placement(order.poses))
   tile.sort_by(piece => left.find(placement_of(piece)) else left.size)
   tile

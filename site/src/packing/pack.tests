@@ -2,34 +2,11 @@ import crc
 import ../dog/build { Build }
 import ../dog/figure { Figure }
 import ../dog/pose { Joint, Nap, Pose }
-import ../tracing { Trail, outlines_of }
+import ../tracing { closest_approach, outlines_of }
 import ./helpers { mongrel_order, stock_order }
 
 fn greyhounds(toss: Toss, naps: [Nap] = Nap.all) -> Layout {
   pack(stock_order(:greyhound, toss, naps: naps))
-}
-
-// The least distance between two shapes on the cloth, in a dog's units, if that's under 15. A
-// shape's own repeats count as other shapes.
-fn closest_approach(order: Order, placements: [Placement]) -> F64 {
-  var parts = List<(Int, Trail)>()
-  for shape, placement in placements {
-    for outline in outlines_of(order, placement) { parts.push((shape, outline)) }
-  }
-
-  scale = order.toss.scale(:dog(0))
-  shifts = [-256.0, 0.0, 256.0].flat_map(x => [-256.0, 0.0, 256.0].map(y => Point(x, y)))
-  var closest = 15.0 * scale
-  for (shape, outline) in parts {
-    for shift in shifts {
-      repeat = outline.moved(shift)
-      for (other_shape, other) in parts {
-        if shape != other_shape or shift != Point {} { closest = repeat.clearance(other, closest) }
-      }
-    }
-  }
-
-  closest / scale
 }
 
 test "a ball wholly inside a dog is no distance from it, even across a corner of the tile" {

@@ -42,3 +42,9 @@ pub fn Pinboard.pins(self, wanted: Size) -> List<Pin> {
     if is_too_many { Pin { ..standing.pin, fate: :too_many } } else { standing.pin }
   })
 }
+
+// Whether one more pin would be ticked, and clear of all that are here.
+pub fn Pinboard.has_room(self, shapes: Shapes, poses: [Pose], dog: Dog) -> Bool {
+  at = dog.placement(poses) else return false
+  @tile.has_room(shapes.stamp(at.motif, at.turn), at.middle)
+}

@@ -1,0 +1,64 @@
+// What a person can do to a tile by hand. Each step starts from the dogs that are on the cloth, and
+// gives an arrangement to pack. `shapes` are always those of the arrangement's own settings.
+import ./arrangement { Arrangement, Dog }
+import ./layout { Layout }
+import ./pins { Pinboard }
+import ./shapes { Shapes }
+
+// Pins that are set aside aren't on the cloth, so this forgets them.
+pub fn pick_up(layout: Layout) -> Arrangement {
+  dogs = layout.dogs()
+  pins = layout.kept_pins().map(dog => Size(dogs.find(dog) else panic("a kept pin is in the tile")))
+  Arrangement {
+    build: layout.order.build,
+    poses: layout.order.poses,
+    toss: layout.order.toss,
+    dogs,
+    pins,
+  }
+}
+
+// A dog that's pinned already keeps its age.
+pub fn pin(take arrangement: Arrangement, index: Size) -> Arrangement {
+  require index < arrangement.dogs.size
+
+  if arrangement.pins.has(index) { return arrangement }
+  Arrangement { ..arrangement, pins: arrangement.pins + [index] }
+}
+
+pub fn unpin(take arrangement: Arrangement, index: Size) -> Arrangement {
+  Arrangement { ..arrangement, pins: arrangement.pins.filter(other => other != index) }
+}
+
+pub fn pin_all(take arrangement: Arrangement) -> Arrangement {
+  var pinned = arrangement
+  for index in 0..pinned.dogs.size { pinned = pin(pinned, index) }
+  pinned
+}
+
+pub fn unpin_all(take arrangement: Arrangement) -> Arrangement {
+  Arrangement { ..arrangement, pins: [] }
+}
+
+// The pinned dogs that one dog has to keep clear of.
+pub fn obstacles(shapes: Shapes, arrangement: Arrangement, index: Size) -> Pinboard {
+  Pinboard(shapes, arrangement.poses, unpin(arrangement, index).pinned())
+}
+
+// Puts one dog down another way, and pins it. This is none if a pinned dog is in the way.
+pub fn change(shapes: Shapes, arrangement: Arrangement, index: Size, dog: Dog) -> Arrangement? {
+  require index < arrangement.dogs.size
+
+  if not obstacles(shapes, arrangement, index).has_room(shapes, arrangement.poses, dog) {
+    return none
+  }
+
+  var dogs = arrangement.dogs
+  dogs[index] = dog
+  pin(Arrangement { ..arrangement, dogs }, index)
+}
+
+// Whether some dog has yet to shuffle aside. Pinning or unpinning one then would change which.
+pub fn is_tangled(shapes: Shapes, arrangement: Arrangement) -> Bool {
+  Pinboard(shapes, arrangement.poses, arrangement.dogs).tile.pieces.size < arrangement.dogs.size
+}
