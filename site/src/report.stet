@@ -1,7 +1,8 @@
 // What the page says about a tile.
 import ./dog/pose { Nap }
 import ./packing/layout { Layout }
-import ./packing/order { DogCount, DogSize, FillerCount, Order, Spacing }
+import ./packing/order { DogCount, DogSize, FillerCount, Spacing }
+import ./packing/pins { Fate }
 import ./packing/stripes { Stripe }
 import ./rules/motif { Filler }
 
@@ -12,12 +13,13 @@ pub fn findings(layout: Layout) -> List<Finding> {
 }
 
 fn dogs(layout: Layout) -> Finding {
-  // The page warns just when the tile lacks a dog or a pose that was asked for.
+  // The page warns just when the tile lacks a dog, a pose or a pin that was asked for.
   spec has_every_pose = every pose in 0..layout.order.poses.size {
     any placement in layout.placements { placement.motif == :dog(pose) }
   }
 
-  claim result.is_warning == (layout.dogs_left_out > 0 or not has_every_pose)
+  spec keeps_every_pin = every pin in layout.pins { pin.fate == :kept }
+  claim result.is_warning == (layout.dogs_left_out > 0 or not has_every_pose or not keeps_every_pin)
 
   (toss, missing) = (layout.order.toss, layout.missing_poses())
   var sentences = List<Text>()
@@ -26,29 +28,53 @@ fn dogs(layout: Layout) -> Finding {
     sentences.push("The tile has no {joined(missing.map(pose => Text(pose.nap.label)), "or")}.")
   }
 
-  is_warning = not sentences.is_empty()
+  lacks_dogs = not sentences.is_empty()
   sentences.push(
-    if not is_warning {
+    if not lacks_dogs {
       "Every dog fits, and nothing overlaps."
     } else if layout.dogs_left_out == 0 and layout.dog_count() < layout.order.poses.size {
       "Try more dogs or fewer poses."
+    } else if layout.dogs_left_out == 0 and layout.is_all_pinned() {
+      // More room is no help, since no dog is free to take the pose.
+      "Try {fresh_deal(layout)}."
     } else {
       options = any_of([
         ("smaller dogs", DogSize.of(toss.dog_size - 1) is not none),
         ("less spacing", Spacing.of(toss.spacing - 1) is not none),
-        ("another toss", true),
+        (fresh_deal(layout), true),
       ])
 
       "Try {options}."
     }
   )
 
+  (pinned, set_aside) = (layout.kept_pins().size, layout.pins.count(pin => pin.fate != :kept))
+  if pinned > 0 { sentences.push("{pinned.with_noun("is", "are")} pinned.") }
+  if set_aside > 0 {
+    sentences.push("{set_aside.with_noun("pin is", "pins are")} set aside: {reasons(layout)}.")
+  }
+
   Finding {
     topic: "Dogs",
     headline: "{layout.dog_count()} of {toss.dogs}",
     detail: sentences.join(" "),
-    is_warning,
+    is_warning: lacks_dogs or set_aside > 0,
   }
+}
+
+fn reasons(layout: Layout) -> Text {
+  listed(
+    [
+      (Fate.unticked, "for a pose that's unticked"),
+      (Fate.too_many, "because older pins fill How many"),
+      (Fate.too_close, "for being too close to an older pin"),
+    ].map(((fate, why)) => (layout.pins.count(pin => pin.fate == fate), Text(why), Text(why)))
+  )
+}
+
+// A toss moves only loose dogs.
+fn fresh_deal(layout: Layout) -> Str {
+  if layout.is_all_pinned() { "unpinning a dog" } else { "another toss" }
 }
 
 fn fillers(layout: Layout) -> Finding {
@@ -78,7 +104,8 @@ fn stripes(layout: Layout) -> Finding {
   } else if left.is_empty() {
     "Broke up {kinds(found)}."
   } else if layout.order.toss.breaks_stripes {
-    "Couldn't break up {kinds(left)}.{advice(left, layout.order)}"
+    verb = if layout.order.is_as_left() { "Found" } else { "Couldn't break up" }
+    "{verb} {kinds(left)}.{advice(layout)}"
   } else {
     "Found {kinds(left)}."
   }
@@ -88,9 +115,9 @@ fn stripes(layout: Layout) -> Finding {
 }
 
 // A sentence to follow another, or nothing if no setting can be moved the way that would help.
-fn advice(left: [Stripe], order: Order) -> Text {
-  toss = order.toss
-  if left.any(stripe => stripe.kind == :lane) {
+fn advice(layout: Layout) -> Text {
+  (order, toss) = (layout.order, layout.order.toss)
+  if layout.stripes.any(stripe => stripe.kind == :lane) {
     options = any_of([
       ("dogs", DogCount.of(toss.dogs + 1) is not none),
       ("fillers", Filler.all.any(filler => FillerCount.of(toss.wanted(filler) + 1) is not none)),
@@ -101,7 +128,7 @@ fn advice(left: [Stripe], order: Order) -> Text {
     options = any_of([
       ("more poses", order.poses.size < Nap.all.size),
       ("fewer dogs", DogCount.of(toss.dogs - 1) is not none),
-      ("another toss", true),
+      (fresh_deal(layout), true),
     ])
 
     " Try {options}."

@@ -1,7 +1,8 @@
 import ./dog/pose { Nap }
-import ./packing/helpers { stock_order }
+import ./packing/helpers { arranged, dog_at, stock_order }
 import ./packing/layout { Placement }
 import ./packing/order { Toss }
+import ./packing/pins { Pin }
 import ./packing/stripes { Band, Kind }
 import ./rules/grid { Cell }
 import ./rules/motif { Turn }
@@ -23,10 +24,9 @@ fn layout_of(toss: Toss, poses: Size, dogs_left_out: Size, stripe: Kind) -> Layo
 // Each thing that a card says to try.
 fn advised(finding: Finding) -> List<Text> {
   advice = finding.detail.cut_text("Try ").1 else return []
-  advice
+  advice.cut('.').0
     .replace("dogs or fillers", "dogs or more fillers")
     .replace(" or ", ", ")
-    .replace(".", "")
     .split_text(", ")
     .list()
     .map(words => Text(words))
@@ -90,4 +90,42 @@ test "advice that has lost some of its parts still reads well" {
   ] {
     expect stripes(layout_of(toss, 6, 0, stripe)).detail == "Couldn't break up {detail}"
   }
+}
+
+fn with_fates(layout: Layout, fates: [Fate]) -> Layout {
+  Layout { ..layout, pins: fates.map(fate => Pin { dog: dog_at(:flat_out, 0, 0), fate }) }
+}
+
+test "the Dogs card counts the pins, and warns of those that are set aside" {
+  (fates, words, is_warning) = each(
+    ([Fate.kept][..], "1 is pinned.", false),
+    ([Fate.kept, :kept][..], "2 are pinned.", false),
+    ([Fate.unticked][..], "1 pin is set aside: 1 for a pose that's unticked.", true),
+    (
+      [Fate.kept, :too_close, :too_close, :kept, :kept, :too_many][..],
+      "3 are pinned. 3 pins are set aside: 1 because older pins fill How many and 2 for being too close to an older pin.",
+      true,
+    ),
+  )
+  card = dogs(with_fates(layout_of(Toss { dogs: 3 }, 1, 0, :lane), fates))
+  expect card.detail == "Every dog fits, and nothing overlaps. {words}"
+  expect card.is_warning == is_warning
+}
+
+test "the cards advise unpinning in place of another toss just when every dog is pinned" {
+  (pinned, left_out, for_dogs, last) = each(
+    (2, 0, ["smaller dogs", "less spacing"][..], "another toss"),
+    (3, 0, ["smaller dogs"][..0], "unpinning a dog"),
+    (2, 1, ["smaller dogs", "less spacing"][..], "unpinning a dog"),
+  )
+  layout = layout_of(Toss { dogs: 3 }, 2, left_out, :row(0, 2))
+  cards = findings(with_fates(layout, List.filled(pinned, Fate.kept) + [:unticked]))
+  expect advised(cards[0]) == for_dogs.map(words => Text(words)) + [last]
+  expect advised(cards[2]) == ["more poses", "fewer dogs", last]
+}
+
+test "the page doesn't say that it tried to break up stripes that were left by hand" {
+  layout = layout_of(Toss { dogs: 2 }, 6, 0, :row(0, 2))
+  by_hand = Layout { ..layout, order: arranged(layout.order, layout.dogs(), []) }
+  expect stripes(by_hand).detail == "Found 1 row of one pose. Try fewer dogs or another toss."
 }

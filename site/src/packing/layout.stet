@@ -38,6 +38,8 @@ pub fn Layout.kept_pins(self) -> List<Dog> {
   @pins.filter(pin => pin.fate == :kept).map(pin => pin.dog)
 }
 
+pub fn Layout.is_all_pinned(self) -> Bool { 0 < @dog_count() and @kept_pins().size == @dog_count() }
+
 pub fn Layout.dogs_in(self, nap: Nap) -> Int {
   pose = @order.poses.find_where(chosen => chosen.nap == nap) else return 0
   @count(:dog(pose))
