@@ -49,10 +49,11 @@ hgroup p { margin: 0; color: var(--muted-foreground) }
 .toolbar .reading { width: 2rem }
 .toolbar select { width: auto }
 
+.previews { display: flex; flex-direction: column; gap: 0.5rem; margin: 0; padding: 0 }
+
 .preview {
+  flex: 1;
   container-type: size;
-  margin: 0;
-  padding: 0;
   border-radius: var(--radius);
   overflow: hidden;
 }
@@ -73,6 +74,11 @@ hgroup p { margin: 0; color: var(--muted-foreground) }
   font: bold 5px var(--font-sans);
   text-anchor: middle;
 }
+
+.pin line { stroke: white; stroke-width: 0.9; stroke-linecap: round; filter: drop-shadow(0 0 0.4px black) }
+.pin circle { fill: #e5202e; stroke: white; stroke-width: 0.7 }
+
+.arranging { display: flex; flex-wrap: wrap; align-items: center; gap: 0.4rem 0.75rem }
 
 .yardage { background: light-dark(#e9dfcd, #352e29); fill: var(--foreground) }
 .selvage { fill: #fffdf6; filter: drop-shadow(0 0.3px 0.5px #0005) }
@@ -217,7 +223,8 @@ hgroup p { margin: 0; color: var(--muted-foreground) }
 /* On a narrow screen the cloth comes first, and the whole page scrolls. */
 @media (max-width: 56rem) {
   .studio { grid-template: auto auto 1fr / minmax(0, 1fr); height: auto }
-  .stage { grid-row: 2; grid-template-rows: auto min(90vw, 55dvh) auto }
+  .stage { grid-row: 2; grid-template-rows: auto auto auto }
+  .preview { flex: none; height: min(90vw, 55dvh) }
   .panel { padding-right: 1.25rem; overflow: visible }
   .sidebar [role="tablist"] { margin-right: 1.25rem }
   .toolbar [role="tablist"] { width: 100% }

@@ -126,11 +126,17 @@ test "whatever a control does to the design, Undo takes back and Redo brings aga
 
   passed_over = ["Undo", "Redo", "Start over", "Dog", "Poses", "Toss", "Print", "Download PNG"]
   for label in buttons(tab).filter(label => not passed_over.has(label)) + ["Start over"] {
+    // The pins' buttons are only in One tile, and wait until that's packed.
+    if label == "Pin all" {
+      tab.click("One tile")
+      settle(tab)
+    }
+
     if tab.is_enabled(label) { tab.click(label) }
     note(tab, edit versions)
   }
 
-  expect versions.size >= 10
+  expect versions.size >= 10 and versions.any(version => version.arrangement is not none)
   for version in reverse versions[..versions.size - 1] {
     tab.click("Undo")
     expect stored_design(tab) == version

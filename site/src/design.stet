@@ -5,6 +5,7 @@ import ./cloth/printing { Printing }
 import ./dog/build { Breed, Build }
 import ./dog/coat { Coat, Coloring }
 import ./dog/repertoire { Repertoire }
+import ./packing/arrangement { Arrangement }
 import ./packing/order { Order, Toss }
 
 pub data Design {
@@ -14,10 +15,11 @@ pub data Design {
   toss: Toss = Toss {},
   colorway: Colorway = Scheme.teal.colorway,
   printing: Printing = Printing {},
+  arrangement: Arrangement? = none,
 }
 
 pub Design is Json
 
 pub fn Design.order(self) -> Order {
-  Order { build: @build, poses: @poses.on_cloth(), toss: @toss }
+  Order { build: @build, poses: @poses.on_cloth(), toss: @toss, arrangement: @arrangement }
 }

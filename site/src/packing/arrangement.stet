@@ -1,4 +1,5 @@
 // The dogs as a person last left them, and which of them are pinned.
+import json { Json }
 import ../dog/build { Build }
 import ../dog/pose { Nap, Pose }
 import ../rules/grid { Cell }
@@ -8,6 +9,7 @@ import ./order { Toss }
 
 // Its pose goes by name, which stays the same when other poses are ticked or unticked.
 pub data Dog { nap: Nap, turn: Turn, middle: Cell } where 0 <= turn.degrees < 360
+pub Dog is Json
 
 // This is none if the dog's pose isn't among those that are ticked.
 pub fn Dog.placement(self, poses: [Pose]) -> Placement? {
@@ -25,6 +27,8 @@ pub data Arrangement {
   // The positions of the pinned dogs among those, oldest pin first.
   pins: List<Size>,
 } where pins.size <= dogs.size <= toss.dogs and every pin in pins { pin < dogs.size }
+
+pub Arrangement is Json
 
 pub fn Arrangement.pinned(self) -> List<Dog> { @pins.map(pin => @dogs[pin]) }
 

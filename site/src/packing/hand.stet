@@ -2,6 +2,7 @@
 // gives an arrangement to pack. `shapes` are always those of the arrangement's own settings.
 import ./arrangement { Arrangement, Dog }
 import ./layout { Layout }
+import ./order { Order }
 import ./pins { Pinboard }
 import ./shapes { Shapes }
 
@@ -16,6 +17,13 @@ pub fn pick_up(layout: Layout) -> Arrangement {
     dogs,
     pins,
   }
+}
+
+// What the next step starts from, when `layout` is on show and `order` is wanted. Steps can come
+// faster than tiles are packed, so each builds on the last. It's none while dogs are being dealt.
+pub fn within_reach(layout: Layout, order: Order) -> Arrangement? {
+  if layout.order == order { return pick_up(layout) }
+  if layout.order.settings() == order.settings() and order.is_as_left() { order.arrangement } else { none }
 }
 
 // A dog that's pinned already keeps its age.

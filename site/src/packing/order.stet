@@ -69,3 +69,5 @@ pub fn Order.in_force(self) -> read Arrangement? {
 
 // Whether the dogs are to be just as a person left them, stripes and all.
 pub fn Order.is_as_left(self) -> Bool { @in_force()?.toss.dogs == @toss.dogs }
+
+pub fn Order.settings(self) -> Order { Order { ..self, arrangement: none } }

@@ -1,9 +1,11 @@
 // The tile is a square grid of cells. What leaves by one edge comes back in by the opposite one.
+import json { Json }
 
 pub const side = 256
 
 pub type Position = Int where 0 <= it < side
 pub data Cell { x: Position, y: Position }
+pub Cell is Json
 
 // A shape reaches less than half a tile from its middle, so it can't meet its own next repeat.
 pub type Reach = Int where -side / 2 < it < side / 2

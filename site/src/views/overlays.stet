@@ -40,7 +40,7 @@ pub view OverlayPattern(layout: Layout, overlays: Overlays) {
 }
 
 // Draws a group at each shift from `first` to `last` whole tiles, both across and down.
-view Copies(group: Literal, first: Int, last: Int) {
+pub view Copies(group: Literal, first: Int, last: Int) {
   for across in first..=last {
     for down in first..=last { <use href="#{group}" x={across * side} y={down * side}/> }
   }

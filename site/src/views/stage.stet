@@ -4,8 +4,8 @@ import ../cloth/artwork { Artwork }
 import ../design { Design }
 import ../packing/layout { Layout }
 import ../report
+import ./arranger { Arranger }
 import ./overlays { OverlayFields, OverlayPattern, Overlays }
-import ./tile_preview { TilePreview }
 import ./yardage { Yardage, YardageFields }
 
 table Preview | label: Str {
@@ -31,13 +31,20 @@ pub view Stage(edit design: Design, layout: Layout, artwork: Artwork) {
     <OverlayFields overlays={edit @overlays}/>
   </div>
   <OverlayPattern layout={layout} overlays={@overlays}/>
-  <tabs.Panel id="previews" class="preview">
-    <Zoomable key={@preview} label="Fabric" fills={true}>
-      match @preview {
-        :tile => <TilePreview artwork={artwork}/>
-        :yardage => <Yardage artwork={artwork} design={@design} dogs_in_tile={layout.dog_count()}/>
-      }
-    </Zoomable>
+  <tabs.Panel id="previews" class="previews">
+    match @preview {
+      :tile => <Arranger
+        order={@design.order()}
+        layout={layout}
+        artwork={artwork}
+        on.arrange={@design.arrangement = value}
+      />
+      :yardage => <div class="preview">
+        <Zoomable label="Fabric" fills={true}>
+          <Yardage artwork={artwork} design={@design} dogs_in_tile={layout.dog_count()}/>
+        </Zoomable>
+      </div>
+    }
   </tabs.Panel>
   <Findings layout={layout}/>
 }
