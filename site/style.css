@@ -78,7 +78,24 @@ hgroup p { margin: 0; color: var(--muted-foreground) }
 .pin line { stroke: white; stroke-width: 0.9; stroke-linecap: round; filter: drop-shadow(0 0 0.4px black) }
 .pin circle { fill: #e5202e; stroke: white; stroke-width: 0.7 }
 
-.arranging { display: flex; flex-wrap: wrap; align-items: center; gap: 0.4rem 0.75rem }
+.left-behind { opacity: 0.75 }
+.lifted path { fill: none; stroke-linejoin: round }
+.lifted .ring-shadow { stroke: white }
+.lifted .ring { stroke: #0a84ff }
+.lifted.blocked .ring { stroke: #e5202e }
+.lifted.blocked use { opacity: 0.55 }
+
+.arranging, .arranging fieldset { display: flex; flex-flow: row wrap; align-items: center; gap: 0.4rem 1rem }
+.arranging fieldset { width: 100%; min-width: 0; margin: 0; padding: 0; border: none }
+.arranging .row { flex-wrap: nowrap; align-items: center; gap: 0.4rem }
+.arranging label { display: flex; align-items: center; gap: 0.35rem; white-space: nowrap }
+.arranging select { width: 10.5rem }
+.arranging fieldset select { width: 8.5rem }
+.arranging [type="number"] { width: 4.4rem; padding-inline: 0.4rem }
+.arranging .turning { flex: 1 16rem }
+.arranging [type="range"] { flex: 1; width: 4rem; min-width: 0 }
+.arranging .notice { flex: 1 20rem; margin: 0; font-size: 0.82rem; color: var(--muted-foreground) }
+.arranging .refusal { font-weight: bold; color: light-dark(#b3121d, #ff8a92) }
 
 .yardage { background: light-dark(#e9dfcd, #352e29); fill: var(--foreground) }
 .selvage { fill: #fffdf6; filter: drop-shadow(0 0.3px 0.5px #0005) }

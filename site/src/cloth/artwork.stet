@@ -15,6 +15,12 @@ import ./colorway { Colorway }
 // A place where a picture is drawn. It's scaled, then turned, and then moved.
 pub data Spot { x: Int, y: Int, degrees: Int, x_scale: F64, y_scale: F64 }
 
+pub fn Spot.new(placement: Placement, scale: F64) -> Spot {
+  Placement { turn, middle, .. } = placement
+  x_scale = if turn.is_mirrored { -scale } else { scale }
+  Spot { x: middle.x, y: middle.y, degrees: turn.degrees, x_scale, y_scale: scale }
+}
+
 pub fn Spot.transform(self) -> Text {
   "translate({@x} {@y}) rotate({@degrees}) scale({@x_scale.to_fixed(6)} {@y_scale.to_fixed(6)})"
 }
@@ -49,11 +55,10 @@ fn plate(layout: Layout, motif: Motif, picture: Picture, outlines: [Curve]) -> P
 
 // A shape that may cross an edge is drawn again a tile away, so that it comes in at the other side.
 fn repeats(placement: Placement, scale: F64, radius: Int) -> List<Spot> {
-  degrees = placement.turn.degrees
-  x_scale = if placement.turn.is_mirrored { -scale } else { scale }
+  spot = Spot(placement, scale)
   reaching_tile(placement.middle.y, radius).flat_map(y => {
     reaching_tile(placement.middle.x, radius)
-      .map(x => Spot { x, y, degrees, x_scale, y_scale: scale })
+      .map(x => Spot { ..spot, x, y })
   })
 }
 

@@ -17,6 +17,14 @@ pub fn Dog.placement(self, poses: [Pose]) -> Placement? {
   Placement { motif: :dog(pose), turn: @turn, middle: @middle }
 }
 
+pub fn Dog.turned_to(self, degrees: Int) -> Dog {
+  Dog { ..self, turn: Turn { ..@turn, degrees: degrees.floor_mod(360) } }
+}
+
+pub fn Dog.flipped(self) -> Dog {
+  Dog { ..self, turn: Turn { ..@turn, is_mirrored: not @turn.is_mirrored } }
+}
+
 pub data Arrangement {
   // The settings that the dogs were left under.
   build: Build,

@@ -37,6 +37,7 @@ pub view Stage(edit design: Design, layout: Layout, artwork: Artwork) {
         order={@design.order()}
         layout={layout}
         artwork={artwork}
+        tile_inches={@design.printing.tile_inches}
         on.arrange={@design.arrangement = value}
       />
       :yardage => <div class="preview">
