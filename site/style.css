@@ -78,6 +78,9 @@ hgroup p { margin: 0; color: var(--muted-foreground) }
 .pin line { stroke: white; stroke-width: 0.9; stroke-linecap: round; filter: drop-shadow(0 0 0.4px black) }
 .pin circle { fill: #e5202e; stroke: white; stroke-width: 0.7 }
 
+.tile-preview { user-select: none }
+#chosen-dog { pointer-events: none; outline: none }
+.preview:has(#chosen-dog:focus-visible) { outline: 2px solid #0a84ff; outline-offset: 1px }
 .left-behind { opacity: 0.75 }
 .lifted path { fill: none; stroke-linejoin: round }
 .lifted .ring-shadow { stroke: white }

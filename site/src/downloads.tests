@@ -12,6 +12,7 @@ import ./dog/build { Breed }
 import ./dog/coat { Coloring }
 import ./geometry/point { Point }
 import ./helpers { settle }
+import ./packing/helpers as packing { arranged, dog_at, no_fillers }
 import ./packing/layout { Placement }
 import ./packing/order { Toss }
 import ./packing/pack { pack }
@@ -190,4 +191,13 @@ test "the PNG paints each shape where it was packed, and its edges meet" {
     Rgb(design.colorway.ground),
   )
   expect_seamless(png)
+}
+
+test "the PNG has a dog where it was put, on both sides of an edge, and no pin" {
+  set_time_limit(5m)
+  loose = Design { toss: Toss { ..no_fillers, dogs: 1, dog_size: 20 } }
+  dog = dog_at(:flat_out, 14, 100)
+  design = Design { ..loose, arrangement: arranged(loose.order(), [dog], [0]).arrangement }
+  placement = Placement { motif: :dog(0), turn: dog.turn, middle: dog.middle }
+  expect_painted(downloaded_png(design), [Shape(design, placement)], Rgb(design.colorway.ground))
 }

@@ -57,8 +57,7 @@ fn plate(layout: Layout, motif: Motif, picture: Picture, outlines: [Curve]) -> P
 fn repeats(placement: Placement, scale: F64, radius: Int) -> List<Spot> {
   spot = Spot(placement, scale)
   reaching_tile(placement.middle.y, radius).flat_map(y => {
-    reaching_tile(placement.middle.x, radius)
-      .map(x => Spot { ..spot, x, y })
+    reaching_tile(placement.middle.x, radius).map(x => Spot { ..spot, x, y })
   })
 }
 

@@ -17,6 +17,11 @@ pub fn Dog.placement(self, poses: [Pose]) -> Placement? {
   Placement { motif: :dog(pose), turn: @turn, middle: @middle }
 }
 
+// A dog that leaves by one edge comes in at the opposite one.
+pub fn Dog.moved_by(self, across: Int, down: Int) -> Dog {
+  Dog { ..self, middle: Cell { x: grid.wrap(@middle.x + across), y: grid.wrap(@middle.y + down) } }
+}
+
 pub fn Dog.turned_to(self, degrees: Int) -> Dog {
   Dog { ..self, turn: Turn { ..@turn, degrees: degrees.floor_mod(360) } }
 }

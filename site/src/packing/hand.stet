@@ -1,5 +1,7 @@
 // What a person can do to a tile by hand. Each step starts from the dogs that are on the cloth, and
 // gives an arrangement to pack. `shapes` are always those of the arrangement's own settings.
+import ../geometry/point { Point, heading }
+import ../rules/grid { side }
 import ./arrangement { Arrangement, Dog }
 import ./layout { Layout }
 import ./order { Order }
@@ -23,8 +25,34 @@ pub fn pick_up(layout: Layout) -> Arrangement {
 // faster than tiles are packed, so each builds on the last. It's none while dogs are being dealt.
 pub fn within_reach(layout: Layout, order: Order) -> Arrangement? {
   if layout.order == order { return pick_up(layout) }
-  if layout.order.settings() == order.settings() and order.is_as_left() { order.arrangement } else { none }
+  if layout.order.settings() == order.settings() and order.is_as_left() {
+    order.arrangement
+  } else {
+    none
+  }
 }
+
+// A press this many cells from a dog still counts, so that a leg or a tail can be caught.
+const near_enough = 1.5
+
+// The dog at a point of the endless cloth, whichever repeat that's in.
+pub fn dog_under(shapes: Shapes, arrangement: Arrangement, at: Point) -> Dog? {
+  nearest = try arrangement.dogs.min_by(dog => cells_away(shapes, arrangement, dog, at))
+  if cells_away(shapes, arrangement, nearest, at) <= near_enough { nearest } else { none }
+}
+
+fn cells_away(shapes: Shapes, arrangement: Arrangement, dog: Dog, at: Point) -> F64 {
+  :dog(pose) = dog.placement(arrangement.poses)?.motif else return F64.infinity()
+  scale = arrangement.toss.scale(:dog(pose))
+  apart =
+    Point(to_nearest_repeat(at.x - F64(dog.middle.x)), to_nearest_repeat(at.y - F64(dog.middle.y)))
+  on_dog = apart.turned(heading(F64(-dog.turn.degrees))).mirrored_if(dog.turn.is_mirrored)
+
+  // A dog's middle, where its pin goes in, may be between its legs.
+  min(shapes.cushions[pose].distance(on_dog * (1.0 / scale)) * scale, apart.length() - near_enough)
+}
+
+fn to_nearest_repeat(cells: F64) -> F64 { cells - F64(side) * (cells / F64(side)).round() }
 
 // A dog that's pinned already keeps its age.
 pub fn pin(take arrangement: Arrangement, index: Size) -> Arrangement {

@@ -132,3 +132,21 @@ test "whatever is done by hand, pins stay, spacing is kept, and only dogs in the
     expect closest_approach(order, layout.placements) >= least
   }
 }
+
+test "a press finds the dog that's drawn there, in any repeat, and none on bare cloth" {
+  set_time_limit(2m)
+  order = stock_order(:greyhound, Toss { ..no_fillers, dogs: 2, dog_size: 45, spacing: 10 })
+  dogs = [dog_at(:roach, 250, 10, degrees: 70).flipped(), dog_at(:shrimp, 128, 128, degrees: 200)]
+  layout = pack(arranged(order, dogs, []))
+  (shapes, arrangement) = (Shapes(order), pick_up(layout))
+  for index, placement in layout.placements {
+    outlines = tracing.outlines_of(order, placement)
+    middle = Point(F64(placement.middle.x), F64(placement.middle.y))
+    for spot in 0..40 * 40 {
+      at = middle + Point(F64(spot % 40 - 20), F64(spot / 40 - 20)) * 3.5
+      is_found = dog_under(shapes, arrangement, at + Point(512.0, -256.0)) == dogs[index]
+      is_far = tracing.distance_to(outlines, at, 5.0) == 5.0 and (at - middle).length() > 5.0
+      if tracing.is_inside(outlines, at) { expect is_found } else if is_far { expect not is_found }
+    }
+  }
+}

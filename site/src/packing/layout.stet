@@ -28,7 +28,8 @@ pub fn Layout.dog_count(self) -> Int { @placements.count(placement => placement.
 
 pub fn Layout.dogs(self) -> List<Dog> {
   @placements.filter_map(placement => match placement.motif {
-    :dog(pose) => some(Dog { nap: @order.poses[pose].nap, turn: placement.turn, middle: placement.middle })
+    :dog(pose) =>
+      some(Dog { nap: @order.poses[pose].nap, turn: placement.turn, middle: placement.middle })
     :filler(_) => none
   })
 }

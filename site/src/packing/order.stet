@@ -64,7 +64,11 @@ pub fn Order.in_force(self) -> read Arrangement? {
   arrangement = try @arrangement
   Toss { number, dog_size, spacing, .. } = arrangement.toss
   is_same = (number, dog_size, spacing) == (@toss.number, @toss.dog_size, @toss.spacing)
-  if is_same and arrangement.build == @build and arrangement.poses == @poses { arrangement } else { none }
+  if is_same and arrangement.build == @build and arrangement.poses == @poses {
+    arrangement
+  } else {
+    none
+  }
 }
 
 // Whether the dogs are to be just as a person left them, stripes and all.

@@ -1,6 +1,8 @@
 // The One tile preview, where dogs are arranged and pinned by hand.
-import extra/zoomable { Zoomable }
+import browser
+import extra/zoomable { Zoom, Zoomable }
 import ../cloth/artwork { Artwork }
+import ../geometry/point { Point }
 import ../packing/arrangement { Arrangement, Dog }
 import ../packing/hand
 import ../packing/layout { Layout }
@@ -9,7 +11,31 @@ import ../packing/shapes { Shapes }
 import ./dog_fields { DogFields }
 import ./hand_marks { LeftBehind, Lifted, Pins }
 import ./pin_fields { DogPicker, PinButtons }
-import ./tile_preview { TilePreview }
+import ./tile_preview { TilePreview, place_of }
+
+// A press becomes a drag once it has gone this many pixels, so that choosing a dog doesn't pin it.
+const mouse_slop = 3.0
+const finger_slop = 8.0
+
+// The pointer that's on the chosen dog, where it came down, and how the cloth lay in its frame.
+data Grip { pointer: Int, pixel: Point, place: Point, zoom: Zoom }
+
+table nudge(key: Str) -> (Int, Int)? {
+  "ArrowLeft"  => (-1, 0)
+  "ArrowRight" => (1, 0)
+  "ArrowUp"    => (0, -1)
+  "ArrowDown"  => (0, 1)
+  else         => none
+}
+
+fn is_first_pointer(event: PointerEvent) -> Bool {
+  browser.event_of(event.handle)?.as<browser.PointerEvent>()?.is_primary == true
+}
+
+// The cloth mustn't scroll from under the pointer, as it might with Window.focus.
+fn focus_chosen_dog() {
+  document.get_element_by_id("chosen-dog")?.as<SVGElement>()?.focus(prevent_scroll: true)
+}
 
 // `layout` is on show, and may be behind `order`.
 pub view Arranger(
@@ -66,9 +92,80 @@ pub view Arranger(
     on.arrange(arrangement)
   }
 
-  <div class="preview">
-    <Zoomable label="Fabric" fills={true}>
-      <TilePreview artwork={artwork}>
+  var grip: Grip? = none
+  var zoom = Zoom()
+
+  fn press(event: PointerEvent) {
+    if not is_first_pointer(event) {
+      // A second finger makes a pinch, unless the dog is already on its way.
+      if @held is none { @grip = none } else { event.stop_propagation() }
+      return
+    }
+
+    let_go()
+    if event.button != 0 { return }
+    place = place_of(event) else return
+    dog = hand.dog_under(@shapes, @at_hand else return, place) else return
+    choose(dog)
+    focus_chosen_dog()
+    @grip = Grip {
+      pointer: event.id,
+      pixel: Point(event.client_x, event.client_y),
+      place,
+      zoom: @zoom,
+    }
+  }
+
+  fn follow(event: PointerEvent) {
+    began = @grip else return
+
+    // The frame has to hear every press, in case a pinch follows. So it has just panned, too.
+    @zoom = began.zoom
+    if event.id != began.pointer { return }
+    pixels = (Point(event.client_x, event.client_y) - began.pixel).length()
+    if @held is none and pixels < (if event.touch { finger_slop } else { mouse_slop }) { return }
+    way = (place_of(event) else return) - began.place
+    @held = @chosen?.moved_by(way.x.round().to_int_clamped(), way.y.round().to_int_clamped())
+  }
+
+  fn lift(event: PointerEvent) {
+    if @grip?.pointer != event.id { return }
+    @grip = none
+    if @held is some(dog) { put_down(dog) }
+  }
+
+  fn let_go() {
+    @grip = none
+    @held = none
+  }
+
+  fn press_key(event: KeyEvent) {
+    if event.key == "Escape" { return let_go() }
+    (across, down) = nudge(event.key) else return
+    if event.alt or event.ctrl or event.meta { return }
+    event.prevent_default()
+    cells = if event.shift { 10 } else { 1 }
+    if @grip is none {
+      put_down((@chosen else return).moved_by(across * cells, down * cells))
+    }
+  }
+
+  <div
+    class="preview"
+    on.pointermove={follow(event)}
+    on.pointerup={lift(event)}
+    on.pointercancel={let_go()}
+  >
+    <Zoomable label="Fabric" fills={true} zoom={edit @zoom}>
+      <TilePreview
+        artwork={artwork}
+        has_chosen_dog={@chosen is not none}
+        on.pointerdown={press(event)}
+        // On a dog, a finger doesn't scroll the page and a mouse doesn't focus the frame.
+        on.touchstart={if @grip is not none { event.prevent_default() }}
+        on.mousedown={if @grip is not none { event.prevent_default() }}
+        on.keydown={press_key(event)}
+      >
         for at, dog in layout.dogs() key at {
           if has_left(dog) {
             <LeftBehind dog={dog} order={@settings} artwork={artwork}/>

@@ -3,16 +3,21 @@ import test_tabs { BrowserTab, css, open_blank_tab }
 import ../design { Design }
 import ../dog/pose { Nap }
 import ../dog/repertoire { Repertoire }
-import ../helpers { details, drawn, headlines, open_studio, settle }
+import ../helpers { attribute, details, drawn, headlines, open_studio, settle }
 import ../packing/helpers as packing { no_fillers }
 import ../packing/order { Toss }
 
 with test_tabs
 
-fn open_design(toss: Toss, naps: [Nap] = Nap.all) -> BrowserTab {
+fn open_design(toss: Toss, naps: [Nap] = Nap.all, is_phone: Bool = false) -> BrowserTab {
   var poses = Repertoire()
   for nap in Nap.all.filter(nap => not naps.has(nap)) { poses.toggle(nap) }
   tab = open_blank_tab()
+  if is_phone {
+    tab.add_touch_screen()
+    tab.resize(390, 800)
+  }
+
   tab.store(:local, "design", json.encode(Design { toss, poses }))
   tab.visit("/")
   settle(tab)
@@ -250,4 +255,258 @@ test "a typed change that a pinned dog is in the way of is refused, and the fiel
   enter(tab, "Across in inches", "5")
   expect seen(tab) == before and tab.value("Across in inches").to_float() == 9.0
   expect notice(tab) == "Not changed: a pinned dog is in the way."
+}
+
+const cloth = ".tile-preview"
+
+// Presses on a dog's middle, and takes that to a cell. The button stays down.
+fn carry(tab: BrowserTab, dog: Seen, x: Int, y: Int) {
+  tab.point_at(css(cloth), F64(dog.x), F64(dog.y))
+  tab.pointer_down()
+  tab.point_at(css(cloth), F64(x), F64(y))
+}
+
+fn drag(tab: BrowserTab, dog: Seen, x: Int, y: Int) {
+  carry(tab, dog, x, y)
+  tab.pointer_up()
+  settle(tab)
+}
+
+fn press_at(tab: BrowserTab, x: Int, y: Int) {
+  tab.point_at(css(cloth), F64(x), F64(y))
+  tab.pointer_down()
+  tab.pointer_up()
+}
+
+const one_small_dog = Toss { ..no_fillers, dogs: 1, dog_size: 20 }
+
+test "a dog dragged past an edge comes in at the other, in one step" {
+  set_time_limit(5m)
+  tab = open_design(one_small_dog)
+  before = seen(tab)[0]
+  carry(tab, before, 200, 100)
+  expect attribute(tab, ".lifted", "transform").starts_with("translate(200 100)")
+  tab.point_at(css(cloth), 256.0 + 14.2, 100.0)
+  tab.pointer_up()
+  settle(tab)
+  moved = Seen { ..before, x: 14, y: 100 }
+  expect seen(tab) == [moved] and drawn(tab).size == 2 and tab.is_checked("Pinned")
+
+  for x in [14, 270] {
+    choose(tab, 0)
+    press_at(tab, 128, 200)
+    expect tab.count(css(".lifted")) == 0
+    press_at(tab, x, 100)
+    expect tab.count(css(".lifted")) == 1 and tab.value("Chosen dog") == "0"
+  }
+
+  click(tab, "Undo")
+  expect seen(tab) == [before] and tab.count(css(".pin")) == 0 and tab.is_disabled("Undo")
+  click(tab, "Redo")
+  tab.reload()
+  settle(tab)
+  expect seen(tab) == [moved] and tab.count(css(".pin")) == 1
+
+  // Unpinning changes nothing on the cloth, so the files differ only if one has the pin.
+  for label in ["Print", "Download SVG", "Unpin all", "Download SVG"] { click(tab, label) }
+  [with_pin, without] = tab.downloads().map(file => file.body) else panic("there are two files")
+  expect with_pin == without and drawn(tab).all(((_, transform)) => with_pin.contains(transform))
+}
+
+test "pressing on a dog chooses it for the arrow keys, and doesn't pin it" {
+  set_time_limit(5m)
+  tab = open_design(Toss { ..no_fillers, dogs: 3 }, naps: [:big_stretch])
+  for number, dog in seen(tab) {
+    press_at(tab, dog.x, dog.y)
+    expect tab.value("Chosen dog") == "{number}" and tab.is_disabled("Undo")
+  }
+
+  last = seen(tab)[2]
+  tab.press("down")
+  settle(tab)
+  expect seen(tab)[2] == Seen { ..last, y: (last.y + 1) % 256 }
+}
+
+test "a drag onto a pinned dog shows that it can't go there, is refused, and is no step" {
+  set_time_limit(5m)
+  tab = open_design(Toss { dogs: 2, dog_size: 20 }, naps: [:bagel])
+  start = drawn(tab)
+  drag(tab, seen(tab)[0], 4, 128)
+  before = drawn(tab)
+  carry(tab, seen(tab)[1], 128, 128)
+  expect tab.count(css(".lifted")) == 1 and tab.count(css(".blocked")) == 0
+  tab.point_at(css(cloth), 252.0, 128.0)
+  expect tab.count(css(".blocked")) == 1
+  expect notice(tab) == "It can't go there: a pinned dog is in the way."
+  tab.pointer_up()
+  settle(tab)
+  expect notice(tab) == "Not changed: a pinned dog is in the way." and drawn(tab) == before
+  click(tab, "Undo")
+  expect drawn(tab) == start and tab.is_disabled("Undo")
+}
+
+test "a drag that's interrupted changes nothing" {
+  set_time_limit(5m)
+  tab = open_design(one_small_dog)
+  before = seen(tab)
+  carry(tab, before[0], 128, 128)
+  if each(true, false) { tab.press("escape") } else { tab.fire_event(css(cloth), "pointercancel") }
+  tab.point_at(css(cloth), 100.0, 100.0)
+  tab.pointer_up()
+  expect seen(tab) == before and tab.is_disabled("Undo")
+}
+
+test "zoomed in, bare cloth pans and a dog doesn't" {
+  set_time_limit(5m)
+  tab = open_design(one_small_dog)
+  drag(tab, seen(tab)[0], 128, 128)
+  tab.click("Zoom in")
+  test_tabs.wait(1s)
+  (dog, frame) = (seen(tab)[0], tab.bounding_box(css(cloth)))
+  drag(tab, dog, 150, 140)
+  expect seen(tab) == [Seen { ..dog, x: 150, y: 140 }] and tab.bounding_box(css(cloth)) == frame
+  drag(tab, Seen { ..dog, x: 90, y: 90 }, 110, 100)
+  expect seen(tab) == [Seen { ..dog, x: 150, y: 140 }] and tab.bounding_box(css(cloth)).x > frame.x
+}
+
+// Presses a key, such as Tab, until the focus gets to a control.
+fn go_to(tab: BrowserTab, label: Str, key: Str = "tab") {
+  for _ in 0..60 {
+    if tab.is_focused(label) { return }
+    tab.press(key)
+  }
+
+  panic("the keyboard can't reach a control")
+}
+
+test "the keyboard alone can choose, move, turn, flip, pose and unpin a dog" {
+  set_time_limit(5m)
+  tab = open_design(one_small_dog)
+  before = seen(tab)[0]
+  go_to(tab, "Chosen dog")
+  tab.press("down")
+  go_to(tab, "Move the chosen dog with the arrow keys", key: "shift+tab")
+  for key in ["right", "right", "shift+up"] { tab.press(key) }
+  for (label, key) in [("Its pose", "down"), ("Flip", "enter"), ("Turn in degrees", "up")] {
+    go_to(tab, label)
+    tab.press(key)
+    settle(tab)
+    expect tab.is_focused(label)
+  }
+
+  go_to(tab, "Pinned", key: "shift+tab")
+  expect tab.count(css(".pin")) == 1
+  tab.press("space")
+  settle(tab)
+  expect tab.count(css(".pin")) == 0
+    and seen(tab) == [
+      Seen {
+        plate: "#plate-1",
+        x: (before.x + 2) % 256,
+        y: (before.y + 246) % 256,
+        degrees: before.degrees + 1,
+        is_mirrored: not before.is_mirrored,
+      },
+    ]
+}
+
+test "a finger can do the same on a phone, and the page doesn't scroll as it drags" {
+  set_time_limit(5m)
+  tab = open_design(one_small_dog, is_phone: true)
+  (before, frame) = (seen(tab)[0], tab.bounding_box(css(cloth)))
+  tab.finger_down(css(cloth), F64(before.x), F64(before.y))
+  tab.finger_move(css(cloth), F64(before.x), 250.0)
+  tab.finger_move(css(cloth), F64(before.x), 10.0)
+  tab.finger_up()
+  settle(tab)
+  expect tab.bounding_box(css(cloth)) == frame and seen(tab) == [Seen { ..before, y: 10 }]
+  for label in ["Turn on one degree", "Flip"] { tab.tap(label) }
+  set(tab, "Its pose", "Roach")
+  tab.tap("Pinned")
+  settle(tab)
+  expect tab.count(css(".pin")) == 0
+    and seen(tab) == [
+      Seen {
+        plate: "#plate-1",
+        x: before.x,
+        y: 10,
+        degrees: before.degrees + 1,
+        is_mirrored: not before.is_mirrored,
+      },
+    ]
+
+  boxes = tab.bounding_boxes(css(".arranging :is(button, input, select)"))
+  expect boxes.all(box => 0.0 <= box.x and box.x + box.width <= 390.0)
+
+  // From bare cloth it still does.
+  top = tab.bounding_box(css(cloth)).y
+  tab.finger_down(css(cloth), F64((before.x + 128) % 256), 200.0)
+  tab.finger_move(css(cloth), F64((before.x + 128) % 256), 60.0)
+  tab.finger_up()
+  expect tab.bounding_box(css(cloth)).y < top
+}
+
+test "a second finger doesn't disturb a drag, and two that land together pinch" {
+  set_time_limit(5m)
+  tab = open_design(one_small_dog, is_phone: true)
+  (before, frame) = (seen(tab)[0], tab.bounding_box(css(cloth)))
+  tab.finger_down(css(cloth), F64(before.x), F64(before.y))
+  tab.finger_move(css(cloth), 128.0, 128.0)
+  tab.finger_down(css(cloth), 30.0, 30.0, finger: 2)
+  tab.finger_move(css(cloth), 10.0, 60.0, finger: 2)
+  tab.finger_up(finger: 2)
+  tab.finger_move(css(cloth), 120.0, 130.0)
+  tab.finger_up()
+  settle(tab)
+  moved = [Seen { ..before, x: 120, y: 130 }]
+  expect seen(tab) == moved and tab.bounding_box(css(cloth)) == frame
+
+  (first, second) = each((120.0, 60.0), (60.0, 120.0))
+  tab.finger_down(css(cloth), first, 130.0)
+  tab.finger_down(css(cloth), second, 130.0, finger: 2)
+  tab.finger_move(css(cloth), 2.0 * second - first, 130.0, finger: 2)
+  for finger in [1, 2] { tab.finger_up(finger: finger) }
+  settle(tab)
+  expect seen(tab) == moved and tab.bounding_box(css(cloth)).width > 1.5 * frame.width
+}
+
+test "a finger that flicks a dog leaves the zoomed cloth still" {
+  set_time_limit(5m)
+  tab = open_design(one_small_dog, is_phone: true)
+  choose(tab, 1)
+  place(tab, 9.0, 11.0)
+  tab.tap("Zoom in")
+  test_tabs.wait(1s)
+
+  // A test's finger scrolls its target into view first, so the cloth is measured after that.
+  dog = seen(tab)[0]
+  tab.finger_down(css(cloth), F64(dog.x), F64(dog.y))
+  frame = tab.bounding_box(css(cloth))
+  tab.finger_move(css(cloth), 180.0, 180.0)
+  tab.finger_up()
+  test_tabs.wait(1s)
+  settle(tab)
+  expect seen(tab) == [Seen { ..dog, x: 180, y: 180 }] and tab.bounding_box(css(cloth)) == frame
+}
+
+test "a dog that's dropped where only fillers are moves no other, and the gaps are numbered afresh" {
+  set_time_limit(5m)
+  tab = open_design(Toss { ..no_fillers, dogs: 8, balls: 12 })
+  [first, second, ..] = seen(tab) else panic("there are eight dogs")
+  drag(tab, first, second.x, second.y)
+  expect seen(tab).has(Seen { ..first, x: second.x, y: second.y }) and headlines(tab)[0] == "8 of 8"
+
+  // The balls have gone into the place that the first dog left.
+  (before, fillers) = (seen(tab), drawn(tab).filter(((plate, _)) => plate == "#plate-8"))
+  dropped = Seen { ..first, x: second.x, y: second.y }
+  drag(tab, dropped, first.x, first.y)
+  expect seen(tab) == before.map(dog => if dog == dropped { first } else { dog })
+  expect not fillers.all(ball => drawn(tab).has(ball))
+  tab.click("Number the gaps")
+  radii = List.filled_by(
+    12,
+    at => attribute(tab, ".gap-mark:nth-child({at + 1}) circle", "r").to_float()
+      else panic("a radius is a number"),
+  )
+  expect radii == radii.sorted().reversed()
 }

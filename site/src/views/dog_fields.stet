@@ -13,7 +13,10 @@ pub view DogFields(dog: Dog?, poses: [Pose], tile_inches: Int, on.hold: Dog, on.
 
   fn move_to(x: Position?, y: Position?) {
     before = dog else return
-    on.put_down(Dog { ..before, middle: Cell { x: x else before.middle.x, y: y else before.middle.y } })
+    on.put_down(Dog {
+      ..before,
+      middle: Cell { x: x else before.middle.x, y: y else before.middle.y },
+    })
   }
 
   <fieldset disabled={dog is none} aria-label="How it lies">
@@ -31,8 +34,18 @@ pub view DogFields(dog: Dog?, poses: [Pose], tile_inches: Int, on.hold: Dog, on.
       </button>
     </div>
     <div class="row">
-      <InchField label="Across" position={dog?.middle.x} tile_inches={tile_inches} on.move={move_to(value, none)}/>
-      <InchField label="Down" position={dog?.middle.y} tile_inches={tile_inches} on.move={move_to(none, value)}/>
+      <InchField
+        label="Across"
+        position={dog?.middle.x}
+        tile_inches={tile_inches}
+        on.move={move_to(value, none)}
+      />
+      <InchField
+        label="Down"
+        position={dog?.middle.y}
+        tile_inches={tile_inches}
+        on.move={move_to(none, value)}
+      />
     </div>
     <div class="row turning">
       <label>
@@ -55,6 +68,7 @@ pub view DogFields(dog: Dog?, poses: [Pose], tile_inches: Int, on.hold: Dog, on.
         value={dog?.turn.degrees else 0}
         on.input={on.hold((dog else return).turned_to(value))}
         on.change={on.put_down((dog else return).turned_to(value))}
+        on.pointercancel={on.put_down(dog else return)}
       />
       <button class="small icon" aria-label="Turn on one degree" on.click={turn_by(1)}>
         <Icon name={icons.rotate_cw}/>

@@ -17,7 +17,13 @@ pub view DogPicker(arrangement: Arrangement?, index: Size?, on.choose: Dog?) {
 }
 
 // `pins` includes those that are set aside, which Unpin all forgets too.
-pub view PinButtons(arrangement: Arrangement?, index: Size?, pins: Size, must_wait: Bool, on.arrange: Arrangement) {
+pub view PinButtons(
+  arrangement: Arrangement?,
+  index: Size?,
+  pins: Size,
+  must_wait: Bool,
+  on.arrange: Arrangement,
+) {
   fn set_pinned(is_pinned: Bool) {
     (dogs, at) = (arrangement else return, index else return)
     on.arrange(if is_pinned { hand.pin(dogs, at) } else { hand.unpin(dogs, at) })
