@@ -20,4 +20,13 @@ for case in 'roach 25' 'big_stretch 28' 'chin_on_paws 39'; do
     test/effort.sh "Order { build: $gangly, poses: [Nap.$nap.pose()], toss: $toss }" || status=1
   done
 done
+
+# Pins in a lattice make more of the tosses fail. Each row ends with as many dogs as then fit.
+for case in 'roach 2 24' 'big_stretch 1 28' 'chin_on_paws 2 38' 'chin_on_paws 3 37'; do
+  read -r nap each_way fit <<<"$case"
+  for dogs in "$fit" 40; do
+    toss="Toss { dogs: $dogs, dog_size: 20, spacing: 0, bones: 40, socks: 40, balls: 40, filler_size: 60 }"
+    test/effort.sh "among_pins(Order { build: $gangly, poses: [Nap.$nap.pose()], toss: $toss }, $each_way)" || status=1
+  done
+done
 exit $status

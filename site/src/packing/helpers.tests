@@ -24,6 +24,18 @@ pub fn with_pins(order: Order, dogs: [Dog]) -> Order {
   Order { ..arranged(earlier, dogs, List.filled_by(dogs.size, at => Size(at))), toss: order.toss }
 }
 
+// So many dogs each way, evenly spaced, which leaves the most awkward room between them.
+pub fn lattice(nap: Nap, each_way: Size) -> List<Dog> {
+  List.filled_by(each_way * each_way, at => {
+    dog_at(
+      nap,
+      at % each_way * 256 / each_way,
+      at / each_way * 256 / each_way,
+      degrees: at * 77 % 360,
+    )
+  })
+}
+
 pub fn stock_order(breed: Breed, toss: Toss, naps: [Nap] = Nap.all) -> Order {
   Order { build: breed.build, poses: naps.map(nap => nap.pose()), toss }
 }

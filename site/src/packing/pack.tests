@@ -3,7 +3,7 @@ import ../dog/build { Build }
 import ../dog/figure { Figure }
 import ../dog/pose { Joint, Nap, Pose }
 import ../tracing { closest_approach, outlines_of }
-import ./helpers { mongrel_order, stock_order }
+import ./helpers { arranged, dog_at, lattice, mongrel_order, stock_order, with_pins }
 
 fn greyhounds(toss: Toss, naps: [Nap] = Nap.all) -> Layout {
   pack(stock_order(:greyhound, toss, naps: naps))
@@ -177,4 +177,14 @@ test "a design that was never arranged gives the tile that it always has" {
     (Toss { dogs: 9, dog_size: 50, breaks_stripes: false }, Nap.all[..], 327592644),
   )
   expect Int(fingerprint(greyhounds(toss, naps: naps))) == expected
+}
+
+// These are for the scripts that count work.
+fn among_pins(order: Order, each_way: Size) -> Order {
+  with_pins(order, lattice(order.poses[0].nap, each_way))
+}
+
+// No hand can put so many dogs in the way at once, so this is the most shuffling that there can be.
+fn heaped(order: Order) -> Order {
+  arranged(order, List.filled(order.toss.dogs, dog_at(order.poses[0].nap, 0, 0)), [0])
 }

@@ -16,7 +16,8 @@ pub fn place_of(event: PointerEvent) -> Point? {
   box = try page.rect(".tile-preview")
   cells_a_pixel = F64(side + 2 * border) / min(box.width, box.height)
   middle = Point(box.x + box.width / 2.0, box.y + box.height / 2.0)
-  (Point(event.client_x, event.client_y) - middle) * cells_a_pixel + Point(F64(side), F64(side)) * 0.5
+  (Point(event.client_x, event.client_y) - middle) * cells_a_pixel
+    + Point(F64(side), F64(side)) * 0.5
 }
 
 // One tile, with its neighbors around it to show how the edges meet. `children` are marks to lay
