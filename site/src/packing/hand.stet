@@ -6,6 +6,7 @@ import ./arrangement { Arrangement, Dog }
 import ./layout { Layout }
 import ./order { Order }
 import ./pins { Pinboard }
+import ./promises { clear_pins, fate_among }
 import ./shapes { Shapes }
 
 // Pins that are set aside aren't on the cloth, so this forgets them.
@@ -84,6 +85,17 @@ pub fn obstacles(shapes: Shapes, arrangement: Arrangement, index: Size) -> Pinbo
 // Puts one dog down another way, and pins it. This is none if a pinned dog is in the way.
 pub fn change(shapes: Shapes, arrangement: Arrangement, index: Size, dog: Dog) -> Arrangement? {
   require index < arrangement.dogs.size
+
+  // It's refused just if the pose is unticked, or the dog would lie on another that's pinned.
+  spec others = clear_pins(shapes, arrangement.poses, unpin(arrangement, index).pinned())
+  claim (result is none) == (fate_among(shapes, arrangement.poses, others, dog) != :kept)
+
+  // No other dog changes, and no pin is lost or changes its age.
+  claim if result is some(changed) {
+    changed.dogs == arrangement.dogs[..index] + [dog] + arrangement.dogs[index + 1..]
+      and changed.pins
+        == if arrangement.pins.has(index) { arrangement.pins } else { arrangement.pins + [index] }
+  }
 
   if not obstacles(shapes, arrangement, index).has_room(shapes, arrangement.poses, dog) {
     return none

@@ -5,6 +5,7 @@ import ../dog/pose { Pose }
 import ../rules/grid
 import ../rules/motif { Filler, Motif }
 import ./arrangement { Arrangement, Dog }
+import ./layout { Placement }
 
 pub type DogCount = Int where 1 <= it <= 40
 pub type FillerCount = Int where 0 <= it <= 40
@@ -75,3 +76,11 @@ pub fn Order.in_force(self) -> read Arrangement? {
 pub fn Order.is_as_left(self) -> Bool { @in_force()?.toss.dogs == @toss.dogs }
 
 pub fn Order.settings(self) -> Order { Order { ..self, arrangement: none } }
+
+// The loose dogs that still have the places where they were left.
+pub fn Order.loose(self) -> List<Placement> {
+  claim every dog in result { dog.motif is :dog(_) }
+
+  arrangement = @in_force() else return []
+  arrangement.loose().filter_map(dog => dog.placement(@poses))
+}

@@ -6,16 +6,18 @@ import ../rules/fill { dog_count }
 import ../rules/gaps { GapSize }
 import ../rules/grid { Cell, Offset }
 import ../rules/motif { Filler, Motif, Turn }
-import ../rules/tile { Piece, Stamp, Tile }
+import ../rules/tile { Piece, Stamp, Tile, begins_with }
 import ../rules/tuck { Opening }
 import ./crowd { Crowd }
 import ./footprint
 import ./layout { Layout, Placement }
 import ./order { DogCount, Order, Toss }
-import ./pins { Pin, Pinboard }
+import ./pins { Pin, Pinboard, has_first }
+import ./placing { are_true, has_only_dogs, is_true, placed, placement_of, same_cells, stamp_fits }
 import ./promises {
-  are_apart, are_tucked, can_take, count_of, dogs_among, fits_nowhere, has_room, is_clear, is_gap,
-  is_taken, lies_on, took_largest_gap, turns_no_dog_away, turns_no_filler_away, usual_turn,
+  are_honored, clear_pins, is_on_cloth, loses_no_pin, stay_put, are_apart, are_tucked, can_take,
+  count_of, dogs_among, fits_nowhere, has_room, is_clear, is_gap, is_taken, lies_on,
+  took_largest_gap, turns_no_dog_away, turns_no_filler_away, usual_turn,
 }
 import ./shapes { Shapes }
 import ./shuffle
@@ -41,6 +43,18 @@ export fn pack(order: Order) -> Layout {
   claim are_tucked(Shapes(order), result.placements, result.gaps)
   claim turns_no_filler_away(Shapes(order), result.placements, order.toss)
 
+  // A pinned dog is just as it was left, or else set aside for a good reason. And after a change
+  // by hand, only dogs that are in the way move.
+  claim loses_no_pin(order, result) and are_honored(Shapes(order), order, result.pins)
+  claim if order.is_as_left() {
+    stay_put(
+      Shapes(order),
+      clear_pins(Shapes(order), order.poses, order.pinned()),
+      order.loose(),
+      result.placements,
+    )
+  }
+
   // Breaking up stripes keeps the count of dogs, adds no stripe, and is only done on request.
   claim result.dog_count() == first.dog_count()
   claim result.stripes.size <= result.first_stripes.size
@@ -53,11 +67,17 @@ export fn pack(order: Order) -> Layout {
   shapes = Shapes(order)
   start = Start(order, shapes)
   litter = settle_dogs(shapes, start, order.toss.dogs)
-  (pinned, pins) = (start.pinned(order.toss.dogs), start.board.pins(order.toss.dogs))
-  var crowd = litter.crowd, best = finish(order, shapes, in_order(order, litter.tile), pins)
+  (pinned, fates) = (start.pinned(order.toss.dogs), start.board.pins(order.toss.dogs))
+  spec unsorted = litter.tile
+  dogs = in_order(order, litter.tile)
+  proof same_dogs(shapes, unsorted, dogs, order.toss.dogs)
+  var crowd = litter.crowd, best = finish(order, shapes, dogs, fates)
   spec unbroken = best
+  prove has_first(best.placements, placed(start.board.tile), order.toss.dogs)
   for _ in 0..tries_at_stripes {
-    invariant is_finished(order, shapes, best)
+    invariant is_finished(order, shapes, best) and best.pins == fates
+    invariant has_first(best.placements, placed(start.board.tile), order.toss.dogs)
+    invariant not order.is_as_left() or best.placements == unbroken.placements
 
     // No try that's kept is worse than the first.
     invariant best.dog_count() == unbroken.dog_count()
@@ -69,9 +89,11 @@ export fn pack(order: Order) -> Layout {
     // Once the dogs have moved the gaps are different, so the fillers all go in afresh.
     crowd.break_up_stripes()
     tile = lay_dogs(shapes, pinned, crowd.loose(), order.toss.dogs)
-    best = better_of(best, finish(order, shapes, tile, pins))
+    prove has_first(placed(tile), placed(start.board.tile), order.toss.dogs)
+    best = better_of(best, finish(order, shapes, tile, fates))
   }
 
+  proof pins.are_accounted_for(shapes, order, start.board, best)
   best
 }
 
@@ -84,7 +106,9 @@ pub proof fn asking_for_more_never_holds_fewer(order: Order, more: DogCount) {
   claim if pack(order) returns less {
     if pack(larger) returns most { most.dog_count() >= less.dog_count() }
   } by {
-    settles_no_fewer(Shapes(order), Start(order, Shapes(order)), order.toss.dogs, more)
+    if pack(order) returns less {
+      if pack(larger) returns most { more_settle(order, more, less.dog_count(), most.dog_count()) }
+    }
   }
 }
 
@@ -99,6 +123,8 @@ spec fn first_toss(order: Order) -> Layout {
 // Which of two rows is reported can depend on the order of the dogs, so pinning one mustn't change
 // that. Dogs that have moved since go last.
 fn in_order(order: Order, take tile: Tile) -> Tile {
+  claim is_permutation(result.pieces, (old tile).pieces)
+
   arrangement = order.arrangement else return tile
   left = arrangement.dogs.filter_map(dog => dog.placement(order.poses))
   tile.sort_by(piece => left.find(placement_of(piece)) else left.size)
@@ -123,7 +149,7 @@ fn empty_crowd(toss: Toss, shapes: Shapes) -> Crowd {
 data Litter { crowd: Crowd, tile: Tile }
 
 // What's settled before any dog is tossed. None of it depends on How many.
-data Start {
+type Start {
   board: Pinboard,
   empty: Crowd,
   // The pinned dogs, and then any loose ones that still have the places where they were left.
@@ -131,20 +157,40 @@ data Start {
   // How many dogs that tile was asked to hold.
   asked: Size,
 }
+  claim begins_with(@tile, @board.tile) and @tile.pieces.size <= @asked
 
 fn Start.new(order: Order, shapes: Shapes) -> Start {
+  Toss { number, dog_size, spacing, .. } = order.toss
+  start_of(Order { ..order, toss: Toss { number, dog_size, spacing } }, shapes)
+}
+
+fn start_of(order: Order, shapes: Shapes) -> Start {
+  claim is_start_of(order, shapes, result)
+
   (board, empty) = (Pinboard(shapes, order.poses, order.pinned()), empty_crowd(order.toss, shapes))
-  arrangement = order.in_force()
-    else return Start { board, empty, tile: board.tile, asked: board.tile.pieces.size }
-  loose = arrangement.loose().filter_map(dog => dog.placement(order.poses))
-  asked = arrangement.toss.dogs
-  tile = lay_dogs(shapes, board.tile, shuffle.make_way(shapes, board.tile, loose), asked)
+  asked = order.in_force()?.toss.dogs else board.tile.pieces.size
+  var tile = shuffle.make_way(shapes, board.tile, order.loose())
+  if tile.pieces.size > asked {
+    panic("an arrangement has no more dogs than it was asked for")
+  }
+
+  if dog_count(tile) < asked { top_up(edit tile, shapes, asked) }
   Start { board, empty, tile, asked }
 }
 
 // The pinned dogs that are kept when this many dogs are wanted.
 fn Start.pinned(self, wanted: Size) -> Tile {
+  claim has_first(placed(result), placed(@board.tile), wanted)
+
   @board.tile.first(min(wanted, @board.tile.pieces.size))
+}
+
+// The dogs that were left in place, without any that are too many. The loose ones go first.
+fn Start.cut_to(self, wanted: Size) -> Litter {
+  claim result.tile.pieces == @tile.pieces[..min(wanted, @tile.pieces.size)]
+
+  tile = @tile.first(min(wanted, @tile.pieces.size))
+  Litter { crowd: @crowd_of(tile), tile }
 }
 
 // The tile begins with as many of the pinned dogs as it has room for.
@@ -155,14 +201,13 @@ fn Start.crowd_of(self, tile: Tile) -> Crowd {
 // Tosses all the loose dogs at once. If they don't fit, it starts from the very tile that asking
 // for one fewer gives, which is why asking for more can't hold fewer.
 fn settle_dogs(shapes: Shapes, start: Start, wanted: Size) -> Litter {
+  proved require is_laid(shapes, start.tile, start.asked)
   claim is_laid(shapes, result.tile, wanted)
+  claim has_first(placed(result.tile), placed(start.board.tile), wanted)
+  claim wanted != start.asked or result.tile.pieces == start.tile.pieces
   claim identical(settled(shapes, start, wanted), some(result))
 
-  if wanted <= start.asked {
-    tile = start.tile.first(min(wanted, start.tile.pieces.size))
-    return Litter { crowd: start.crowd_of(tile), tile }
-  }
-
+  if wanted <= start.asked { return start.cut_to(wanted) }
   toss_all(shapes, start, wanted)
     else with_another(shapes, start.board.tile, settle_dogs(shapes, start, wanted - 1), wanted)
 }
@@ -170,7 +215,9 @@ fn settle_dogs(shapes: Shapes, start: Start, wanted: Size) -> Litter {
 // This is none unless they all fit.
 fn toss_all(shapes: Shapes, start: Start, wanted: Size) -> Litter? {
   claim if result is some(litter) {
-    has_only_dogs(shapes, litter.tile) and dog_count(litter.tile) == wanted
+    dog_count(litter.tile) == wanted
+      and begins_with(litter.tile, start.board.tile)
+      and (has_only_dogs(shapes, litter.tile) or not has_only_dogs(shapes, start.board.tile))
   }
 
   if not may_fit(shapes, wanted) { return none }
@@ -181,9 +228,14 @@ fn toss_all(shapes: Shapes, start: Start, wanted: Size) -> Litter? {
 
 // Looks for room for one more dog than `fewer` was asked to hold.
 fn with_another(shapes: Shapes, pinned: Tile, fewer: Litter, wanted: Size) -> Litter {
-  proved require dog_count(fewer.tile) < wanted
-  claim dog_count(fewer.tile) <= dog_count(result.tile) <= wanted
-  claim if is_laid(shapes, fewer.tile, wanted - 1) { is_laid(shapes, result.tile, wanted) }
+  claim dog_count(fewer.tile) <= dog_count(result.tile) <= max(wanted, dog_count(fewer.tile))
+  claim if wanted > 0
+      and is_laid(shapes, fewer.tile, wanted - 1)
+      and has_only_dogs(shapes, pinned) {
+    is_laid(shapes, result.tile, wanted)
+  }
+
+  claim begins_with(result.tile, fewer.tile) or begins_with(result.tile, pinned)
 
   var crowd = fewer.crowd, tile = fewer.tile
 
@@ -205,7 +257,8 @@ fn may_fit(shapes: Shapes, dogs: Size) -> Bool {
 fn finish(order: Order, shapes: Shapes, take tile: Tile, pins: [Pin]) -> Layout {
   proved require is_laid(shapes, tile, order.toss.dogs) and shapes.dogs.size == order.poses.size
   claim result.dog_count() == dog_count(old tile)
-  claim is_finished(order, shapes, result)
+  claim is_finished(order, shapes, result) and result.pins == pins
+  claim every dog in placed(old tile) { result.placements.has(dog) }
   claim identical(result.stripes, result.first_stripes)
 
   dogs_left_out = order.toss.dogs - dog_count(tile)
@@ -216,12 +269,10 @@ fn finish(order: Order, shapes: Shapes, take tile: Tile, pins: [Pin]) -> Layout 
   Layout { order, placements, dogs_left_out, gaps, stripes: found, first_stripes: found, pins }
 }
 
-fn placement_of(piece: Piece) -> Placement {
-  Placement { motif: piece.stamp.motif, turn: piece.stamp.turn, middle: piece.middle }
-}
-
 fn lay_dogs(shapes: Shapes, pinned: Tile, loose: [Placement], wanted: Size) -> Tile {
-  claim is_laid(shapes, result, wanted)
+  require dog_count(pinned) <= wanted
+  claim dog_count(result) <= wanted and begins_with(result, pinned)
+  claim if has_only_dogs(shapes, pinned) { is_laid(shapes, result, wanted) }
 
   var tile = fill.lay_out(pinned, proposals(shapes, loose), wanted)
   if dog_count(tile) < wanted { top_up(edit tile, shapes, wanted) }
@@ -230,7 +281,7 @@ fn lay_dogs(shapes: Shapes, pinned: Tile, loose: [Placement], wanted: Size) -> T
 
 fn top_up(edit tile: Tile, shapes: Shapes, wanted: Size) {
   proved require dog_count(tile) <= wanted
-  claim dog_count(old tile) <= dog_count(tile) <= wanted
+  claim dog_count(old tile) <= dog_count(tile) <= wanted and begins_with(tile, old tile)
   claim if has_only_dogs(shapes, old tile) { is_laid(shapes, tile, wanted) }
 
   dogs = every_dog(shapes, shapes.dogs.size)

@@ -1,10 +1,13 @@
-// The words in which `pack` states the three rules. They speak only of a layout's placements, which
+// The words in which `pack` states its rules. They speak only of a layout's placements, which
 // are what the page draws, and work out each footprint afresh from the order's shapes.
+import ../dog/pose { Pose }
 import ../rules/gaps { GapSize, separation }
 import ../rules/grid { Cell, Offset, side }
 import ../rules/motif { Filler, Motif, Turn }
+import ./arrangement { Dog }
 import ./layout { Layout, Placement }
-import ./order { Toss }
+import ./order { Order, Toss }
+import ./pins { Fate, Pin }
 import ./shapes { Shapes }
 
 pub spec fn lies_on(shapes: Shapes, placement: Placement, cell: Cell) -> Bool {
@@ -157,5 +160,62 @@ pub spec fn turns_no_filler_away(shapes: Shapes, placements: [Placement], toss: 
     count_of(placements, filler) == toss.wanted(filler)
       or (count_of(placements, filler) < toss.wanted(filler)
         and fits_nowhere(shapes, placements, :filler(filler)))
+  }
+}
+
+// The tile has a dog with just this pose, turn, flip and middle.
+pub spec fn is_on_cloth(poses: [Pose], placements: [Placement], dog: Dog) -> Bool {
+  any placement in placements {
+    placement.motif is :dog(pose)
+      and pose < poses.size
+      and (poses[pose].nap, placement.turn, placement.middle) == (dog.nap, dog.turn, dog.middle)
+  }
+}
+
+// No pinned dog is moved or lost without a word.
+pub spec fn loses_no_pin(order: Order, layout: Layout) -> Bool {
+  layout.pins.map(pin => pin.dog) == order.pinned() and every pin in layout.pins {
+    pin.fate != :kept or is_on_cloth(order.poses, layout.placements, pin.dog)
+  }
+}
+
+// Going from the oldest, each pinned dog that's ticked and clear of those that were taken before
+// it.
+pub spec fn clear_pins(shapes: Shapes, poses: [Pose], pinned: [Dog]) -> [Placement] {
+  newest = pinned.last() else return []
+  older = clear_pins(shapes, poses, pinned[..pinned.size - 1])
+  if newest.placement(poses) is some(at) and has_room(shapes, older, at) {
+    older + [at]
+  } else {
+    older
+  }
+}
+
+pub spec fn fate_among(shapes: Shapes, poses: [Pose], older: [Placement], dog: Dog) -> Fate {
+  at = dog.placement(poses) else return :unticked
+  if has_room(shapes, older, at) { :kept } else { :too_close }
+}
+
+// A pin is set aside just if its pose is unticked, older pins fill How many, or it's too close to
+// an older one that's kept.
+pub spec fn are_honored(shapes: Shapes, order: Order, pins: [Pin]) -> Bool {
+  pins.size == order.pinned().size and every index, pin in pins {
+    older = clear_pins(shapes, order.poses, order.pinned()[..index])
+    fate = fate_among(shapes, order.poses, older, order.pinned()[index])
+    pin.fate == if fate != :unticked and older.size >= order.toss.dogs { :too_many } else { fate }
+  }
+}
+
+// Each loose dog is still there, unless it lay on a pinned one or on a loose one before it.
+pub spec fn stay_put(
+  shapes: Shapes,
+  pinned: [Placement],
+  loose: [Placement],
+  placements: [Placement],
+) -> Bool {
+  every index, dog in loose {
+    placements.has(dog)
+      or not has_room(shapes, pinned, dog)
+      or not has_room(shapes, loose[..index], dog)
   }
 }

@@ -1,19 +1,18 @@
 // The second rule: a tile holds exactly the dogs that were asked for, or says how many didn't fit.
 // The dogs go in first and the fillers last, so a filler never takes a dog's place.
-import ./tile { Piece, Stamp, Tile }
+import ./tile { Piece, Stamp, Tile, begins_with }
 import ./tuck { Opening, is_full, is_tucked }
 
 pub fn dog_count(tile: Tile) -> Int { tile.pieces.count(piece => piece.stamp.motif is :dog(_)) }
 
 // Lays those of the proposed dogs that really fit around the ones that are pinned.
 pub fn lay_out(pinned: Tile, proposed: [Piece], wanted: Size) -> Tile {
-  proved require dog_count(pinned) <= wanted
-  claim dog_count(result) <= wanted
+  claim dog_count(result) <= max(wanted, dog_count(pinned)) and begins_with(result, pinned)
   claim every piece in result.pieces { pinned.pieces.has(piece) or proposed.has(piece) }
 
   var tile = pinned
   for piece in proposed {
-    invariant dog_count(tile) <= wanted
+    invariant dog_count(tile) <= max(wanted, dog_count(pinned)) and begins_with(tile, pinned)
 
     if dog_count(tile) < wanted { _ = tile.add(piece.stamp, piece.middle) }
   }
@@ -27,6 +26,7 @@ pub fn top_up(edit tile: Tile, wanted: Size, dogs: [Stamp]) -> Size {
   require every stamp in dogs { stamp.motif is :dog(_) }
   claim dog_count(tile) + result == wanted and dog_count(tile) >= dog_count(old tile)
   claim every piece in tile.pieces { (old tile).pieces.has(piece) or dogs.has(piece.stamp) }
+  claim begins_with(tile, old tile)
 
   // Nobody is told that a dog didn't fit while there's still room for one.
   claim result == 0 or is_full(tile, dogs)

@@ -23,6 +23,11 @@ pub type Tile { pub readonly pieces: List<Piece>, taken: [[Bool; side]; side] }
     }
   }
 
+// The tile has every shape of the other, in the same order, before any more.
+pub spec fn begins_with(tile: Tile, other: Tile) -> Bool {
+  other.pieces.size <= tile.pieces.size and tile.pieces[..other.pieces.size] == other.pieces
+}
+
 pub fn Tile.new() -> Tile {
   claim result.pieces.is_empty()
 

@@ -12,10 +12,6 @@ spec fn is_finished(order: Order, shapes: Shapes, layout: Layout) -> Bool {
     and identical(layout.stripes, find_stripes(layout.placements, order, shapes))
 }
 
-spec fn has_only_dogs(shapes: Shapes, tile: Tile) -> Bool {
-  are_true(shapes, tile.pieces) and every piece in tile.pieces { piece.stamp.motif is :dog(_) }
-}
-
 // The tile has the dogs that are wanted, or else fewer and no room for another.
 spec fn is_laid(shapes: Shapes, tile: Tile, wanted: Size) -> Bool {
   is_full = every pose in 0..shapes.dogs.size { fits_nowhere(shapes, placed(tile), :dog(pose)) }
@@ -23,25 +19,53 @@ spec fn is_laid(shapes: Shapes, tile: Tile, wanted: Size) -> Bool {
     and (dog_count(tile) == wanted or (dog_count(tile) < wanted and is_full))
 }
 
+spec fn is_start_of(order: Order, shapes: Shapes, start: Start) -> Bool {
+  pins.is_board_of(shapes, order, start.board)
+    and is_laid(shapes, start.tile, start.asked)
+    and stay_put(shapes, placed(start.board.tile), order.loose(), placed(start.tile))
+    and if order.in_force() is some(arrangement) { start.asked == arrangement.toss.dogs }
+}
+
+proof fn same_dogs(shapes: Shapes, before: Tile, after: Tile, wanted: Size) {
+  require is_laid(shapes, before, wanted) and is_permutation(after.pieces, before.pieces)
+  claim is_laid(shapes, after, wanted) and dog_count(after) == dog_count(before)
+  claim every dog in placed(before) { placed(after).has(dog) }
+
+  prove every pose in 0..shapes.dogs.size {
+    if fits_nowhere(shapes, placed(before), :dog(pose)) {
+      fits_nowhere(shapes, placed(after), :dog(pose))
+    }
+  } by {
+    no_room_is_gained(shapes, placed(before), placed(after), :dog(pose))
+  }
+}
+
 // What `settle_dogs` gives, or none if it doesn't return. A proof can't look into recursive code,
 // so this gives it the outline.
 spec fn settled(shapes: Shapes, start: Start, wanted: Size) -> Litter? {
   claim if result is some(litter) { dog_count(litter.tile) <= wanted }
 
+  if wanted <= start.asked {
+    if not (start.cut_to(wanted) returns _) { return none }
+    return start.cut_to(wanted)
+  }
+
+  if not (toss_all(shapes, start, wanted) returns _) { return none }
   if toss_all(shapes, start, wanted) is some(litter) { return litter }
-  if wanted == 0 { return none }
   fewer = try settled(shapes, start, wanted - 1)
   if not (with_another(shapes, start.board.tile, fewer, wanted) returns _) { return none }
   with_another(shapes, start.board.tile, fewer, wanted)
 }
 
 spec fn settles(order: Order, dogs: Int) -> Bool {
-  settled(Shapes(order), Start(order, Shapes(order)), order.toss.dogs) is some(litter)
+  Shapes(order) returns _
+    and Start(order, Shapes(order)) returns _
+    and settled(Shapes(order), Start(order, Shapes(order)), order.toss.dogs) is some(litter)
     and dog_count(litter.tile) == dogs
 }
 
 proof fn settles_no_fewer(shapes: Shapes, start: Start, fewer: Size, more: Size) {
-  require fewer <= more
+  require fewer <= more and has_only_dogs(shapes, start.tile)
   claim if settled(shapes, start, fewer) is some(less)
       and settled(shapes, start, more) is some(most) {
     dog_count(less.tile) <= dog_count(most.tile)
@@ -50,15 +74,16 @@ proof fn settles_no_fewer(shapes: Shapes, start: Start, fewer: Size, more: Size)
   if fewer < more { settles_no_fewer(shapes, start, fewer, more - 1) }
 }
 
-spec fn placed(tile: Tile) -> [Placement] { tile.pieces.map(placement_of) }
+proof fn more_settle(order: Order, more: DogCount, less: Int, most: Int) {
+  spec larger = Order { ..order, toss: Toss { ..order.toss, dogs: more } }
 
-// A stamp is true if its footprint is that of its own motif, at its own turn.
-spec fn is_true(shapes: Shapes, stamp: Stamp) -> Bool {
-  stamp == shapes.stamp(stamp.motif, stamp.turn)
-}
+  require more >= order.toss.dogs and settles(order, less) and settles(larger, most)
 
-spec fn are_true(shapes: Shapes, pieces: [Piece]) -> Bool {
-  every piece in pieces { is_true(shapes, piece.stamp) }
+  claim most >= less
+
+  prove identical(Shapes(larger), Shapes(order))
+  prove identical(Start(larger, Shapes(order)), Start(order, Shapes(order)))
+  settles_no_fewer(Shapes(order), Start(order, Shapes(order)), order.toss.dogs, more)
 }
 
 spec fn has_every_turn(stamps: [Stamp], motif: Motif) -> Bool {
@@ -73,21 +98,6 @@ spec fn are_turns_of(shapes: Shapes, stamps: [Stamp], motif: Motif) -> Bool {
 }
 
 spec fn times_in(queue: [Filler], kind: Filler) -> Int { queue.count(filler => filler == kind) }
-
-proof fn same_cells(shapes: Shapes, tile: Tile) {
-  require are_true(shapes, tile.pieces)
-  claim every cell: Cell { tile.is_taken(cell) == is_taken(shapes, placed(tile), cell) }
-}
-
-proof fn stamp_fits(shapes: Shapes, tile: Tile, stamp: Stamp, middle: Cell) {
-  spec newcomer = Placement { motif: stamp.motif, turn: stamp.turn, middle }
-
-  require are_true(shapes, tile.pieces) and is_true(shapes, stamp)
-
-  claim if has_room(shapes, placed(tile), newcomer) { tile.has_room(stamp, middle) }
-
-  prove every offset in stamp.footprint { lies_on(shapes, newcomer, middle.plus(offset)) }
-}
 
 proof fn same_room(shapes: Shapes, tile: Tile, stamps: [Stamp], motif: Motif, middle: Cell) {
   require are_true(shapes, tile.pieces) and has_every_turn(stamps, motif)
