@@ -160,6 +160,8 @@ type Start {
   claim begins_with(@tile, @board.tile) and @tile.pieces.size <= @asked
 
 fn Start.new(order: Order, shapes: Shapes) -> Start {
+  claim is_start_of(order, shapes, result)
+
   Toss { number, dog_size, spacing, .. } = order.toss
   start_of(Order { ..order, toss: Toss { number, dog_size, spacing } }, shapes)
 }

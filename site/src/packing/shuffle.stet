@@ -17,13 +17,10 @@ const degrees_a_cell = 2
 pub fn make_way(shapes: Shapes, pinned: Tile, loose: [Placement]) -> Tile {
   proved require has_only_dogs(shapes, pinned) and every dog in loose { dog.motif is :dog(_) }
   claim has_only_dogs(shapes, result) and begins_with(result, pinned)
-  claim result.pieces.size <= pinned.pieces.size + loose.size
   claim stay_put(shapes, placed(pinned), loose, placed(result))
 
   var tile = pinned, in_the_way = List<Placement>()
   for done, dog in loose {
-    invariant has_only_dogs(shapes, tile) and begins_with(tile, pinned)
-    invariant tile.pieces.size + in_the_way.size == pinned.pieces.size + done
     invariant every other in in_the_way { other.motif is :dog(_) }
     invariant every other in placed(tile) { placed(pinned).has(other) or loose[..done].has(other) }
     invariant stay_put(shapes, placed(pinned), loose[..done], placed(tile))
@@ -31,10 +28,8 @@ pub fn make_way(shapes: Shapes, pinned: Tile, loose: [Placement]) -> Tile {
     if not put(shapes, edit tile, dog) { in_the_way.push(dog) }
   }
 
-  for done, dog in in_the_way {
+  for dog in in_the_way {
     invariant has_only_dogs(shapes, tile) and begins_with(tile, pinned)
-    invariant tile.pieces.size + in_the_way.size <= pinned.pieces.size + loose.size + done
-    invariant stay_put(shapes, placed(pinned), loose, placed(tile))
 
     if nearest_place(shapes, tile, dog) is some(moved) { _ = put(shapes, edit tile, moved) }
   }

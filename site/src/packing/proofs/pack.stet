@@ -82,7 +82,6 @@ proof fn more_settle(order: Order, more: DogCount, less: Int, most: Int) {
   claim most >= less
 
   prove identical(Shapes(larger), Shapes(order))
-  prove identical(Start(larger, Shapes(order)), Start(order, Shapes(order)))
   settles_no_fewer(Shapes(order), Start(order, Shapes(order)), order.toss.dogs, more)
 }
 
