@@ -72,6 +72,12 @@ pub view Arranger(
     and @obstacles is some(pinned)
     and not pinned.has_room(@shapes, @settings.poses, dog)
 
+  task forget_refusal {
+    restart on order
+
+    @was_refused = false
+  }
+
   fn has_left(dog: Dog) -> Bool {
     (dog == @chosen and dog != @lifted) or (@at_hand is some(left) and not left.dogs.has(dog))
   }
@@ -185,10 +191,7 @@ pub view Arranger(
       must_wait={@is_shuffling}
       index={@index}
       pins={order.pinned().size}
-      on.arrange={
-        @was_refused = false
-        on.arrange(value)
-      }
+      on.arrange={on.arrange(value)}
     />
     <p class="notice" class.refusal={@is_blocked or @was_refused} aria-live="polite">
       if @is_blocked {

@@ -255,6 +255,8 @@ test "a typed change that a pinned dog is in the way of is refused, and the fiel
   enter(tab, "Across in inches", "5")
   expect seen(tab) == before and tab.value("Across in inches").to_float() == 9.0
   expect notice(tab) == "Not changed: a pinned dog is in the way."
+  click(tab, "Toss again")
+  expect notice(tab) == "Drag it, or use the arrow keys. A change pins it."
 }
 
 const cloth = ".tile-preview"
