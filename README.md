@@ -19,16 +19,22 @@ its last 1,000 changes, including those made in another tab, until the page is r
 ## Arranging by hand
 
 In *One tile*, press on any repeat of a dog to choose it, or pick it under *Chosen dog*. Drag it,
-move it with the arrow keys, or type where its middle goes. The controls under the tile also turn
-it, flip it and change its pose. Dragging bare cloth pans.
+move it with the arrow keys (Shift goes ten times as far), or type where its middle goes. The
+controls under the tile also turn it, flip it and change its pose. Escape cancels a drag. Dragging
+bare cloth pans, and two fingers that land together zoom, even on a dog.
 
 - Any of those changes pins the dog. Pinning or unpinning alone changes nothing on the cloth. Pins
   show only in *One tile*, and the Dogs card counts them.
-- If no dog is in the way of a change, no other dog moves. Loose dogs in the way shuffle aside, and
-  any that then don't fit are reported. If a pinned dog is in the way, the change is refused.
+- Only dogs that are in the way of a change move. Each loose one goes to the nearest place where it
+  fits, which may be across the tile. If there's none, it's reported, unless a dog in another ticked
+  pose fits instead. A change that makes room also lets in a dog that was left out. If a pinned dog
+  is in the way, the change is refused. Pins can't be changed while dogs are shuffling aside.
 - After a change the fillers go in afresh. Stripes are reported, and left for the next toss.
 - No toss, setting or breaking up of stripes moves a pinned dog. Pinned dogs count toward *How
   many*. When they're all pinned, the cards advise unpinning in place of another toss.
+- Loose dogs stay where they were left until the toss's number, the build, the poses, *Dog size*,
+  *Spacing* or *How many* changes, and go back there if that does. Lowering *How many* takes loose
+  dogs away first.
 - Pins are honored oldest first, and changing a pinned dog doesn't change its age. A pin is *set
   aside* if its pose is unticked, if older pins fill *How many*, or if it's too close to an older
   pin that's kept. The Dogs card gives the first of those reasons that applies. The pin comes back
@@ -59,19 +65,34 @@ and put into words. Nor do they show that `pack` always returns.
 - Proved: the dogs in a layout and those counted as left out add up to the number asked for. If any
   is left out, no chosen pose fits anywhere among the dogs that are there, at any of 24 turns, even
   with the fillers taken away. Those turns are 15 degrees apart, and every other one is mirrored.
-- Proved: the report on the dogs is a warning just when a dog is left out, or a ticked pose isn't in
-  the tile. Its words and numbers, and that the page shows it, are only tested.
+- Proved: the report on the dogs is a warning just when a dog is left out, a ticked pose isn't in
+  the tile, or a pin is set aside. Its words and numbers, and that the page shows it, are only tested.
 - The packing is a search, so "didn't fit" is about this arrangement, and not the tightest one.
   Another toss may hold more.
 - A crowded tile may drop a ticked pose, so long as the page names it.
 
 **With everything else the same, asking for more dogs never holds fewer.** If the dogs don't all fit
 when they're tossed at once, the page starts from the tile for one dog fewer and tries to squeeze
-another in: first in any pose that's missing, and then in the most compact one.
+another in: first in any pose that's missing, and then in the most compact one. In an arranged tile
+that goes back no further than the arrangement.
 - Proved: of any two orders that differ only in *How many*, the larger one's layout has at least as
-  many dogs, with *Break up stripes* on or off.
+  many dogs, with *Break up stripes* on or off, and with any arrangement.
 - Only tested: that squeezing gains any dogs. On six tosses, the usual design holds 15 of 15, and at
   least 17 of 40.
+
+**Every pinned dog is exactly where and how it was left, or the page warns that its pin is set
+aside.** The rules on overlaps, counts and fillers are proved for every arrangement too.
+- Proved: the layout accounts for each pin. One that's kept has a dog with just its pose, turn, flip
+  and middle. One is set aside just if its pose is unticked, older pins fill *How many*, or its
+  footprint meets that of an older pin that's kept.
+- Proved: with the settings as they were at a change by hand, each loose dog stays, unless it lies on
+  another dog of the arrangement. A change to a ticked pose is refused just if the dog would meet
+  another pinned one that's kept. Otherwise the arrangement has that one change, and no pin's age
+  changes.
+- Only tested: that the arrangement is taken rightly from the tile on show, which of its dogs are
+  loose, pinning and unpinning and that they change nothing, where a shuffled dog goes, and that
+  stripes are left alone. So are the controls, by mouse, touch and keyboard. Runs of random changes
+  are judged by the drawn outlines, and three tiles from before there were pins are compared.
 
 **Each filler goes into the largest remaining gap that can take it.** The gap at a cell is the
 largest empty circle centered there. It can take a filler if that fits with its middle on that cell,
@@ -113,7 +134,8 @@ checks where and how they're painted, and not that they look right.
 
 **Packing** takes about a second for the usual tile, and about four for 40 dogs in one pose. A tile
 that leaves dogs out takes five to ten, or up to 25 for 40 small, gangly dogs. Scripts limit the work
-done for 25 orders at the corners of the settings, and allow twice as much if dogs are left out.
+done for 35 orders at the corners of the settings, ten of them with pins, and allow twice as much if
+dogs are left out. After a change by hand, the usual tile is back in about half a second.
 
 ## The code
 
@@ -124,6 +146,8 @@ After a change to the packing, run slow/effort.sh and slow/slider.sh too.
 |-|-|
 | rules/ | The tile, its gaps, and the claims about them |
 | packing/ | Jostles soft dogs into place, has the rules accept or refuse them, and finds stripes. It runs as Wasm, in a worker |
+| packing/arrangement.stet, hand.stet | What's saved of an arrangement, and the changes that a hand can make to it |
+| packing/pins.stet, shuffle.stet | Which pins are kept, and where loose dogs in their way go |
 | packing/promises.stet | What the claims on `pack` mean. Their lemmas are in packing/proofs/ |
 | geometry/, dog/, art/ | Curves, the jointed dog, and the paint on it |
 | cloth/ | A tile's artwork, its real size, and its files |
@@ -131,4 +155,6 @@ After a change to the packing, run slow/effort.sh and slow/slider.sh too.
 | tracing.tests | Plain geometry that tests judge shapes by. Keep it apart from the packer's |
 
 The page uses Stet's look, icons, tabs, toasts, tooltips, undo and zoomable. It leaves out
-extra/data_table, since the three findings under the preview aren't a table.
+extra/data_table, since the three findings under the preview aren't a table. Dragging a dog leaves
+out extra/sortable, which puts lists in order, extra/gestures, which zoomable already runs on the
+same pointers, and widgets/shortcuts, since the arrow keys belong to the chosen dog and not the page.
