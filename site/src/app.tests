@@ -126,10 +126,11 @@ test "whatever a control does to the design, Undo takes back and Redo brings aga
 
   passed_over = ["Undo", "Redo", "Start over", "Dog", "Poses", "Toss", "Print", "Download PNG"]
   for label in buttons(tab).filter(label => not passed_over.has(label)) + ["Start over"] {
-    // The pins' buttons are only in One tile, and wait until that's packed.
-    if label == "Pin all" {
+    // The controls from here on are only in One tile, and need a dog to be chosen.
+    if label == "Pinned" {
       tab.click("One tile")
       settle(tab)
+      tab.type("Chosen dog", tab.texts(css("[aria-label='Chosen dog'] option"))[1])
     }
 
     if tab.is_enabled(label) { tab.click(label) }
