@@ -32,9 +32,9 @@ bare cloth pans, and two fingers that land together zoom, even on a dog.
 - After a change the fillers go in afresh. Stripes are reported, and left for the next toss.
 - No toss, setting or breaking up of stripes moves a pinned dog. Pinned dogs count toward *How
   many*. When they're all pinned, the cards advise unpinning in place of another toss.
-- Loose dogs stay where they were left until the toss's number, the build, the poses, *Dog size*,
-  *Spacing* or *How many* changes, and go back there if that does. Lowering *How many* takes loose
-  dogs away first.
+- Loose dogs are dealt again by another toss, more dogs, or a change to the build, the poses, *Dog
+  size* or *Spacing*. Putting the setting back puts them back. Lowering *How many* takes loose dogs
+  away first, and may break up stripes among the rest.
 - Pins are honored oldest first, and changing a pinned dog doesn't change its age. A pin is *set
   aside* if its pose is unticked, if older pins fill *How many*, or if it's too close to an older
   pin that's kept. The Dogs card gives the first of those reasons that applies. The pin comes back
