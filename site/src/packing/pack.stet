@@ -89,6 +89,7 @@ export fn pack(order: Order) -> Layout {
     // Once the dogs have moved the gaps are different, so the fillers all go in afresh.
     crowd.break_up_stripes()
     tile = lay_dogs(shapes, pinned, crowd.loose(), order.toss.dogs)
+    prove has_only_dogs(shapes, pinned)
     prove has_first(placed(tile), placed(start.board.tile), order.toss.dogs)
     best = better_of(best, finish(order, shapes, tile, fates))
   }
