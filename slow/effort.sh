@@ -21,7 +21,7 @@ for case in 'roach 25' 'big_stretch 28' 'chin_on_paws 39'; do
   done
 done
 
-# Pins in a lattice make more of the tosses fail. Each row ends with as many dogs as then fit.
+# Pins in a lattice make more of the tosses fail. Each row ends with about as many dogs as then fit.
 for case in 'roach 2 24' 'big_stretch 1 28' 'chin_on_paws 2 38' 'chin_on_paws 3 37'; do
   read -r nap each_way fit <<<"$case"
   for dogs in "$fit" 40; do
