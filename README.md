@@ -10,11 +10,27 @@ Chromium.
 1. **Dog:** dial in the build and the markings.
 2. **Poses:** tick the ones to print, and drag a paw, the nose or the tail to adjust one.
 3. **Toss:** say how many dogs and fillers there are, and how large. *Toss again* deals a new tile.
-4. **Print:** choose the colors and the tile's size, and download it as a 150 dpi PNG or an SVG.
+4. **Print:** choose the colors, a border for the dogs and the tile's size, and download it as a
+   150 dpi PNG or an SVG.
 
 *By the yard* previews up to six yards. *Mark stripes* and *Number the gaps* show what the packer
 saw. The design is kept in the browser, and is the same in every tab. *Undo* and *Redo* go through
 its last 1,000 changes, including those made in another tab, until the page is reloaded.
+
+## Borders
+
+*Border* puts a solid band round every dog on the cloth, so that a dark dog shows on dark cloth. It's
+0, 1, 2 or 3 percent of *Dog size* wide, outward from the inked edge, with rounded corners. It lies
+behind the dog, and fills any hollow that's too narrow for it.
+
+- It starts at 0, which is no border, and gives just the tile and the pictures that there were before
+  borders. A design that was saved before them opens that way.
+- *Border color* starts as cream. The color schemes leave it alone, and changing it moves nothing.
+- Fillers have none. Nor do the pictures on the Dog and Poses tabs, or the dog that's there for scale.
+- A border is part of its dog, so nothing may overlap it. *Spacing*, gaps and lanes are measured from
+  its outer edge, and a press on it chooses the dog.
+- So borders take room. Changing *Border* deals the loose dogs again, as *Spacing* does. A wider one
+  may leave dogs or fillers out, or set aside a pin that's now too close, and the cards say so.
 
 ## Arranging by hand
 
@@ -33,8 +49,8 @@ bare cloth pans, and two fingers that land together zoom, even on a dog.
 - No toss, setting or breaking up of stripes moves a pinned dog. Pinned dogs count toward *How
   many*. When they're all pinned, the cards advise unpinning in place of another toss.
 - Loose dogs are dealt again by another toss, more dogs, or a change to the build, the poses, *Dog
-  size* or *Spacing*. Putting the setting back puts them back. Lowering *How many* takes loose dogs
-  away first, and may break up stripes among the rest.
+  size*, *Spacing* or *Border*. Putting the setting back puts them back. Lowering *How many* takes
+  loose dogs away first, and may break up stripes among the rest.
 - Pins are honored oldest first, and changing a pinned dog doesn't change its age. A pin is *set
   aside* if its pose is unticked, if older pins fill *How many*, or if it's too close to an older
   pin that's kept. The Dogs card gives the first of those reasons that applies. The pin comes back
@@ -45,7 +61,7 @@ bare cloth pans, and two fingers that land together zoom, even on a dog.
 ## The rules
 
 Shapes are packed on a grid of 256 by 256 cells that wraps at its edges. A shape's *footprint* is
-the cells that it touches, with its inked edge and half the spacing.
+the cells that it touches, with its inked edge, any border and half the spacing.
 
 The proofs are about the layout that `pack` hands to the page, and the footprints of the shapes that
 it places. They stop at two places: how an outline becomes a footprint, and how a layout is drawn
@@ -108,7 +124,8 @@ at two across for each one down, and one across for each two down, both rising a
 slants are looked at. The page makes up to three tries at breaking stripes up, and reports any that
 are left. The fuller a tile is, the less room those tries have.
 - A *lane* is an empty band at least a twentieth of a dog wide, measured square to it between the
-  shapes' outlines. It counts once, however often it crosses the tile.
+  shapes' outlines, or the outer edge of a dog's border. It counts once, however often it crosses
+  the tile.
 - A *row* is two or more dogs in one pose, in line to within a quarter of a dog, whose lengths add
   up to half of that line or more. A dog's own repeats don't count as a row.
 - Both go by *Dog size*, and not by a dog's real length in its build and pose.
