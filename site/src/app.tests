@@ -38,6 +38,19 @@ test "a reload brings back the same design and the same tile" {
   expect tab.is_visible("Toss 3") and tab.value("Legs") == "66" and drawn(tab) == before
 }
 
+// The page saved this before there were borders. It's the usual design, with three dogs pinned.
+const saved_before_borders: Str = embed "saved_before_borders.json"
+
+test "a design that was saved before borders opens with the same tile and pins" {
+  set_time_limit(2m)
+  tab = open_blank_tab(browser: "another")
+  tab.store(:local, "design", saved_before_borders)
+  tab.visit("/")
+  settle(tab)
+  expect drawn(tab) == drawn(open_studio()) and tab.count(css(".pin")) == 3
+  expect details(tab)[0] == "Every dog fits, and nothing overlaps. 3 are pinned."
+}
+
 test "two tabs keep each other's changes" {
   set_time_limit(2m)
   (one, other) = (open_studio(), open_studio())

@@ -1,3 +1,4 @@
+import crc
 import test_tabs { css }
 import ../helpers { attribute, drawn, open_studio, settle }
 
@@ -75,4 +76,13 @@ test "the SVG file keeps the dog's edge, its washed stripes and its collar" {
   expect text.contains("<clipPath id='clip-0-3'><path d='{body}'/></clipPath>")
   expect text.contains("url(#clip-0-3)'><path d='{brindle}' fill='#4a3428' fill-opacity='0.55'/>")
   expect text.contains("<path d='{collar}' fill='none' stroke='#d9483b' stroke-width='4.4'/>")
+}
+
+// The checksum was taken before there were borders.
+test "the usual design gives the SVG file that it always has" {
+  set_time_limit(2m)
+  tab = open_studio()
+  tab.click("Print")
+  tab.click("Download SVG")
+  expect crc.crc32(0, tab.downloads()[0].body) == 1329757217
 }
