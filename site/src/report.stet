@@ -51,7 +51,7 @@ fn dogs(layout: Layout) -> Finding {
   (pinned, set_aside) = (layout.kept_pins().size, layout.pins.count(pin => pin.fate != :kept))
   if pinned > 0 { sentences.push("{pinned.with_noun("is", "are")} pinned.") }
   if set_aside > 0 {
-    sentences.push("{set_aside.with_noun("pin is", "pins are")} set aside: {reasons(layout)}.")
+    sentences.push("{set_aside.with_noun("pin is", "pins are")} set aside{reasons(layout)}.")
   }
 
   Finding {
@@ -62,14 +62,17 @@ fn dogs(layout: Layout) -> Finding {
   }
 }
 
+// The words that follow "set aside". A reason has its own number only if there's another.
 fn reasons(layout: Layout) -> Text {
-  listed(
-    [
-      (Fate.unticked, "for a pose that's unticked"),
-      (Fate.too_many, "because older pins fill How many"),
-      (Fate.too_close, "for being too close to an older pin"),
-    ].map(((fate, why)) => (layout.pins.count(pin => pin.fate == fate), Text(why), Text(why)))
-  )
+  counts = [
+    (Fate.unticked, "for a pose that's unticked"),
+    (Fate.too_many, "because older pins fill How many"),
+    (Fate.too_close, "for being too close to an older pin"),
+  ].map(((fate, why)) => (layout.pins.count(pin => pin.fate == fate), Text(why), Text(why)))
+  match counts.filter(((count, _, _)) => count > 0) {
+    [(_, why, _)] => " {why}"
+    else => ": {listed(counts)}"
+  }
 }
 
 // A toss moves only loose dogs.

@@ -100,7 +100,12 @@ test "the Dogs card counts the pins, and warns of those that are set aside" {
   (fates, words, is_warning) = each(
     ([Fate.kept][..], "1 is pinned.", false),
     ([Fate.kept, :kept][..], "2 are pinned.", false),
-    ([Fate.unticked][..], "1 pin is set aside: 1 for a pose that's unticked.", true),
+    ([Fate.unticked][..], "1 pin is set aside for a pose that's unticked.", true),
+    (
+      [Fate.kept, :too_close, :too_close][..],
+      "1 is pinned. 2 pins are set aside for being too close to an older pin.",
+      true,
+    ),
     (
       [Fate.kept, :too_close, :too_close, :kept, :kept, :too_many][..],
       "3 are pinned. 3 pins are set aside: 1 because older pins fill How many and 2 for being too close to an older pin.",

@@ -202,7 +202,7 @@ test "a pin that a setting rules out is set aside, and comes back unless it's fo
   set(tab, "Dog size", "50")
   expect headlines(tab)[0] == "2 of 2" and seen(tab).has(older) and not seen(tab).has(newer)
   expect details(tab)[0]
-    .ends_with("1 is pinned. 1 pin is set aside: 1 for being too close to an older pin.")
+    .ends_with("1 is pinned. 1 pin is set aside for being too close to an older pin.")
   expect tab.texts(css(".needs-attention dt")).has("Dogs")
   tab.reload()
   tab.click("Toss")
@@ -211,11 +211,20 @@ test "a pin that a setting rules out is set aside, and comes back unless it's fo
 
   set(tab, "How many", "1")
   expect seen(tab) == [older]
-  expect details(tab)[0].ends_with("1 pin is set aside: 1 because older pins fill How many.")
+  expect details(tab)[0].ends_with("1 pin is set aside because older pins fill How many.")
   choose(tab, 1)
   click(tab, "Pinned")
   set(tab, "How many", "2")
   expect details(tab)[0] == "Every dog fits, and nothing overlaps." and tab.count(css(".pin")) == 0
+}
+
+test "pins that are all set aside for one reason are counted once" {
+  set_time_limit(2m)
+  tab = open_studio()
+  for label in ["Pin all", "Toss"] { click(tab, label) }
+  set(tab, "How many", "10")
+  expect details(tab)[0]
+    .ends_with("10 are pinned. 5 pins are set aside because older pins fill How many.")
 }
 
 test "a row and a missing pose that are made by hand are reported, and left alone" {
@@ -239,7 +248,7 @@ test "a row and a missing pose that are made by hand are reported, and left alon
   tab.click("Poses")
   click(tab, "Shrimp")
   expect seen(tab).map(dog => dog.plate) == ["#plate-0", "#plate-0"] and seen(tab).has(bagels[0])
-  expect details(tab)[0].ends_with("1 pin is set aside: 1 for a pose that's unticked.")
+  expect details(tab)[0].ends_with("1 pin is set aside for a pose that's unticked.")
   click(tab, "Shrimp")
   expect seen(tab) == both
 }
