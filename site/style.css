@@ -95,6 +95,8 @@ hgroup p { margin: 0; color: var(--muted-foreground) }
 .arranging select { width: 10.5rem }
 .arranging fieldset select { width: 8.5rem }
 .arranging [type="number"] { width: 4.4rem; padding-inline: 0.4rem }
+/* An "in" belongs to the field before it, and mustn't be read with the next label. */
+.arranging fieldset, .arranging .place { column-gap: 1.5rem }
 .arranging .turning { flex: 1 16rem }
 .arranging [type="range"] { flex: 1; width: 4rem; min-width: 0 }
 .arranging .notice { flex: 1 20rem; margin: 0; font-size: 0.82rem; color: var(--muted-foreground) }

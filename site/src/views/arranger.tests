@@ -159,6 +159,13 @@ test "a dog's fields move, turn, flip and pose it, and each change pins it" {
   expect seen(tab) == [before] and tab.count(css(".pin")) == 0 and tab.is_disabled("Undo")
 }
 
+test "the unit after Across is set well apart from Down, on a phone too" {
+  set_time_limit(2m)
+  tab = open_design(Toss { ..no_fillers, dogs: 1 }, is_phone: each(false, true))
+  [across, down] = tab.bounding_boxes(css(".place label")) else panic("there are two fields")
+  expect down.y == across.y and down.x - (across.x + across.width) >= 20.0
+}
+
 test "changes that come faster than the tile is packed all count" {
   set_time_limit(2m)
   tab = open_design(Toss { ..no_fillers, dogs: 1 })

@@ -33,7 +33,7 @@ pub view DogFields(dog: Dog?, poses: [Pose], tile_inches: Int, on.hold: Dog, on.
         <Icon name={icons.flip_vertical_2}/>"Flip"
       </button>
     </div>
-    <div class="row">
+    <div class="row place">
       <InchField
         label="Across"
         position={dog?.middle.x}
