@@ -2,7 +2,7 @@
 // shares nothing with the packer's own tracing, turning or filling.
 import ./art/dog_picture
 import ./art/filler_picture
-import ./art/picture { Picture }
+import ./art/picture { Picture, edge_width }
 import ./cloth/colorway { Colorway, Scheme }
 import ./dog/coat { Coat, Coloring }
 import ./dog/figure { Figure }
@@ -41,6 +41,13 @@ pub fn picture_of(order: Order, motif: Motif, coat: Coat, colorway: Colorway) ->
 pub fn outlines_of(order: Order, placement: Placement) -> List<Trail> {
   picture_of(order, placement.motif, Coloring.fawn.coat, Scheme.teal.colorway)
     .flat_map(layer => trails(layer.outline, order, placement))
+}
+
+// How far a shape's border reaches past its outline, in cells. It starts at the inked edge.
+pub fn border_of(order: Order, motif: Motif) -> F64 {
+  if motif is :filler(_) or order.toss.border == 0 { return 0.0 }
+  dog_length = 256.0 * F64(order.toss.dog_size) / 100.0
+  edge_width * order.toss.scale(motif) + dog_length * F64(order.toss.border) / 100.0
 }
 
 // One trail for each curve in a path.
@@ -143,7 +150,7 @@ pub fn Trail.clearance(self, other: Trail, most: F64) -> F64 {
 }
 
 // The least distance between two shapes on the cloth, in a dog's units, if that's under 15. A
-// shape's own repeats count as other shapes.
+// shape's own repeats count as other shapes. It's measured from the outside of any border.
 pub fn closest_approach(order: Order, placements: [Placement]) -> F64 {
   var parts = List<(Int, Trail)>()
   for shape, placement in placements {
@@ -151,13 +158,16 @@ pub fn closest_approach(order: Order, placements: [Placement]) -> F64 {
   }
 
   scale = order.toss.scale(:dog(0))
+  borders = placements.map(placement => border_of(order, placement.motif))
   shifts = [-256.0, 0.0, 256.0].flat_map(x => [-256.0, 0.0, 256.0].map(y => Point(x, y)))
   var closest = 15.0 * scale
   for (shape, outline) in parts {
     for shift in shifts {
       repeat = outline.moved(shift)
       for (other_shape, other) in parts {
-        if shape != other_shape or shift != Point {} { closest = repeat.clearance(other, closest) }
+        if shape == other_shape and shift == Point {} { continue }
+        both = borders[shape] + borders[other_shape]
+        closest = repeat.clearance(other, closest + both) - both
       }
     }
   }

@@ -44,6 +44,17 @@ test "pinning changes nothing in a tile that left dogs out" {
   expect pinned.placements == first.placements and pinned.stripes == first.stripes
 }
 
+test "another border deals the loose dogs again as a toss does, and leaves a pinned one" {
+  set_time_limit(2m)
+  toss = Toss { ..no_fillers, dogs: 4, border: 1, breaks_stripes: false }
+  first = pack(stock_order(:greyhound, toss))
+  one = repacked(first, pin(pick_up(first), 2))
+  other = with_toss(one, Toss { ..toss, border: each(0, 3) })
+  expect other.dog_count() == 4 and not other.order.is_as_left()
+  expect other.dogs().filter(dog => first.dogs().has(dog)) == [first.dogs()[2]]
+  expect with_toss(other, toss).placements == first.placements
+}
+
 test "a change is refused just if another pinned dog is in its way, even across an edge" {
   order = stock_order(:greyhound, Toss { ..no_fillers, dogs: 3, dog_size: 20 }, naps: [:bagel])
   layout = pack(arranged(order, [4, 100, 170].map(x => dog_at(:bagel, x, 90)), [1, 0]))

@@ -1,5 +1,6 @@
 // Everything that decides where the shapes go. Colors don't, so changing them moves nothing.
 import json { Json }
+import ../art/picture { edge_width }
 import ../dog/build { Build }
 import ../dog/pose { Pose }
 import ../rules/grid
@@ -17,6 +18,9 @@ pub type DogSize = Int where 20 <= it <= 50
 // The least room between two shapes, as a percentage of a dog's length.
 pub type Spacing = Int where 0 <= it <= 10
 
+// The width of the band round each dog, as a percentage of a dog's length.
+pub type BorderWidth = Int where 0 <= it <= 3
+
 // A percentage of a filler's usual size beside a dog.
 pub type FillerSize = Int where 60 <= it <= 150
 
@@ -27,6 +31,7 @@ pub data Toss {
   dogs: DogCount = 15,
   dog_size: DogSize = 30,
   spacing: Spacing = 1,
+  border: BorderWidth = 0,
   bones: FillerCount = 12,
   socks: FillerCount = 10,
   balls: FillerCount = 20,
@@ -53,6 +58,12 @@ pub fn Toss.scale(self, motif: Motif) -> F64 {
   @dog_length() / 100.0 * F64(percent) / 100.0
 }
 
+// How far a motif's border reaches past its outline, in the units that it's drawn in. A dog is 100
+// of those long. This is none if it has no border.
+pub fn Toss.border_reach(self, motif: Motif) -> F64? {
+  if motif is :dog(_) and @border > 0 { edge_width + F64(@border) } else { none }
+}
+
 pub data Order { build: Build, poses: List<Pose>, toss: Toss, arrangement: Arrangement? = none }
   where not poses.is_empty()
 
@@ -63,8 +74,9 @@ pub fn Order.pinned(self) -> List<Dog> { @arrangement?.pinned() else [] }
 // any setting that changes a dog's footprint.
 pub fn Order.in_force(self) -> read Arrangement? {
   arrangement = try @arrangement
-  Toss { number, dog_size, spacing, .. } = arrangement.toss
-  is_same = (number, dog_size, spacing) == (@toss.number, @toss.dog_size, @toss.spacing)
+  Toss { number, dog_size, spacing, border, .. } = arrangement.toss
+  is_same = (number, dog_size, spacing, border)
+    == (@toss.number, @toss.dog_size, @toss.spacing, @toss.border)
   if is_same and arrangement.build == @build and arrangement.poses == @poses {
     arrangement
   } else {

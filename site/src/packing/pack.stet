@@ -142,7 +142,8 @@ fn better_of(before: Layout, after: Layout) -> Layout {
 
 fn empty_crowd(toss: Toss, shapes: Shapes) -> Crowd {
   scale = toss.scale(:dog(0))
-  spacing = F64(toss.spacing) + 2.0 * (edge_width + footprint.allowance / scale) + 1.5
+  painted = toss.border_reach(:dog(0)) else edge_width
+  spacing = F64(toss.spacing) + 2.0 * (painted + footprint.allowance / scale) + 1.5
   Crowd(shapes.cushions, scale, spacing, toss.number)
 }
 
@@ -163,8 +164,8 @@ type Start {
 fn Start.new(order: Order, shapes: Shapes) -> Start {
   claim is_start_of(order, shapes, result)
 
-  Toss { number, dog_size, spacing, .. } = order.toss
-  start_of(Order { ..order, toss: Toss { number, dog_size, spacing } }, shapes)
+  Toss { number, dog_size, spacing, border, .. } = order.toss
+  start_of(Order { ..order, toss: Toss { number, dog_size, spacing, border } }, shapes)
 }
 
 fn start_of(order: Order, shapes: Shapes) -> Start {

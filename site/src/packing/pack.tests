@@ -85,6 +85,20 @@ test "real outlines keep their spacing in adjusted builds and poses" {
   expect_spaced(mongrel_order(toss))
 }
 
+test "borders keep the spacing from each other and from the fillers, even across the edges" {
+  set_time_limit(2m)
+  order = each(
+    stock_order(:greyhound, Toss { border: 3 }),
+    stock_order(:dachshund, Toss { ..crammed, border: 1 }),
+    mongrel_order(Toss { ..crammed, number: 2, dog_size: 50, spacing: 3, border: 2 }),
+    mongrel_order(Toss { number: 3, dogs: 12, dog_size: 20, spacing: 10, border: 3 }),
+  )
+
+  // A filler's inked edge is outside its outline.
+  inked = edge_width * F64(order.toss.filler_size) / 100.0
+  expect closest_approach(order, pack(order).placements) >= F64(order.toss.spacing) + inked
+}
+
 test "each filler of a kind gets a gap no larger than the one before" {
   set_time_limit(2m)
   layout = greyhounds(Toss { dogs: 5, dog_size: 45, bones: 0, socks: 0, balls: 30 })
@@ -115,8 +129,8 @@ test "the longest dog fits in the tile however it lies" (bends: [i8; 17], nap: N
   expect reach(pose) < most_reach
 }
 
-// At the largest size a tile is 200 units wide, and the widest margin is under 7.
-const most_reach = 92.0
+// At the largest size a tile is 200 units wide, and the widest margin is under 10.
+const most_reach = 90.0
 
 const longest = Build {
   legs: 100,
@@ -146,7 +160,16 @@ fn stretched(nap: Nap, seed: Int) -> Pose {
 
 test "the longest dog can be packed at its fullest stretch and largest size" {
   set_time_limit(2m)
-  toss = Toss { dogs: 1, dog_size: 50, spacing: 10, bones: 0, socks: 0, balls: 0 }
+  toss = Toss {
+    dogs: 1,
+    dog_size: 50,
+    spacing: 10,
+    border: each(0, 3),
+    bones: 0,
+    socks: 0,
+    balls: 0,
+  }
+
   pose = stretched(each(:big_stretch, :roach, :flat_out), each(1, 2))
   expect pack(Order { build: longest, poses: [pose], toss }).dog_count() == 1
   expect reach(pose) < most_reach

@@ -48,6 +48,13 @@ test "pins are honored oldest first, and only those that are kept stand in the w
   for pin in layout.pins { expect has(layout, pin.dog) == (pin.fate == :kept) }
 }
 
+test "a pin is set aside if its border would be too close to an older one's, across an edge" {
+  (border, fate) = each((0, Fate.kept), (3, Fate.too_close))
+  toss = Toss { ..no_fillers, dogs: 2, border, breaks_stripes: false }
+  layout = packed(toss, [dog_at(:bagel, 10, 50), dog_at(:bagel, 218, 50)])
+  expect fates(layout) == [:kept, fate] and layout.dog_count() == 2
+}
+
 test "dogs that don't fit around the pins are reported, and the count never falls" {
   set_time_limit(5m)
   pinned = [dog_at(:roach, 0, 0), dog_at(:roach, 128, 128, degrees: 90)]

@@ -13,10 +13,10 @@ import ./order { Order, Toss }
 
 pub data Shapes { dogs: List<Silhouette>, fillers: List<Silhouette>, cushions: List<Cushion> }
 
-// Of the toss, only the sizes and the spacing shape anything.
+// Of the toss, only the sizes, the spacing and the border shape anything.
 pub fn Shapes.new(order: Order) -> Shapes {
-  Toss { dog_size, spacing, filler_size, .. } = order.toss
-  shapes_of(order.build, order.poses, Toss { dog_size, spacing, filler_size })
+  Toss { dog_size, spacing, border, filler_size, .. } = order.toss
+  shapes_of(order.build, order.poses, Toss { dog_size, spacing, border, filler_size })
 }
 
 fn shapes_of(build: Build, poses: [Pose], toss: Toss) -> Shapes {
@@ -48,8 +48,10 @@ pub fn Shapes.stamp(self, motif: Motif, turn: Turn) -> Stamp {
   Stamp { motif, turn, footprint: @silhouette(motif).footprint(turn) }
 }
 
-// Each shape keeps clear its own inked edge, and half of the room between it and a neighbor.
+// Each shape keeps clear its own inked edge and border, and half of the room between it and a
+// neighbor.
 fn silhouette(toss: Toss, motif: Motif, outlines: [Curve]) -> Silhouette {
-  margin = edge_width * toss.scale(motif) + toss.dog_length() * F64(toss.spacing) / 200.0
+  painted = toss.border_reach(motif) else edge_width
+  margin = painted * toss.scale(motif) + toss.dog_length() * F64(toss.spacing) / 200.0
   Silhouette(outlines, toss.scale(motif), margin)
 }

@@ -13,7 +13,10 @@ fn wrong_cell(order: Order, motif: Motif, turn: Turn) -> Offset? {
   footprint = Set.of(Shapes(order).stamp(motif, turn).footprint)
   outlines = outlines_of(order, Placement { motif, turn, middle: Cell { x: 0, y: 0 } })
   spacing = 256.0 * F64(order.toss.dog_size) / 100.0 * F64(order.toss.spacing) / 100.0
-  margin = edge_width * order.toss.scale(motif) + spacing / 2.0
+  border = 256.0 * F64(order.toss.dog_size) / 100.0 * F64(order.toss.border) / 100.0
+  margin = edge_width * order.toss.scale(motif)
+    + spacing / 2.0
+    + if motif is :dog(_) { border } else { 0.0 }
   for y in -127..=127 {
     for x in -127..=127 {
       (cell, center) = (Offset { x, y }, Point(F64(x), F64(y)))
@@ -32,7 +35,7 @@ fn wrong_cell(order: Order, motif: Motif, turn: Turn) -> Offset? {
   none
 }
 
-test "any dog's footprint has its inside, its inked edge and half the spacing, and little more" (
+test "any dog's footprint has its inside, edge, border and half the spacing, and little more" (
   build: Build,
   nap: Nap,
   bends: [i8; 17],
