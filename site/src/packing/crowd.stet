@@ -40,15 +40,23 @@ pub type Crowd {
   scale: F64,
   // Dogs touch if they're fewer than this many units apart.
   spacing: F64,
+  // A dog's border narrows the lanes beside it by this many units.
+  border: F64,
   minds_stripes: Bool = false,
   rng: Rng,
 }
 
 // A crowd with no dogs in it yet.
-pub fn Crowd.new(cushions: [Cushion], scale: F64, spacing: F64, seed: Int) -> Crowd {
+pub fn Crowd.new(
+  cushions: [Cushion],
+  scale: F64,
+  spacing: F64,
+  seed: Int,
+  border: F64 = 0.0,
+) -> Crowd {
   require not cushions.is_empty()
 
-  Crowd { sleepers: [], cushions, scale, spacing, rng: random.new(seed) }
+  Crowd { sleepers: [], cushions, scale, spacing, border, rng: random.new(seed) }
 }
 
 // The same crowd with just these dogs in it, of which the first so many are pinned.
@@ -265,7 +273,7 @@ fn Crowd.sightings(self) -> List<Sighting> { @sleepers.map(sleeper => @sighting(
 fn Crowd.sighting(self, sleeper: Sleeper) -> Sighting {
   discs = @cushions[sleeper.pose].discs.map(disc => Disc {
     center: sleeper.to_tile(disc.center) * @scale,
-    radius: disc.radius * @scale,
+    radius: (disc.radius + @border) * @scale,
   })
 
   Sighting(:dog(sleeper.pose), sleeper.middle, discs)

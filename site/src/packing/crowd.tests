@@ -38,6 +38,12 @@ test "a missing pose is squeezed in first, and then the most compact" {
   expect crowd.sleepers.map(sleeper => sleeper.pose) == [0, 1, 2, 1, 1]
 }
 
+test "the crowd sees a lane end at a dog's border" {
+  dog = [Disc { center: Point {}, radius: 30.0 }]
+  crowd = Crowd([Cushion(dog, dog)], 0.5, 2.0, 1, border: 4.0).tossed(1)
+  expect crowd.stripes_among(crowd.sightings())[0].width() == 256.0 - 34.0
+}
+
 test "dogs that settled into stripes are jostled out of them" {
   var crowd = round_dogs(5, 1)
   crowd.sleepers = List.filled_by(

@@ -142,9 +142,9 @@ fn better_of(before: Layout, after: Layout) -> Layout {
 
 fn empty_crowd(toss: Toss, shapes: Shapes) -> Crowd {
   scale = toss.scale(:dog(0))
-  painted = toss.border_reach(:dog(0)) else edge_width
-  spacing = F64(toss.spacing) + 2.0 * (painted + footprint.allowance / scale) + 1.5
-  Crowd(shapes.cushions, scale, spacing, toss.number)
+  border = toss.border_reach(:dog(0))
+  spacing = F64(toss.spacing) + 2.0 * ((border else edge_width) + footprint.allowance / scale) + 1.5
+  Crowd(shapes.cushions, scale, spacing, toss.number, border: border else 0.0)
 }
 
 // The dogs on a tile, and the crowd that goes on proposing places for them.
@@ -395,7 +395,8 @@ fn filler_queue(toss: Toss) -> List<Filler> {
 fn find_stripes(placements: [Placement], order: Order, shapes: Shapes) -> List<Stripe> {
   sightings = placements.map(placement => {
     loops = shapes.silhouette(placement.motif).turned(placement.turn)
-    dots = loops.flat_map(points => points.map(center => Disc { center, radius: 0.0 }))
+    radius = (order.toss.border_reach(placement.motif) else 0.0) * order.toss.scale(placement.motif)
+    dots = loops.flat_map(points => points.map(center => Disc { center, radius }))
     Sighting(placement.motif, Point(F64(placement.middle.x), F64(placement.middle.y)), dots)
   })
 

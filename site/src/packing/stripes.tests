@@ -1,4 +1,4 @@
-import ../tracing { outlines_of }
+import ../tracing { border_of, outlines_of }
 import ./helpers { mongrel_order, stock_order }
 import ./layout { Layout }
 import ./order { Order, Toss }
@@ -124,7 +124,7 @@ test "a line is in just one lane if there's room around it, and otherwise in non
   }
 }
 
-// For a packed tile, it tries every line across the drawn outlines in turn.
+// For a packed tile, it tries every line across the drawn outlines and borders in turn.
 
 fn length_of_dog(layout: Layout) -> F64 { 256.0 * F64(layout.order.toss.dog_size) / 100.0 }
 
@@ -133,11 +133,15 @@ const line_pitch = 256.0 / F64(lines_tried)
 
 fn blocked_lines(layout: Layout, slant: Point) -> List<Bool> {
   var blocked = List.filled(lines_tried, false)
-  for outline in layout.placements.flat_map(placement => outlines_of(layout.order, placement)) {
-    lines = outline.points
-      .map(at => (line_through(at, slant) / line_pitch).round().to_int_clamped())
-      .sorted()
-    for line in lines[0]..=lines[lines.size - 1] { blocked[line.floor_mod(lines_tried)] = true }
+  for placement in layout.placements {
+    border = border_of(layout.order, placement.motif) * slant.length()
+    for outline in outlines_of(layout.order, placement) {
+      lines = outline.points
+        .flat_map(at => [-border, border].map(past => line_through(at, slant) + past))
+        .map(line => (line / line_pitch).round().to_int_clamped())
+        .sorted()
+      for line in lines[0]..=lines[lines.size - 1] { blocked[line.floor_mod(lines_tried)] = true }
+    }
   }
 
   blocked
@@ -237,6 +241,15 @@ test "a first toss reports just the stripes that a fresh count finds" {
 
   // Between them, these tiles have lanes in all eight directions, and rows in all four.
   expect Set.of(found.map(stripe => (stripe.kind == :lane, stripe.direction))).size == 12
+}
+
+test "a lane ends at a dog's border, and at a filler's outline" {
+  set_time_limit(2m)
+  order = each(
+    stock_order(:greyhound, Toss { ..bare, dogs: 9, border: 3 }, naps: [:bagel]),
+    mongrel_order(Toss { ..bare, dogs: 2, bones: 2, balls: 3, border: 1, breaks_stripes: true }),
+  )
+  expect packed_and_recounted(order).stripes.any(stripe => stripe.kind == :lane)
 }
 
 test "five small dogs and no fillers leave just the lanes that are reported" {
