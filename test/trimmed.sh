@@ -54,3 +54,4 @@ END
 
 expect_trimmed 'Toss {}'
 expect_trimmed 'Toss { dogs: 5, dog_size: 50, filler_size: 150, breaks_stripes: false }'
+expect_trimmed 'Toss { border: 3 }'

@@ -25,7 +25,8 @@ live is_packing = @layout?.order != @order
 
 live coat = @design.coat
 live colorway = @design.colorway
-live artwork = @layout.map(layout => Artwork(layout, @coat, @colorway))
+live border_color = @design.border_color
+live artwork = @layout.map(layout => Artwork(layout, @coat, @colorway, @border_color))
 
 task save {
   restart on @design

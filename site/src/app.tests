@@ -41,7 +41,7 @@ test "a reload brings back the same design and the same tile" {
 // The page saved this before there were borders. It's the usual design, with three dogs pinned.
 const saved_before_borders: Str = embed "saved_before_borders.json"
 
-test "a design that was saved before borders opens with the same tile and pins" {
+test "a design that was saved before borders opens with the same tile and pins, and no border" {
   set_time_limit(2m)
   tab = open_blank_tab(browser: "another")
   tab.store(:local, "design", saved_before_borders)
@@ -49,6 +49,8 @@ test "a design that was saved before borders opens with the same tile and pins" 
   settle(tab)
   expect drawn(tab) == drawn(open_studio()) and tab.count(css(".pin")) == 3
   expect details(tab)[0] == "Every dog fits, and nothing overlaps. 3 are pinned."
+  tab.click("Print")
+  expect tab.value("Border") == "0" and tab.count(css(".dog-border")) == 0
 }
 
 test "two tabs keep each other's changes" {

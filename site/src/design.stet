@@ -1,5 +1,6 @@
 // Everything that a person has chosen.
 import json { Json }
+import ./art/dye { Dye, cream }
 import ./cloth/colorway { Colorway, Scheme }
 import ./cloth/printing { Printing }
 import ./dog/build { Breed, Build }
@@ -14,6 +15,8 @@ pub data Design {
   poses: Repertoire = Repertoire(),
   toss: Toss = Toss {},
   colorway: Colorway = Scheme.teal.colorway,
+  // This is kept out of the colorway, which a scheme replaces. The border's width is in the toss.
+  border_color: Dye = cream,
   printing: Printing = Printing {},
   arrangement: Arrangement? = none,
 }

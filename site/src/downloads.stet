@@ -2,7 +2,7 @@
 import browser
 import widgets/toasts
 import ./rules/grid { side }
-import ./art/picture { Layer, edge_width }
+import ./art/picture { Layer, Mark, edge_width }
 import ./cloth/artwork { Artwork }
 import ./cloth/png_file { dots_per_inch }
 import ./cloth/svg_file
@@ -47,10 +47,18 @@ fn draw_shapes(pen: OffscreenCanvasRenderingContext2D, artwork: Artwork) {
       pen.translate(spot.x, spot.y)
       pen.rotate(F64(spot.degrees).to_radians())
       pen.scale(spot.x_scale, spot.y_scale)
+      if plate.border is some(border) { draw_border(pen, border) }
       for layer in plate.picture { draw_layer(pen, layer) }
       pen.restore()
     }
   }
+}
+
+// A canvas leaves faint hairlines where a broad line folds over itself. A narrower line has them in
+// other places, so the two together are solid.
+fn draw_border(pen: OffscreenCanvasRenderingContext2D, border: Mark) {
+  draw_mark(pen, border)
+  draw_mark(pen, Mark { ..border, width: border.width.map(width => 0.95 * width) })
 }
 
 fn draw_layer(pen: OffscreenCanvasRenderingContext2D, layer: Layer) {
@@ -58,15 +66,16 @@ fn draw_layer(pen: OffscreenCanvasRenderingContext2D, layer: Layer) {
   stroke(pen, layer.edge, layer.edge_color, 2.0 * edge_width)
   fill(pen, layer.outline, layer.fill)
   pen.clip(Path2D(layer.outline))
-  for mark in layer.marks {
-    pen.global_alpha = mark.opacity
-    match mark.width {
-      some(width) => stroke(pen, mark.path, mark.color, width)
-      none => fill(pen, mark.path, mark.color)
-    }
-  }
-
+  for mark in layer.marks { draw_mark(pen, mark) }
   pen.restore()
+}
+
+fn draw_mark(pen: OffscreenCanvasRenderingContext2D, mark: Mark) {
+  pen.global_alpha = mark.opacity
+  match mark.width {
+    some(width) => stroke(pen, mark.path, mark.color, width)
+    none => fill(pen, mark.path, mark.color)
+  }
 }
 
 fn stroke(pen: OffscreenCanvasRenderingContext2D, path: Str, color: Str, width: F64) {

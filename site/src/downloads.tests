@@ -1,8 +1,7 @@
 // Sets the downloaded PNG beside a plain painter, which works out one point's color at a time from
 // the packed layout. That knows nothing of the artwork's spots, or of a canvas.
 import codec
-import json
-import test_tabs { becomes_true, open_blank_tab }
+import test_tabs { becomes_true }
 import ./art/dye { Dye }
 import ./cloth/colorway { Scheme }
 import ./cloth/png_reader { Bitmap, read_png }
@@ -11,12 +10,12 @@ import ./design { Design }
 import ./dog/build { Breed }
 import ./dog/coat { Coloring }
 import ./geometry/point { Point }
-import ./helpers { settle }
+import ./helpers { lone_dog, open_saved }
 import ./packing/helpers as packing { arranged, dog_at, no_fillers }
 import ./packing/layout { Placement }
 import ./packing/order { Toss }
 import ./packing/pack { pack }
-import ./tracing { Trail, distance_to, picture_of, trails }
+import ./tracing { Trail, border_of, distance_to, is_inside, outlines_of, picture_of, trails }
 
 with test_tabs
 
@@ -46,7 +45,15 @@ data Shape { middle: Point, radius: F64, daubs: List<Daub> }
 
 fn Shape.new(design: Design, placement: Placement) -> Shape {
   (order, scale) = (design.order(), design.toss.scale(placement.motif))
+  (outlines, border) = (outlines_of(order, placement), border_of(order, placement.motif))
   var daubs = List<Daub>()
+  if border > 0.0 {
+    daubs.push(Daub {
+      area: Area { trails: outlines, width: 2.0 * border },
+      color: Rgb(design.border_color),
+    })
+  }
+
   for layer in picture_of(order, placement.motif, design.coat, design.colorway) {
     edge = Area { trails: trails(layer.edge, order, placement), width: 2.0 * edge_width * scale }
     inside = Area { trails: trails(layer.outline, order, placement) }
@@ -63,8 +70,12 @@ fn Shape.new(design: Design, placement: Placement) -> Shape {
   }
 
   middle = Point(F64(placement.middle.x), F64(placement.middle.y))
-  points = tracing.outlines_of(order, placement).flat_map(outline => outline.points)
-  Shape { middle, radius: (points.map(at => (at - middle).length()).max() else 0.0) + 2.0, daubs }
+  points = outlines.flat_map(outline => outline.points)
+  Shape {
+    middle,
+    radius: (points.map(at => (at - middle).length()).max() else 0.0) + border + 2.0,
+    daubs,
+  }
 }
 
 // The color of the endless cloth at a point, or none if that's too near a border to say.
@@ -156,14 +167,12 @@ fn expect_seamless(png: Bitmap) {
 }
 
 fn downloaded_png(design: Design) -> Bitmap {
-  tab = open_blank_tab()
-  tab.store(:local, "design", json.encode(design))
-  tab.visit("/")
-  settle(tab)
+  tab = open_saved(design)
   tab.click("Print")
+  earlier = tab.downloads().size
   tab.click("Download PNG")
-  expect becomes_true(30s, () => tab.downloads().size == 1)
-  read_png(tab.downloads()[0].body)
+  expect becomes_true(30s, () => tab.downloads().size == earlier + 1)
+  read_png(tab.downloads()[earlier].body)
 }
 
 const usual = Design {}
@@ -176,9 +185,16 @@ const large_dogs = Design {
   printing: Printing { tile_inches: 9 },
 }
 
+const bordered = Design {
+  coat: Coloring.blue.coat,
+  toss: Toss { dogs: 9, dog_size: 36, spacing: 0, border: 3 },
+  border_color: "#ff0000",
+  printing: Printing { tile_inches: 12 },
+}
+
 test "the PNG paints each shape where it was packed, and its edges meet" {
   set_time_limit(5m)
-  design = each(usual, large_dogs)
+  design = each(usual, large_dogs, bordered)
   png = downloaded_png(design)
   pixels = design.printing.tile_inches * 150
   expect png.width == pixels and png.height == pixels
@@ -200,4 +216,51 @@ test "the PNG has a dog where it was put, on both sides of an edge, and no pin" 
   design = Design { ..loose, arrangement: arranged(loose.order(), [dog], [0]).arrangement }
   placement = Placement { motif: :dog(0), turn: dog.turn, middle: dog.middle }
   expect_painted(downloaded_png(design), [Shape(design, placement)], Rgb(design.colorway.ground))
+}
+
+test "with no border, its color changes nothing in the PNG" {
+  set_time_limit(5m)
+  expect downloaded_png(Design { border_color: "#ff0000" }) == downloaded_png(usual)
+}
+
+// It looks at every third pixel each way, but for those within one of the band's two sides.
+test "a border is a solid band of so many pixels, with bare cloth beyond and the same dog within" {
+  set_time_limit(5m)
+  (border, dog_size, tile_inches, band) =
+    each((3, 30, 18, 24.3), (2, 30, 18, 16.2), (2, 50, 18, 27.0), (2, 50, 12, 18.0))
+  plain = Design {
+    ..lone_dog(toss: Toss { ..no_fillers, dog_size }),
+    printing: Printing { tile_inches },
+  }
+
+  (before, png) =
+    (downloaded_png(plain), downloaded_png(Design { ..plain, toss: Toss { ..plain.toss, border } }))
+
+  cell = F64(png.width) / 256.0
+  outlines = outlines_of(plain.order(), pack(plain.order()).placements[0])
+    .map(outline => Trail(outline.points.map(at => at * cell)))
+  ink = edge_width * plain.toss.scale(:dog(0)) * cell
+  var wrong = List<(Int, Int)>()
+  for y in 0..png.height by 3 {
+    for x in 0..png.width by 3 {
+      center = Point(F64(x) + 0.5, F64(y) + 0.5)
+      past_ink = if is_inside(outlines, center) {
+        -ink
+      } else {
+        distance_to(outlines, center, 50.0) - ink
+      }
+
+      is_right = if past_ink < -1.0 {
+        png.at(x, y) == before.at(x, y)
+      } else if 1.0 < past_ink < band - 1.0 {
+        is_alike(png.at(x, y), Rgb("#fbf5e9"))
+      } else {
+        past_ink <= band + 1.0 or is_alike(png.at(x, y), Rgb("#273253"))
+      }
+
+      if not is_right { wrong.push((x, y)) }
+    }
+  }
+
+  expect wrong.first() == none
 }

@@ -1,9 +1,29 @@
-import test_tabs { BrowserTab, becomes_true, css, open_tab }
+import json
+import test_tabs { BrowserTab, becomes_true, css, open_blank_tab, open_tab }
+import ./cloth/colorway { Scheme }
+import ./design { Design }
+import ./dog/coat { Coloring }
+import ./packing/helpers as packing { arranged, dog_at, no_fillers }
+import ./packing/order { Toss }
 
 pub fn open_studio() -> BrowserTab {
   tab = open_tab("/")
   settle(tab)
   tab
+}
+
+pub fn open_saved(design: Design) -> BrowserTab {
+  tab = open_blank_tab()
+  tab.store(:local, "design", json.encode(design))
+  tab.visit("/")
+  settle(tab)
+  tab
+}
+
+// One Black tuxedo dog on Midnight, pinned in the middle of the tile.
+pub fn lone_dog(toss: Toss = no_fillers) -> Design {
+  loose = Design { coat: Coloring.tuxedo.coat, colorway: Scheme.midnight.colorway, toss: Toss { ..toss, dogs: 1 } }
+  Design { ..loose, arrangement: arranged(loose.order(), [dog_at(:flat_out, 128, 128)], [0]).arrangement }
 }
 
 // Opens the page, sets these sliders under Toss, and waits for the tile.

@@ -3,7 +3,7 @@
 import ../art/dog_picture
 import ../art/dye { Dye }
 import ../art/filler_picture
-import ../art/picture { Picture, edge_width }
+import ../art/picture { Mark, Picture, edge_width, lines }
 import ../dog/coat { Coat }
 import ../dog/figure { Figure }
 import ../geometry/curve { Curve }
@@ -25,32 +25,48 @@ pub fn Spot.transform(self) -> Text {
   "translate({@x} {@y}) rotate({@degrees}) scale({@x_scale.to_fixed(6)} {@y_scale.to_fixed(6)})"
 }
 
-pub data Plate { picture: Picture, spots: List<Spot> }
+// A border is a broad line along all of a shape's outlines. It's drawn first, so the picture covers
+// its inner half.
+pub data Plate { border: Mark?, picture: Picture, spots: List<Spot> }
 
 pub data Artwork { ground: Dye, plates: List<Plate> }
 
-// The dogs take their shapes from the layout's own order, since a newer one might not fit it.
-pub fn Artwork.new(layout: Layout, coat: Coat, colorway: Colorway) -> Artwork {
+// The dogs take their shapes and their borders' width from the layout's own order, since a newer
+// one might not fit it.
+pub fn Artwork.new(layout: Layout, coat: Coat, colorway: Colorway, border_color: Dye) -> Artwork {
   var plates = List<Plate>()
   for index, pose in layout.order.poses {
     figure = Figure(layout.order.build, pose).centered()
-    plates.push(plate(layout, :dog(index), dog_picture.paint(figure, coat), figure.outlines()))
+    painted = dog_picture.paint(figure, coat)
+    plates.push(plate(layout, :dog(index), painted, figure.outlines(), border_color))
   }
 
   for filler in Filler.all {
     painted = filler_picture.paint(filler, colorway.dye(filler))
-    plates.push(plate(layout, :filler(filler), painted, [filler_picture.outline(filler)]))
+    plates.push(
+      plate(layout, :filler(filler), painted, [filler_picture.outline(filler)], border_color)
+    )
   }
 
   Artwork { ground: colorway.ground, plates }
 }
 
-fn plate(layout: Layout, motif: Motif, picture: Picture, outlines: [Curve]) -> Plate {
-  scale = layout.order.toss.scale(motif)
+fn plate(
+  layout: Layout,
+  motif: Motif,
+  picture: Picture,
+  outlines: [Curve],
+  border_color: Dye,
+) -> Plate {
+  (scale, reach) = (layout.order.toss.scale(motif), layout.order.toss.border_reach(motif))
   farthest = outlines.flat_map(outline => outline.trace(2.0)).map(at => at.length()).max() else 0.0
-  radius = ((farthest + 1.0 + edge_width) * scale).ceil().to_int_clamped()
+  radius = ((farthest + 1.0 + (reach else edge_width)) * scale).ceil().to_int_clamped()
   placements = layout.placements.filter(placement => placement.motif == motif)
-  Plate { picture, spots: placements.flat_map(placement => repeats(placement, scale, radius)) }
+  Plate {
+    border: reach.map(half => lines(outlines, border_color, 2.0 * half)),
+    picture,
+    spots: placements.flat_map(placement => repeats(placement, scale, radius)),
+  }
 }
 
 // A shape that may cross an edge is drawn again a tile away, so that it comes in at the other side.

@@ -1,8 +1,11 @@
 import ../design { Design }
 import ../geometry/point { Point }
+import ../packing/helpers { stock_order }
+import ../packing/order { Toss }
 import ../packing/shapes { Shapes }
 import ../rules/grid { Cell }
 import ../rules/motif { Turn }
+import ../tracing { border_of, outlines_of }
 
 // Applies a transform as SVG would, going only by its text.
 fn apply(transform: Str, at: Point) -> Point {
@@ -43,7 +46,7 @@ test "each point of a shape is drawn in the tile just once, on a cell that was k
   stamp = Shapes(layout.order).stamp(motif, placement.turn)
   kept = Set.of(stamp.footprint.map(offset => placement.middle.plus(offset)))
 
-  drawn = Artwork(layout, design.coat, design.colorway).plates[number]
+  drawn = Artwork(layout, design.coat, design.colorway, design.border_color).plates[number]
   for corner in drawn.picture.flat_map(layer => corners(layer.outline)) {
     cells = drawn.spots.filter_map(spot => {
       at = apply(spot.transform(), corner)
@@ -51,5 +54,29 @@ test "each point of a shape is drawn in the tile just once, on a cell that was k
     })
 
     expect cells.size == 1 and kept.has(cells[0])
+  }
+}
+
+test "a dog is drawn again across an edge that only its border reaches" {
+  set_time_limit(2m)
+  order = stock_order(:greyhound, Toss { dog_size: 50, border: 3 }, naps: [:big_stretch])
+  for degrees in 0..360 by 5 {
+    centered = Placement { motif: :dog(0), turn: Turn { degrees }, middle: Cell { x: 0, y: 128 } }
+    tip = outlines_of(order, centered).map(outline => outline.high.x).max() else 0.0
+
+    // The border ends within a cell past the right edge.
+    x = 257 - (tip + border_of(order, :dog(0))).ceil().to_int_clamped()
+    placements = [Placement { ..centered, middle: Cell { x, y: 128 } }]
+    layout = Layout {
+      order,
+      placements,
+      dogs_left_out: 0,
+      gaps: [],
+      stripes: [],
+      first_stripes: [],
+    }
+
+    drawn = Artwork(layout, Design {}.coat, Design {}.colorway, "#ff0000").plates[0]
+    expect drawn.spots.map(spot => spot.x) == [x, x - 256]
   }
 }

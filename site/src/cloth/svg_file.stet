@@ -10,7 +10,8 @@ pub fn write(artwork: Artwork, inches: Int) -> Text {
   for number, plate in artwork.plates {
     layers =
       List.filled_by(plate.picture.size, index => layer_markup(plate.picture[index], number, index))
-    plates.push("<g id='plate-{number}'>{layers}</g>\n")
+    border = plate.border.map(mark_markup) else ""
+    plates.push("<g id='plate-{number}'>{border}{layers}</g>\n")
     for spot in plate.spots {
       copies.push("<use href='#plate-{number}' transform='{spot.transform()}'/>\n")
     }

@@ -5,5 +5,8 @@ import ../packing/pack { pack }
 // test/trimmed.sh shows these files in a browser.
 fn file_for(toss: Toss) -> Text {
   design = Design { toss }
-  write(Artwork(pack(design.order()), design.coat, design.colorway), design.printing.tile_inches)
+  write(
+    Artwork(pack(design.order()), design.coat, design.colorway, design.border_color),
+    design.printing.tile_inches,
+  )
 }

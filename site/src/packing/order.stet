@@ -52,6 +52,9 @@ pub fn Toss.wanted(self, filler: Filler) -> FillerCount {
 // In cells.
 pub fn Toss.dog_length(self) -> F64 { F64(grid.side * @dog_size) / 100.0 }
 
+// In inches, on a tile of this size.
+pub fn Toss.dog_inches(self, tile_inches: Int) -> F64 { F64(tile_inches * @dog_size) / 100.0 }
+
 // How many cells there are to each unit that a motif is drawn in.
 pub fn Toss.scale(self, motif: Motif) -> F64 {
   percent = if motif is :dog(_) { 100 } else { @filler_size }

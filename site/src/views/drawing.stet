@@ -1,9 +1,18 @@
 import ../art/dye { color_of }
-import ../art/picture { Picture, edge_width }
+import ../art/picture { Mark, Picture, edge_width }
 
 // `group` and `number` keep this drawing's clip paths apart from all others on the page.
-pub view Drawing(group: Literal, number: Int, picture: Picture) {
+pub view Drawing(group: Literal, number: Int, picture: Picture, border: Mark? = none) {
   <g stroke-linecap="round" stroke-linejoin="round">
+    if border is some(band) {
+      <path
+        class="dog-border"
+        d={band.path}
+        fill="none"
+        stroke="{color_of(band.color)}"
+        stroke-width={band.width}
+      />
+    }
     for index, layer in picture key index {
       <path
         d={layer.edge}

@@ -10,8 +10,19 @@ import ./fields { DyeField, Slider, Swatch }
 pub view PrintPanel(edit design: Design, artwork: Artwork?) {
   live inches = @design.printing.tile_inches
   live pixels = (@inches * dots_per_inch).with_commas()
+  live border_inches = @design.toss.dog_inches(@inches) * F64(@design.toss.border) / 100.0
 
   <ColorFields colorway={edit @design.colorway}/>
+  <section>
+    <h2>"Round each dog"</h2>
+    <Slider label="Border" reading="{@border_inches.to_fixed(2)} in">
+      <input type="range" min="0" max="3" value={edit @design.toss.border}/>
+    </Slider>
+    <DyeField label="Border color" dye={edit @design.border_color}/>
+    <p>
+      "A border helps a dark dog show on dark cloth. It takes room, so changing its width deals the loose dogs again."
+    </p>
+  </section>
   <section>
     <h2>"Print one tile"</h2>
     <Slider label="Tile size" reading="{@inches} in">

@@ -1,6 +1,7 @@
 import crc
-import test_tabs { css }
-import ../helpers { attribute, drawn, open_studio, settle }
+import test_tabs { BrowserTab, css }
+import ../helpers { attribute, drawn, drawn_counts, lone_dog, open_saved, open_studio, settle }
+import ../packing/order { Toss }
 
 with test_tabs
 
@@ -79,10 +80,131 @@ test "the SVG file keeps the dog's edge, its washed stripes and its collar" {
 }
 
 // The checksum was taken before there were borders.
-test "the usual design gives the SVG file that it always has" {
+test "the usual design gives the SVG file that it always has, whatever the border's color" {
   set_time_limit(2m)
   tab = open_studio()
   tab.click("Print")
+  expect tab.value("Border") == "0" and border_reading(tab) == "0.00 in"
+  expect tab.value("Border color") == tab.value("Bones")
+  before = drawn(tab)
   tab.click("Download SVG")
-  expect crc.crc32(0, tab.downloads()[0].body) == 1329757217
+  tab.type("Border color", "#ff0000")
+  tab.click("Download SVG")
+  expect tab.downloads().map(file => crc.crc32(0, file.body)) == [1329757217, 1329757217]
+  expect drawn(tab) == before and tab.count(css(".dog-border")) == 0
+}
+
+fn border_reading(tab: BrowserTab) -> Text { tab.texts(css(".panel .reading"))[0] }
+
+fn set_border(tab: BrowserTab, percent: Int) {
+  tab.click("Print")
+  tab.type("Border", "{percent}")
+  settle(tab)
+}
+
+// The color and width of the line that's behind a pose's picture.
+fn border_line(tab: BrowserTab, pose: Int = 0) -> (Text, Text) {
+  line = "#plate-{pose} > g > .dog-border:first-child"
+  (attribute(tab, line, "stroke")[..7], attribute(tab, line, "stroke-width"))
+}
+
+test "Border reads in inches, and follows Dog size and Tile size" {
+  set_time_limit(2m)
+  tab = open_saved(lone_dog())
+  for (percent, reading) in [(1, "0.05 in"), (3, "0.16 in"), (2, "0.11 in")] {
+    set_border(tab, percent)
+    expect border_reading(tab) == reading
+  }
+
+  tab.click("Toss")
+  tab.type("Dog size", "50")
+  tab.click("Print")
+  expect border_reading(tab) == "0.18 in"
+  tab.type("Tile size", "12")
+  expect border_reading(tab) == "0.12 in"
+}
+
+// The line is centered on the outline, so it's twice as wide as the border and the inked edge.
+test "both previews and the SVG file have the same border, along all of each pose's outlines" {
+  set_time_limit(2m)
+  tab = open_saved(lone_dog())
+  (percent, width) = each((1, "3.2"), (2, "5.2"), (3, "7.2"))
+  set_border(tab, percent)
+  tab.click("Download SVG")
+  text = tab.downloads()[0].text()
+  expect text.contains("stroke-linejoin='round'")
+  for preview in ["One tile", "By the yard"] {
+    tab.click(preview)
+    for pose in 0..6 {
+      outlines =
+        List.filled_by(8, part => attribute(tab, "#clip-plate-{pose}-{part} path", "d")).join("")
+      expect border_line(tab, pose: pose) == ("#fbf5e9", width)
+      expect attribute(tab, "#plate-{pose} [stroke-linejoin='round'] > .dog-border", "d")
+        == outlines
+      expect text.contains(
+        "<g id='plate-{pose}'><path d='{outlines}' fill='none' stroke='#fbf5e9' stroke-width='{width}'/>"
+      )
+    }
+  }
+}
+
+test "only the dogs on the cloth have a border" {
+  set_time_limit(2m)
+  tab = open_saved(lone_dog(toss: Toss { bones: 1, socks: 1, balls: 1 }))
+  set_border(tab, 3)
+  tab.type("Border color", "#ff0000")
+  expect drawn_counts(tab) == [1, 1, 1, 1]
+  tab.click("Download SVG")
+  expect tab.downloads()[0].text().split_text("#ff0000").list().size == 6 + 1
+  for label in ["Dog", "Poses", "By the yard"] {
+    tab.click(label)
+    expect tab.count(css("[stroke^='#ff0000']")) == 6
+    for pose in 0..6 { expect border_line(tab, pose: pose) == ("#ff0000", "7.2") }
+  }
+}
+
+test "a border outlasts a scheme and a reload, is the same in every tab, and goes at Start over" {
+  set_time_limit(2m)
+  (one, other) = (open_saved(lone_dog()), open_studio())
+  set_border(one, 3)
+  before = drawn(one)
+  one.type("Border color", "#ff0000")
+  one.click("Plum")
+  expect one.count(css(".packing")) == 0 and one.attribute("Plum", "aria-pressed") == "true"
+  one.reload()
+  for tab in [one, other] {
+    settle(tab)
+    expect attribute(tab, ".ground", "fill").starts_with("#6b3a55") and drawn(tab) == before
+    expect border_line(tab) == ("#ff0000", "7.2")
+  }
+
+  one.click("Print")
+  one.click("Start over")
+  settle(one)
+  expect one.value("Border") == "0" and one.value("Border color") == "#fbf5e9"
+  expect one.count(css(".dog-border")) == 0
+}
+
+test "Undo and Redo take the border's width and color a step at a time" {
+  set_time_limit(2m)
+  tab = open_saved(lone_dog())
+  set_border(tab, 3)
+  tab.type("Border color", "#ff0000")
+  for (button, percent, dye) in [
+    ("Undo", "3", "#fbf5e9"), ("Undo", "0", "#fbf5e9"), ("Redo", "3", "#fbf5e9"),
+    ("Redo", "3", "#ff0000"),
+  ] {
+    tab.click(button)
+    expect tab.value("Border") == percent and tab.value("Border color") == dye
+  }
+}
+
+test "until the tile has caught up with a wider border, it keeps the one that it was packed for" {
+  set_time_limit(2m)
+  tab = open_saved(lone_dog())
+  set_border(tab, 1)
+  tab.type("Border", "3")
+  expect border_line(tab) == ("#fbf5e9", "3.2") and tab.is_disabled("Download PNG")
+  settle(tab)
+  expect border_line(tab) == ("#fbf5e9", "7.2")
 }

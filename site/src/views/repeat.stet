@@ -7,7 +7,9 @@ import ./drawing { Drawing }
 pub view Repeat(artwork: Artwork, x: F64 = 0.0, y: F64 = 0.0, width: F64, height: F64) {
   <defs>
     for number, plate in artwork.plates key number {
-      <g id="plate-{number}"><Drawing group="plate" number={number} picture={plate.picture}/></g>
+      <g id="plate-{number}">
+        <Drawing group="plate" number={number} picture={plate.picture} border={plate.border}/>
+      </g>
     }
     <pattern id="repeat" width={side} height={side} patternUnits="userSpaceOnUse">
       for number, plate in artwork.plates key number {

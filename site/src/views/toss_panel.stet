@@ -2,7 +2,7 @@ import ../packing/order { FillerCount, Toss }
 import ./fields { Slider }
 
 pub view TossPanel(edit toss: Toss, tile_inches: Int) {
-  live dog_inches = F64(tile_inches * @toss.dog_size) / 100.0
+  live dog_inches = @toss.dog_inches(tile_inches)
   live spacing_inches = @dog_inches * F64(@toss.spacing) / 100.0
 
   <section>
