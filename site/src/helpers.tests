@@ -22,8 +22,16 @@ pub fn open_saved(design: Design) -> BrowserTab {
 
 // One Black tuxedo dog on Midnight, pinned in the middle of the tile.
 pub fn lone_dog(toss: Toss = no_fillers) -> Design {
-  loose = Design { coat: Coloring.tuxedo.coat, colorway: Scheme.midnight.colorway, toss: Toss { ..toss, dogs: 1 } }
-  Design { ..loose, arrangement: arranged(loose.order(), [dog_at(:flat_out, 128, 128)], [0]).arrangement }
+  loose = Design {
+    coat: Coloring.tuxedo.coat,
+    colorway: Scheme.midnight.colorway,
+    toss: Toss { ..toss, dogs: 1 },
+  }
+
+  Design {
+    ..loose,
+    arrangement: arranged(loose.order(), [dog_at(:flat_out, 128, 128)], [0]).arrangement,
+  }
 }
 
 // Opens the page, sets these sliders under Toss, and waits for the tile.

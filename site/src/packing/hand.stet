@@ -45,12 +45,14 @@ pub fn dog_under(shapes: Shapes, arrangement: Arrangement, at: Point) -> Dog? {
 fn cells_away(shapes: Shapes, arrangement: Arrangement, dog: Dog, at: Point) -> F64 {
   :dog(pose) = dog.placement(arrangement.poses)?.motif else return F64.infinity()
   scale = arrangement.toss.scale(:dog(pose))
+  border = arrangement.toss.border_reach(:dog(pose)) else 0.0
   apart =
     Point(to_nearest_repeat(at.x - F64(dog.middle.x)), to_nearest_repeat(at.y - F64(dog.middle.y)))
   on_dog = apart.turned(heading(F64(-dog.turn.degrees))).mirrored_if(dog.turn.is_mirrored)
+  from_border = shapes.cushions[pose].distance(on_dog * (1.0 / scale)) - border
 
   // A dog's middle, where its pin goes in, may be between its legs.
-  min(shapes.cushions[pose].distance(on_dog * (1.0 / scale)) * scale, apart.length() - near_enough)
+  min(from_border * scale, apart.length() - near_enough)
 }
 
 fn to_nearest_repeat(cells: F64) -> F64 { cells - F64(side) * (cells / F64(side)).round() }

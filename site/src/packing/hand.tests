@@ -144,9 +144,11 @@ test "whatever is done by hand, pins stay, spacing is kept, and only dogs in the
   }
 }
 
-test "a press finds the dog that's drawn there, in any repeat, and none on bare cloth" {
+test "a press finds the dog or border that's drawn there, in any repeat, and none on bare cloth" {
   set_time_limit(2m)
-  order = stock_order(:greyhound, Toss { ..no_fillers, dogs: 2, dog_size: 45, spacing: 10 })
+  toss = Toss { ..no_fillers, dogs: 2, dog_size: 45, spacing: 10, border: each(0, 3) }
+  order = stock_order(:greyhound, toss)
+  border = tracing.border_of(order, :dog(0))
   dogs = [dog_at(:roach, 250, 10, degrees: 70).flipped(), dog_at(:shrimp, 128, 128, degrees: 200)]
   layout = pack(arranged(order, dogs, []))
   (shapes, arrangement) = (Shapes(order), pick_up(layout))
@@ -156,8 +158,10 @@ test "a press finds the dog that's drawn there, in any repeat, and none on bare 
     for spot in 0..40 * 40 {
       at = middle + Point(F64(spot % 40 - 20), F64(spot / 40 - 20)) * 3.5
       is_found = dog_under(shapes, arrangement, at + Point(512.0, -256.0)) == dogs[index]
-      is_far = tracing.distance_to(outlines, at, 5.0) == 5.0 and (at - middle).length() > 5.0
-      if tracing.is_inside(outlines, at) { expect is_found } else if is_far { expect not is_found }
+      apart = tracing.distance_to(outlines, at, border + 5.0)
+      is_on_dog = tracing.is_inside(outlines, at) or apart < border
+      is_far = apart == border + 5.0 and (at - middle).length() > 5.0
+      if is_on_dog { expect is_found } else if is_far { expect not is_found }
     }
   }
 }

@@ -3,7 +3,9 @@ import test_tabs { BrowserTab, css, open_blank_tab }
 import ../design { Design }
 import ../dog/pose { Nap }
 import ../dog/repertoire { Repertoire }
-import ../helpers { attribute, details, drawn, headlines, open_studio, settle }
+import ../helpers {
+  attribute, details, drawn, headlines, lone_dog, open_saved, open_studio, settle,
+}
 import ../packing/helpers as packing { no_fillers }
 import ../packing/order { Toss }
 
@@ -329,6 +331,40 @@ test "a dog dragged past an edge comes in at the other, in one step" {
   for label in ["Print", "Download SVG", "Unpin all", "Download SVG"] { click(tab, label) }
   [with_pin, without] = tab.downloads().map(file => file.body) else panic("there are two files")
   expect with_pin == without and drawn(tab).all(((_, transform)) => with_pin.contains(transform))
+}
+
+fn line_width(tab: BrowserTab, selector: Str) -> F64 {
+  attribute(tab, selector, "stroke-width").to_float() else panic("a width is a number")
+}
+
+test "a chosen dog's ring shows outside its border, which goes with it and comes back at Undo" {
+  set_time_limit(5m)
+  tab = open_saved(lone_dog(toss: Toss { border: 3, bones: 1, socks: 1, balls: 1 }))
+  (before, border) = (seen(tab)[0], "#plate-0 .dog-border")
+  carry(tab, before, 142, 128)
+  expect attribute(tab, ".lifted", "transform").starts_with("translate(142 128)")
+  expect attribute(tab, ".lifted use", "href") == "#plate-0" and line_width(tab, border) == 7.2
+  expect line_width(tab, ".left-behind") == 7.2
+
+  // With no border, the ring is this much wider than the inked edge.
+  expect (line_width(tab, ".ring") - 7.2).is_near(2.97, 0.01)
+  expect line_width(tab, ".ring-shadow") > line_width(tab, ".ring")
+  tab.pointer_up()
+  settle(tab)
+  expect seen(tab) == [Seen { ..before, x: 142 }] and line_width(tab, border) == 7.2
+  click(tab, "Undo")
+  expect seen(tab) == [before] and line_width(tab, border) == 7.2 and tab.is_disabled("Undo")
+}
+
+test "pins that a border leaves too close are set aside, and come back without it" {
+  set_time_limit(2m)
+  tab = open_studio()
+  before = drawn(tab)
+  for label in ["Pin all", "Print"] { click(tab, label) }
+  set(tab, "Border", "3")
+  expect details(tab)[0].ends_with("set aside for being too close to an older pin.")
+  set(tab, "Border", "0")
+  expect drawn(tab) == before and details(tab)[0].ends_with("15 are pinned.")
 }
 
 test "pressing on a dog chooses it for the arrow keys, and doesn't pin it" {
