@@ -34,6 +34,19 @@ pub data Artwork { ground: Dye, plates: List<Plate> }
 // The dogs take their shapes and their borders' width from the layout's own order, since a newer
 // one might not fit it.
 pub fn Artwork.new(layout: Layout, coat: Coat, colorway: Colorway, border_color: Dye) -> Artwork {
+  // Every pose has the border that was chosen, and no filler has one. The poses' plates come first.
+  claim result.plates.size == layout.order.poses.size + Filler.all.size
+  claim every number, drawn in result.plates {
+    if number < layout.order.poses.size and layout.order.toss.border > 0 {
+      drawn.border is some(band)
+        and band.color == border_color
+        and band.opacity == 1.0
+        and band.width == some(2.0 * (edge_width + F64(layout.order.toss.border)))
+    } else {
+      drawn.border is none
+    }
+  }
+
   var plates = List<Plate>()
   for index, pose in layout.order.poses {
     figure = Figure(layout.order.build, pose).centered()
