@@ -29,4 +29,13 @@ for case in 'roach 2 24' 'big_stretch 1 28' 'chin_on_paws 2 38' 'chin_on_paws 3 
     test/effort.sh "among_pins(Order { build: $gangly, poses: [Nap.$nap.pose()], toss: $toss }, $each_way)" || status=1
   done
 done
+
+# The widest border, with the least and the most spacing, and around pins.
+for sizes in 'dog_size: 20, spacing: 0' 'dog_size: 20, spacing: 10' 'dog_size: 50, spacing: 10'; do
+  toss="Toss { dogs: 40, $sizes, border: 3, bones: 40, socks: 40, balls: 40, filler_size: 60 }"
+  order="Order { build: $gangly, poses: [Nap.roach.pose()], toss: $toss }"
+  test/effort.sh "stock_order(:greyhound, $toss)" || status=1
+  test/effort.sh "$order" || status=1
+  test/effort.sh "among_pins($order, 2)" || status=1
+done
 exit $status
