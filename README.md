@@ -26,6 +26,7 @@ behind the dog, and fills any hollow that's too narrow for it.
 - It starts at 0, which is no border, and gives just the tile and the pictures that there were before
   borders. A design that was saved before them opens that way.
 - *Border color* starts as cream. The color schemes leave it alone, and changing it moves nothing.
+- A dark dog's inked edge is cream too, so a cream border looks wider on it by that hairline.
 - Fillers have none. Nor do the pictures on the Dog and Poses tabs, or the dog that's there for scale.
 - A border is part of its dog, so nothing may overlap it. *Spacing*, gaps and lanes are measured from
   its outer edge, and a press on it chooses the dog.
@@ -71,11 +72,11 @@ and put into words. Nor do they show that `pack` always returns.
 - Proved: no two footprints in a layout share a cell, and however the tile is repeated, none meets
   another or its own next repeat.
 - Checked at run time: a footprint reaches less than half a tile from its middle, or packing panics.
-  The longest dog is tested at its fullest stretch and largest size.
+  The longest dog is tested at its fullest stretch and largest size, with the widest border too.
 - Only tested: that a footprint covers the drawn shape, inside and out to its margin, and takes
-  little more. That's checked cell by cell, for generated builds, poses, sizes and turns. In eleven
-  packed tiles, of all four breeds and of adjusted dogs, the drawn shapes keep their spacing and
-  none is inside another.
+  little more. That's checked cell by cell, for generated builds, poses, sizes, borders and turns.
+  In fifteen packed tiles, of all four breeds and of adjusted dogs, the drawn shapes keep their
+  spacing and none is inside another. Four of those have borders.
 
 **The tile holds exactly the requested number of dogs, or reports how many didn't fit.**
 - Proved: the dogs in a layout and those counted as left out add up to the number asked for. If any
@@ -135,24 +136,34 @@ are left. The fuller a tile is, the less room those tries have.
   *Break up stripes* off, it is the first toss. The stripes listed for each are just those that the
   search finds among its shapes.
 - Only tested: that the search is right, that a try removes any stripes, and the marks. The lanes
-  and rows of twenty packed tiles are set beside a fresh count, which tries each line across the
-  drawn shapes. The lanes among generated discs are checked too.
+  and rows of 22 packed tiles are set beside a fresh count, which tries each line across the drawn
+  shapes and their borders. The lanes among generated discs are checked too.
+
+**Every dog has its whole border, at the chosen width and in the chosen color.**
+- Proved: in the artwork that both previews and both files are drawn from, each pose has an opaque
+  line of that color, and of a width that reaches so far past the inked edge. No filler has one, and
+  with *Border* at 0 nothing does.
+- Only tested: that the line follows the whole dog, lies behind it and carries on across the tile's
+  edges, and that footprints keep other shapes off it. The PNG's band is measured at four sizes. The
+  previews and the SVG are checked by their markup, and not by their pixels.
+- Only tested: that with *Border* at 0, three tiles, the usual SVG file and a saved design are as
+  they were before borders.
 
 **No card advises moving a setting past the end of its range.** That's only tested, at both ends of
 each setting that a card names.
 
 **The files and the page** are only tested: the drawing, the posing, the yardage, the saving, Undo
 and Redo, and that the SVG has the preview's shapes. Those are trimmed to the tile by a clip path,
-and for two designs Chromium paints nothing outside it. The PNG is decoded for two designs. Every
-pixel on its edges, and 40,000 more, are compared with a plain painter of the endless cloth, apart
-from about a tenth that are within a pixel of a border between colors. Its opposite edges are also
-compared with each other. That painter is given the same pictures of a dog and the fillers, so it
-checks where and how they're painted, and not that they look right.
+and for three designs Chromium paints nothing outside it. The PNG is decoded for three designs, one
+with borders. Every pixel on its edges, and 40,000 more, are compared with a plain painter of the
+endless cloth, apart from about a tenth that are within a pixel of a change of color. Its opposite
+edges are also compared with each other. That painter is given the same pictures of a dog and the
+fillers, so it checks where and how they're painted, and not that they look right.
 
 **Packing** takes about a second for the usual tile, and about four for 40 dogs in one pose. A tile
 that leaves dogs out takes five to ten, or up to 25 for 40 small, gangly dogs. Scripts limit the work
-done for 35 orders at the corners of the settings, ten of them with pins, and allow twice as much if
-dogs are left out. After a change by hand, the usual tile is back in about half a second.
+done for 44 orders at the corners of the settings, 13 with pins and nine with borders, and allow twice
+as much if dogs are left out. After a change by hand, the usual tile is back in about half a second.
 
 ## The code
 
