@@ -64,9 +64,12 @@ bare cloth pans, and two fingers that land together zoom, even on a dog.
 Shapes are packed on a grid of 256 by 256 cells that wraps at its edges. A shape's *footprint* is
 the cells that it touches, with its inked edge, any border and half the spacing.
 
-The proofs are about the layout that `pack` hands to the page, and the footprints of the shapes that
-it places. They stop at two places: how an outline becomes a footprint, and how a layout is drawn
-and put into words. Nor do they show that `pack` always returns.
+Most of the proofs are about the *layout*, which is the packer's list of where each shape goes. They
+judge shapes by their footprints, and don't show that packing always finishes. For every rule below,
+these steps are only tested:
+- that the controls and the saved design give the packer the right settings, counts and dogs
+- that an outline gets the right footprint
+- that the page and the files draw the layout rightly, and that the cards' words and numbers match it
 
 **No two shapes overlap, including across the tile's edges.**
 - Proved: no two footprints in a layout share a cell, and however the tile is repeated, none meets
@@ -82,8 +85,8 @@ and put into words. Nor do they show that `pack` always returns.
 - Proved: the dogs in a layout and those counted as left out add up to the number asked for. If any
   is left out, no chosen pose fits anywhere among the dogs that are there, at any of 24 turns, even
   with the fillers taken away. Those turns are 15 degrees apart, and every other one is mirrored.
-- Proved: the report on the dogs is a warning just when a dog is left out, a ticked pose isn't in
-  the tile, or a pin is set aside. Its words and numbers, and that the page shows it, are only tested.
+- Proved: the Dogs card's report is a warning if a dog is left out, a ticked pose isn't in the tile,
+  or a pin is set aside, and at no other time. That doesn't show that its advice will help.
 - The packing is a search, so "didn't fit" is about this arrangement, and not the tightest one.
   Another toss may hold more.
 - A crowded tile may drop a ticked pose, so long as the page names it.
@@ -92,31 +95,37 @@ and put into words. Nor do they show that `pack` always returns.
 when they're tossed at once, the page starts from the tile for one dog fewer and tries to squeeze
 another in: first in any pose that's missing, and then in the most compact one. In an arranged tile
 that goes back no further than the arrangement.
-- Proved: of any two orders that differ only in *How many*, the larger one's layout has at least as
-  many dogs, with *Break up stripes* on or off, and with any arrangement.
+- Proved: raising *How many*, and changing nothing else, gives a layout with at least as many dogs.
+  That holds with *Break up stripes* on or off, and with any arrangement.
 - Only tested: that squeezing gains any dogs. On six tosses, the usual design holds 15 of 15, and at
   least 17 of 40.
 
 **Every pinned dog is exactly where and how it was left, or the page warns that its pin is set
 aside.** The rules on overlaps, counts and fillers are proved for every arrangement too.
-- Proved: the layout accounts for each pin. One that's kept has a dog with just its pose, turn, flip
-  and middle. One is set aside just if its pose is unticked, older pins fill *How many*, or its
-  footprint meets that of an older pin that's kept.
-- Proved: with the settings as they were at a change by hand, each loose dog stays, unless it lies on
-  another dog of the arrangement. A change to a ticked pose is refused just if the dog would meet
-  another pinned one that's kept. Otherwise the arrangement has that one change, and no pin's age
-  changes.
-- Only tested: that the arrangement is taken rightly from the tile on show, which of its dogs are
-  loose, pinning and unpinning and that they change nothing, where a shuffled dog goes, and that
-  stripes are left alone. So are the controls, by mouse, touch and keyboard. Runs of random changes
-  are judged by the drawn outlines, and three tiles from before there were pins are compared.
+- Proved: each pin that the packer is given is either kept or set aside. A kept one has a dog with
+  exactly its pose, turn, flip and middle. It's set aside if its pose is unticked, older pins fill
+  *How many*, or its footprint meets that of an older pin that's kept, and for no other reason.
+- Proved: a change by hand is refused if the dog would meet another pinned dog that's kept, or its
+  pose is unticked, and for no other reason. Otherwise that one dog is changed and pinned, and no
+  pin's age changes.
+- Proved: until a setting changes, each loose dog stays where it was left, unless it lies on another
+  dog.
+- Only tested: what those proofs start from. That's which dogs the tile on show has, which of them
+  are pinned and in what order, and whether a setting has changed.
+- Only tested: that a mouse, a finger or a key makes the change that was meant, to the dog that was
+  meant. REVIEWS.md has a case where a finger doesn't.
+- Only tested: that pinning and unpinning move nothing, where a shuffled dog goes, and that stripes
+  are left alone. Runs of random changes are judged by the drawn outlines, and three tiles from
+  before there were pins are compared.
 
 **Each filler goes into the largest remaining gap that can take it.** The gap at a cell is the
-largest empty circle centered there. It can take a filler if that fits with its middle on that cell,
-at one of the 24 turns.
-- Proved: the dogs go in first. Each filler's gap is no smaller than any other that could take it,
-  among the shapes before it, and the layout gives that gap's exact size, across the edges too. Each
-  kind is there as often as was asked, or else less often, and no gap is left that can take another.
+largest circle centered there that's clear of every footprint, across the edges too. So it's a little
+smaller than the bare cloth that you see. It can take a filler if that fits with its middle on that
+cell, at one of the 24 turns.
+- Proved: the dogs go in first. When each filler goes in, no larger gap could take it, and the layout
+  gives its gap's exact size.
+- Proved: there are never more of a kind than were asked for. If there are fewer, no gap is left that
+  can take another. One might still fit at some other turn.
 - Only tested: that the kinds take turns, the report of those left out, and the numbered gaps.
 
 **If the page says "Stripes: None", the cloth has no lane in any of eight directions, and no row in
@@ -132,20 +141,23 @@ are left. The fuller a tile is, the less room those tries have.
 - Both go by *Dog size*, and not by a dog's real length in its build and pose.
 - Breaking up stripes may cost fillers or widen a lane, so long as the page reports what's left out
   and what's left.
-- Proved: the layout holds just as many dogs as the first toss did, and lists no more stripes. With
-  *Break up stripes* off, it is the first toss. The stripes listed for each are just those that the
-  search finds among its shapes.
-- Only tested: that the search is right, that a try removes any stripes, and the marks. The lanes
-  and rows of 22 packed tiles are set beside a fresh count, which tries each line across the drawn
+- Proved: breaking up stripes never changes the number of dogs, or raises the number of stripes
+  that are found. With *Break up stripes* off, it moves nothing.
+- Proved: the layout lists all the stripes that the search finds, and no others, both before and
+  after they're broken up.
+- Only tested: that the search finds every lane and row, and so that "None" is true. The lanes and
+  rows of 22 packed tiles are set beside a fresh count, which tries each line across the drawn
   shapes and their borders. The lanes among generated discs are checked too.
+- Only tested: that a try removes any stripes, and the marks.
 
 **Every dog has its whole border, at the chosen width and in the chosen color.**
-- Proved: in the artwork that both previews and both files are drawn from, each pose has an opaque
-  line of that color, and of a width that reaches so far past the inked edge. No filler has one, and
-  with *Border* at 0 nothing does.
-- Only tested: that the line follows the whole dog, lies behind it and carries on across the tile's
-  edges, and that footprints keep other shapes off it. The PNG's band is measured at four sizes. The
-  previews and the SVG are checked by their markup, and not by their pixels.
+- Proved: the artwork that both previews and both files are drawn from gives each pose a solid
+  border, in the chosen color and at the chosen percent. No filler has one, and with *Border* at 0
+  nothing does.
+- Only tested: that the border follows the whole dog, comes out at the right width in inches, lies
+  behind the dog and carries on across the tile's edges, and that footprints keep other shapes off
+  it. The PNG's band is measured at four sizes. The previews and the SVG are checked by their
+  markup, and not by their pixels.
 - Only tested: that with *Border* at 0, three tiles, the usual SVG file and a saved design are as
   they were before borders.
 
