@@ -43,7 +43,7 @@ nothing wrong:
 
 These follow the README, or aren't ruled out by it, but could cost someone cloth or work.
 - **"Stripes: None" can hide a wide lane at three to one.** Ten dogs at 3.6 in, with no fillers, on
-  toss 6, have a lane 0.9 in wide at that slant. That's five times the least that's reported. Of 16
+  toss 6, have a lane 0.9 in wide at that slant. That's five times the least that's reported. Of 15
   thin tiles that said "None", 8 had such a lane. Should that slant be looked at too?
 - **"No gap is left" means at 24 turns.** With 40 bones and 40 socks, the tile holds 30 and 23. At
   other whole degrees, 4 more bones would fit, or 2 more socks. Should more turns be tried? On three
