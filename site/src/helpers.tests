@@ -12,8 +12,21 @@ pub fn open_studio() -> BrowserTab {
   tab
 }
 
-pub fn open_saved(design: Design) -> BrowserTab {
-  tab = open_blank_tab()
+pub fn open_touch_screen(
+  width: Int,
+  height: Int,
+  design: Design = Design {},
+  browser: Str = "touch",
+) -> BrowserTab {
+  tab = open_blank_tab(browser: browser)
+  tab.add_touch_screen()
+  tab.resize(width, height)
+  load(tab, design)
+}
+
+pub fn open_saved(design: Design) -> BrowserTab { load(open_blank_tab(), design) }
+
+fn load(tab: BrowserTab, design: Design) -> BrowserTab {
   tab.store(:local, "design", json.encode(design))
   tab.visit("/")
   settle(tab)

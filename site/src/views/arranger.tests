@@ -4,7 +4,8 @@ import ../design { Design }
 import ../dog/pose { Nap }
 import ../dog/repertoire { Repertoire }
 import ../helpers {
-  attribute, details, drawn, headlines, lone_dog, open_saved, open_studio, settle,
+  attribute, details, drawn, headlines, lone_dog, open_saved, open_studio, open_touch_screen,
+  settle,
 }
 import ../packing/helpers as packing { no_fillers }
 import ../packing/order { Toss }
@@ -563,4 +564,58 @@ test "a dog that's dropped where only fillers are moves no other, and the gaps a
       else panic("a radius is a number"),
   )
   expect radii == radii.sorted().reversed()
+}
+
+// Taps a place on the usual 18 in tile.
+fn tap_cloth(tab: BrowserTab, across: F64, down: F64) {
+  tab.finger_down(css(cloth), across * 256.0 / 18.0, down * 256.0 / 18.0)
+  tab.finger_up()
+  settle(tab)
+}
+
+// What the fields say of the chosen dog.
+fn fields(tab: BrowserTab) -> List<Text> {
+  ["Its pose", "Across in inches", "Down in inches", "Turn in degrees"].map(
+    label => tab.value(label)
+  )
+}
+
+test "a number that's typed for one dog goes to it when a finger taps another" {
+  set_time_limit(5m)
+  (width, height) = each((390, 844), (1400, 900))
+  tab = open_touch_screen(width, height)
+  tap_cloth(tab, 14.6, 5.8)
+  enter(tab, "Across in inches", "9")
+  entered = drawn(tab)
+  click(tab, "Undo")
+
+  tap_cloth(tab, 14.6, 5.8)
+  tab.type("Across in inches", "9")
+  tap_cloth(tab, 14.6, 9.7)
+  expect fields(tab)[..3] == ["shrimp", "14.6", "9.7"] and not tab.is_checked("Pinned")
+  expect drawn(tab) == entered and tab.count(css(".pin")) == 1
+  tap_cloth(tab, 9.0, 5.8)
+  expect fields(tab) == ["flat_out", "9", "5.8", "181"] and tab.is_checked("Pinned")
+  click(tab, "Undo")
+
+  tap_cloth(tab, 14.6, 5.8)
+  tab.type("Turn in degrees", "190")
+  tap_cloth(tab, 3.9, 16.4)
+  expect fields(tab) == ["flat_out", "3.9", "16.4", "139"] and not tab.is_checked("Pinned")
+  tap_cloth(tab, 14.6, 5.8)
+  expect fields(tab) == ["flat_out", "14.6", "5.8", "190"] and tab.is_checked("Pinned")
+}
+
+test "a typed number that's refused as a finger taps another dog moves nothing, and loses no pin" {
+  set_time_limit(5m)
+  tab = open_touch_screen(390, 844)
+  for label in ["Pin all", "Toss"] { click(tab, label) }
+  set(tab, "How many", "10")
+  before = drawn(tab)
+  tap_cloth(tab, 14.6, 5.8)
+  tab.type("Across in inches", "9")
+  tap_cloth(tab, 10.5, 7.2)
+  expect drawn(tab) == before and fields(tab)[..3] == ["bagel", "10.5", "7.2"]
+  expect details(tab)[0]
+    .ends_with("10 are pinned. 5 pins are set aside because older pins fill How many.")
 }
