@@ -1,6 +1,5 @@
-import json
 import test_tabs { BrowserTab, becomes_true, css, open_blank_tab, role }
-import ./helpers { details, drawn, drawn_counts, headlines, open_studio, settle }
+import ./helpers { details, drawn, drawn_counts, headlines, open_studio, settle, stored_design }
 
 with test_tabs
 
@@ -112,10 +111,6 @@ test "going back past Start over loses nothing that was done since, in either ta
 fn buttons(tab: BrowserTab) -> List<Text> {
   screen = tab.screen()
   screen.split('[').list()[1..].map(rest => Text(rest.cut(']').0.cut(',').0))
-}
-
-fn stored_design(tab: BrowserTab) -> Design {
-  json.try_decode<Design>(tab.stored(:local, "design") else "\{}") else panic("it's saved as JSON")
 }
 
 // Adds the saved design, if it has changed.

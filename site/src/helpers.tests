@@ -60,6 +60,10 @@ pub fn settle(tab: BrowserTab) {
   expect becomes_true(5s, () => tab.count(css(".packing")) == 0)
 }
 
+pub fn stored_design(tab: BrowserTab) -> Design {
+  json.try_decode<Design>(tab.stored(:local, "design") else "\{}") else panic("it's saved as JSON")
+}
+
 pub fn headlines(tab: BrowserTab) -> List<Text> { tab.texts(css(".findings .headline")) }
 pub fn details(tab: BrowserTab) -> List<Text> { tab.texts(css(".findings .detail")) }
 

@@ -5,9 +5,9 @@ import ../dog/pose { Nap }
 import ../dog/repertoire { Repertoire }
 import ../helpers {
   attribute, details, drawn, headlines, lone_dog, open_saved, open_studio, open_touch_screen,
-  settle,
+  settle, stored_design,
 }
-import ../packing/helpers as packing { no_fillers }
+import ../packing/helpers as packing { arranged, dog_at, no_fillers }
 import ../packing/order { Toss }
 
 with test_tabs
@@ -618,4 +618,58 @@ test "a typed number that's refused as a finger taps another dog moves nothing, 
   expect drawn(tab) == before and fields(tab)[..3] == ["bagel", "10.5", "7.2"]
   expect details(tab)[0]
     .ends_with("10 are pinned. 5 pins are set aside because older pins fill How many.")
+}
+
+// Two loose dogs, at 4.5 in across and down, and at 13.5.
+fn two_dogs() -> Design {
+  design = Design { toss: Toss { ..no_fillers, dogs: 2, dog_size: 20 } }
+  dogs = [dog_at(:bagel, 64, 64), dog_at(:shrimp, 192, 192, degrees: 90)]
+  Design { ..design, arrangement: arranged(design.order(), dogs, []).arrangement }
+}
+
+// The things that a finger can go on to from a field.
+type Next = other_dog | same_dog | other_dog_dragged | bare_cloth | button | preview | ring
+
+fn go_on(tab: BrowserTab, next: Next) {
+  match next {
+    :other_dog => tap_cloth(tab, 13.5, 13.5)
+    :same_dog => tap_cloth(tab, 4.5, 4.5)
+    :other_dog_dragged => {
+      tab.finger_down(css(cloth), 192.0, 192.0)
+      tab.finger_move(css(cloth), 192.0, 128.0)
+      tab.finger_up()
+    }
+    :bare_cloth => tap_cloth(tab, 13.5, 4.5)
+    :button => tab.tap("Flip")
+    :preview => for label in ["By the yard", "One tile"] { tab.tap(label) }
+    :ring => {
+      tab.finger_down("Nose", 4.0, 4.0)
+      tab.finger_move(css(".pose-editor"), 0.0, -50.0)
+      tab.finger_up()
+    }
+  }
+
+  settle(tab)
+}
+
+test "whatever a finger goes on to, a typed number does just what it does after Enter" {
+  set_time_limit(5m)
+  (label, number) =
+    each(("Across in inches", "7"), ("Down in inches", "7"), ("Turn in degrees", "40"))
+  next = each(Next.all)
+  [entered, left] = ["entered", "left"].map(browser => {
+    tab = open_touch_screen(1400, 900, design: two_dogs(), browser: browser)
+    tab.set_reduced_motion(true)
+    tab.tap("Poses")
+    tap_cloth(tab, 4.5, 4.5)
+    if browser == "entered" { enter(tab, label, number) } else { tab.type(label, number) }
+    go_on(tab, next)
+
+    // The number is a step of its own, too.
+    outcome = (stored_design(tab), fields(tab))
+    click(tab, "Undo")
+    (outcome, stored_design(tab), tab.is_enabled("Undo"))
+  }) else panic("there are two tabs")
+
+  expect left == entered
 }
