@@ -42,6 +42,8 @@ bare cloth pans, and two fingers that land together zoom, even on a dog.
 
 - Any of those changes pins the dog. Pinning or unpinning alone changes nothing on the cloth. Pins
   show only in *One tile*, and the Dogs card counts them.
+- Leaving a field sends its number to the dog that it was typed for, just as Enter does. If that's
+  by a press on another dog, the other dog is only chosen.
 - Only dogs that are in the way of a change move. Each loose one goes to the nearest place where it
   fits, which may be across the tile. If there's none, it's reported, unless a dog in another ticked
   pose fits instead. A change that makes room also lets in a dog that was left out. If a pinned dog
@@ -113,7 +115,8 @@ aside.** The rules on overlaps, counts and fillers are proved for every arrangem
 - Only tested: what those proofs start from. That's which dogs the tile on show has, which of them
   are pinned and in what order, and whether a setting has changed.
 - Only tested: that a mouse, a finger or a key makes the change that was meant, to the dog that was
-  meant. REVIEWS.md has a case where a finger doesn't.
+  meant. Each field's number is typed with Enter and without, before each kind of thing that a finger
+  can go on to, and has to give the same design.
 - Only tested: that pinning and unpinning move nothing, where a shuffled dog goes, and that stripes
   are left alone. Runs of random changes are judged by the drawn outlines, and three tiles from
   before there were pins are compared.

@@ -20,6 +20,7 @@ pub fn open_touch_screen(
 ) -> BrowserTab {
   tab = open_blank_tab(browser: browser)
   tab.add_touch_screen()
+  tab.set_frame_rate(10)
   tab.resize(width, height)
   load(tab, design)
 }

@@ -9,6 +9,7 @@ import ../packing/layout { Layout }
 import ../packing/order { Order }
 import ../packing/shapes { Shapes }
 import ./dog_fields { DogFields }
+import ./fields { leave_number_field }
 import ./hand_marks { LeftBehind, Lifted, Pins }
 import ./pin_fields { DogPicker, PinButtons }
 import ./tile_preview { TilePreview, place_of }
@@ -112,7 +113,11 @@ pub view Arranger(
     if event.button != 0 { return }
     place = place_of(event) else return
     dog = hand.dog_under(@shapes, @at_hand else return, place) else return
-    choose(dog)
+
+    // A typed number changes the dog that's chosen, and this may be a press on that very dog.
+    was_chosen = dog == @chosen
+    await leave_number_field()
+    choose(if was_chosen { @picked } else { dog })
     focus_chosen_dog()
     @grip = Grip {
       pointer: event.id,
@@ -166,7 +171,7 @@ pub view Arranger(
       <TilePreview
         artwork={artwork}
         has_chosen_dog={@chosen is not none}
-        on.pointerdown={press(event)}
+        on.pointerdown={await press(event)}
         // On a dog, a finger doesn't scroll the page and a mouse doesn't focus the frame.
         on.touchstart={if @grip is not none { event.prevent_default() }}
         on.mousedown={if @grip is not none { event.prevent_default() }}

@@ -566,10 +566,12 @@ test "a dog that's dropped where only fillers are moves no other, and the gaps a
   expect radii == radii.sorted().reversed()
 }
 
-// Taps a place on the usual 18 in tile.
+// Taps a place on the usual 18 in tile, and pauses so that the next isn't a double tap, which
+// zooms.
 fn tap_cloth(tab: BrowserTab, across: F64, down: F64) {
   tab.finger_down(css(cloth), across * 256.0 / 18.0, down * 256.0 / 18.0)
   tab.finger_up()
+  test_tabs.wait(600ms)
   settle(tab)
 }
 

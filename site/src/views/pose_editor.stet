@@ -6,6 +6,7 @@ import ../dog/pose { Limb, Pose }
 import ../dog/posing
 import ../geometry/point { Point }
 import ./drawing { Drawing }
+import ./fields { leave_number_field }
 
 const width = 176.0
 const height = 126.0
@@ -31,6 +32,7 @@ pub view PoseEditor(design: Design, pose: Pose, on.adjust: Pose) {
 
   fn grab(limb: Limb, event: PointerEvent) {
     if is_stray(event) { return }
+    await leave_number_field()
     @drag = Drag { pointer: event.id, limb, middle: @middle, before: pose }
   }
 
@@ -76,7 +78,7 @@ pub view PoseEditor(design: Design, pose: Pose, on.adjust: Pose) {
           role="button"
           aria-label={limb.label}
           aria-describedby="posing-hint"
-          on.pointerdown={grab(limb, event)}
+          on.pointerdown={await grab(limb, event)}
           on.pointermove={}
           on.keydown={press(limb, event)}
         />
