@@ -112,3 +112,41 @@ test "a drag follows its own finger, wherever another lands and whenever that li
   expect held_x.is_near(x - 14.0, 1.4) and held_y.is_near(y + 5.0, 1.4)
   expect tab.attribute("Tail", "cy") == tail
 }
+
+// Presses on a ring and pulls it up. The button stays down.
+fn pull(tab: BrowserTab, label: Str) {
+  (x, y) = handle_at(tab, label)
+  tab.point_at(css(".pose-editor"), x, y)
+  tab.pointer_down()
+  tab.point_at(css(".pose-editor"), x, y - 14.0)
+}
+
+fn pull_nose(tab: BrowserTab, nap: Str) {
+  tab.click("Adjust {nap}")
+  pull(tab, "Nose")
+  tab.pointer_up()
+  settle(tab)
+}
+
+fn is_adjusted(tab: BrowserTab, nap: Str) -> Bool {
+  tab.click("Adjust {nap}")
+  tab.is_enabled("Reset pose")
+}
+
+test "canceling a drag on the earlier of two adjusted poses keeps Redo, and adds no step" {
+  set_time_limit(5m)
+  tab = open_poses()
+  for nap in ["Roach", "Bagel"] { pull_nose(tab, nap) }
+  for label in ["Pin all", "Undo", "Adjust Roach"] { tab.click(label) }
+  pull(tab, "Nose")
+  tab.press("escape")
+  tab.pointer_up()
+  for (button, pins) in [("Redo", 15), ("Undo", 0)] {
+    tab.click(button)
+    settle(tab)
+    expect tab.count(css(".pin")) == pins and is_adjusted(tab, "Bagel")
+  }
+
+  tab.click("Undo")
+  expect not is_adjusted(tab, "Bagel") and is_adjusted(tab, "Roach")
+}
