@@ -65,6 +65,36 @@ pub fn stored_design(tab: BrowserTab) -> Design {
   json.try_decode<Design>(tab.stored(:local, "design") else "\{}") else panic("it's saved as JSON")
 }
 
+// The design, and all those that Undo and Redo lead to.
+pub data Timeline { earlier: List<Design>, now: Design, later: List<Design> }
+
+// Goes to each end of the history, and comes back.
+pub fn timeline(tab: BrowserTab) -> Timeline {
+  now = stored_design(tab)
+  later = designs_along(tab, "Redo", "Undo")
+  Timeline { earlier: designs_along(tab, "Undo", "Redo"), now, later }
+}
+
+fn designs_along(tab: BrowserTab, button: Str, back: Str) -> List<Design> {
+  var designs = List<Design>()
+  while tab.is_enabled(button) {
+    tab.click(button)
+    designs.push(stored_design(tab))
+  }
+
+  for _ in designs { tab.click(back) }
+  settle(tab)
+  designs
+}
+
+// Leaves a step for Undo and one for Redo.
+pub fn make_history(tab: BrowserTab) -> Timeline {
+  for label in ["Toss again", "Toss again", "Undo"] { tab.click(label) }
+  made = timeline(tab)
+  expect made.earlier.size == 1 and made.later.size == 1
+  made
+}
+
 pub fn headlines(tab: BrowserTab) -> List<Text> { tab.texts(css(".findings .headline")) }
 pub fn details(tab: BrowserTab) -> List<Text> { tab.texts(css(".findings .detail")) }
 

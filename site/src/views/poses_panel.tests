@@ -1,5 +1,8 @@
 import test_tabs { BrowserTab, css }
-import ../helpers { attribute, drawn_counts, open_studio, settle }
+import ../dog/pose { Nap }
+import ../helpers {
+  attribute, drawn, drawn_counts, lone_dog, make_history, open_saved, open_studio, settle, timeline,
+}
 
 with test_tabs
 
@@ -149,4 +152,54 @@ test "canceling a drag on the earlier of two adjusted poses keeps Redo, and adds
 
   tab.click("Undo")
   expect not is_adjusted(tab, "Bagel") and is_adjusted(tab, "Roach")
+}
+
+type Mishap = escape | escape_after_key | lost_touch | lost_touch_after_stray_finger
+
+// The drag lasts long enough for a new tile to be packed.
+fn spoil_drag(tab: BrowserTab, mishap: Mishap) {
+  (before, editor) = (tab.attribute("Nose", "cy"), css(".pose-editor"))
+  is_by_mouse = mishap is :escape | :escape_after_key
+  if is_by_mouse {
+    pull(tab, "Nose")
+  } else {
+    (x, y) = handle_at(tab, "Nose")
+    tab.finger_down(editor, x, y)
+    tab.finger_move(editor, x, y - 14.0)
+  }
+
+  settle(tab)
+  expect tab.attribute("Nose", "cy") != before
+  if mishap == :escape_after_key { tab.press("shift") }
+  if mishap == :lost_touch_after_stray_finger {
+    tab.finger_down(css("#posing-hint"), 5.0, 5.0, finger: 2)
+    tab.finger_up(finger: 2)
+  }
+
+  if is_by_mouse {
+    tab.press("escape")
+    tab.pointer_up()
+  } else {
+    tab.cancel_touch()
+  }
+
+  settle(tab)
+  expect tab.attribute("Nose", "cy") == before
+}
+
+test "a canceled drag on any pose leaves the design, the tile, Undo and Redo alone, in every tab" {
+  set_time_limit(5m)
+  var design = lone_dog()
+  for nap in [Nap.bagel, :roach] { design.poses.adjust(nap.pose().bent(:tail_curl, 20)) }
+  tab = open_saved(design)
+  watched = if each(false, true) { open_studio() } else { tab }
+  (history, tile) = (make_history(watched), drawn(watched))
+  tab.set_reduced_motion(true)
+  tab.click("Poses")
+  mishap = each(Mishap.all)
+  for nap in ["Shrimp", "Roach", "Bagel"] {
+    tab.click("Adjust {nap}")
+    spoil_drag(tab, mishap)
+    expect drawn(tab) == tile and timeline(watched) == history
+  }
 }
