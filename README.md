@@ -15,7 +15,9 @@ Chromium.
 
 *By the yard* previews up to six yards. *Mark stripes* and *Number the gaps* show what the packer
 saw. The design is kept in the browser, and is the same in every tab. *Undo* and *Redo* go through
-its last 1,000 changes, including those made in another tab, until the page is reloaded.
+its last 1,000 changes, including those made in another tab, until the page is reloaded. A drag
+that's canceled, by Escape or by a lost touch, leaves the design, *Undo* and *Redo* as they were. So
+a drag on a pose is saved, and reaches other tabs, only once it's let go.
 
 ## Borders
 
@@ -194,7 +196,7 @@ After a change to the packing, run slow/effort.sh and slow/slider.sh too.
 | packing/promises.stet | What the claims on `pack` mean. Their lemmas are in packing/proofs/ |
 | geometry/, dog/, art/ | Curves, the jointed dog, and the paint on it |
 | cloth/ | A tile's artwork, its real size, and its files |
-| views/, app.stet | The page |
+| views/, app.stet, drags.stet | The page |
 | tracing.tests | Plain geometry that tests judge shapes by. Keep it apart from the packer's |
 
 The page uses Stet's look, icons, tabs, toasts, tooltips, undo and zoomable. It leaves out

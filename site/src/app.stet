@@ -7,6 +7,7 @@ import widgets/toasts
 import widgets/tooltips
 import ./cloth/artwork { Artwork }
 import ./design { Design }
+import ./drags
 import ./packing/layout { Layout }
 import ./packing/order { TossNumber }
 import ./packing/pack
@@ -29,6 +30,7 @@ live border_color = @design.border_color
 live artwork = @layout.map(layout => Artwork(layout, @coat, @colorway, @border_color))
 
 task save {
+  run while not drags.is_under_way
   restart on @design
 
   if @design != @saved.value { @saved.set(@design) }
@@ -43,6 +45,16 @@ live is_mid_step = @design != @last_step
 
 fn end_step() {
   if @is_mid_step { @history.record(replace(edit @last_step, @design)) }
+}
+
+// A stray key or finger doesn't cut a drag in two.
+fn end_input() {
+  if not drags.is_under_way { end_step() }
+}
+
+fn end_press(event: PointerEvent) {
+  drags.end(event)
+  end_input()
 }
 
 // Another tab's change is a step here too, so that Undo can't skip over it and lose it.
@@ -77,10 +89,11 @@ view Page() {
   // Every control's events end up here, so none can change the design without a way back.
   <div
     class="studio"
-    on.click={end_step()}
-    on.change={end_step()}
-    on.pointerup={end_step()}
-    on.keyup={end_step()}
+    on.click={end_input()}
+    on.change={end_input()}
+    on.pointerup={end_press(event)}
+    on.pointercancel={end_press(event)}
+    on.keyup={end_input()}
   >
     <header>
       <hgroup><h1>"Sleeping Dogs"</h1><p>"Your own hound, by the yard"</p></hgroup>

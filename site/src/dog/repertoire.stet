@@ -7,6 +7,13 @@ pub type Repertoire { adjusted: List<Pose> = [], chosen: List<Nap> = Nap.all }
 
 pub Repertoire is Json
 
+// The order that poses were adjusted in makes no difference, so putting one back is no change.
+Repertoire is Equal {
+  fn equals(self, other: Self) -> Bool {
+    @chosen == other.chosen and Nap.all.all(nap => @pose(nap) == other.pose(nap))
+  }
+}
+
 pub fn Repertoire.new() -> Repertoire { Repertoire {} }
 
 pub fn Repertoire.pose(self, nap: Nap) -> Pose {

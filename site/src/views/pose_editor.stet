@@ -4,6 +4,7 @@ import ../design { Design }
 import ../dog/figure { Figure }
 import ../dog/pose { Limb, Pose }
 import ../dog/posing
+import ../drags
 import ../geometry/point { Point }
 import ./drawing { Drawing }
 import ./fields { leave_number_field }
@@ -33,6 +34,7 @@ pub view PoseEditor(design: Design, pose: Pose, on.adjust: Pose) {
   fn grab(limb: Limb, event: PointerEvent) {
     if is_stray(event) { return }
     await leave_number_field()
+    drags.begin(event)
     @drag = Drag { pointer: event.id, limb, middle: @middle, before: pose }
   }
 
