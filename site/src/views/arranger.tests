@@ -630,7 +630,16 @@ fn two_dogs() -> Design {
 }
 
 // The things that a finger can go on to from a field.
-type Next = other_dog | same_dog | other_dog_dragged | bare_cloth | button | preview | ring
+type Next =
+  | other_dog
+  | same_dog
+  | other_dog_dragged
+  | bare_cloth
+  | button
+  | preview
+  | ring
+  | turn_slider
+  | other_slider
 
 fn go_on(tab: BrowserTab, next: Next) {
   match next {
@@ -649,6 +658,12 @@ fn go_on(tab: BrowserTab, next: Next) {
       tab.finger_move(css(".pose-editor"), 0.0, -50.0)
       tab.finger_up()
     }
+    :turn_slider => tab.tap("Turn freely")
+    :other_slider => {
+      tab.finger_down("Legs", 90.0, 10.0)
+      tab.finger_move("Legs", 30.0, 10.0)
+      tab.finger_up()
+    }
   }
 
   settle(tab)
@@ -662,7 +677,7 @@ test "whatever a finger goes on to, a typed number does just what it does after 
   [entered, left] = ["entered", "left"].map(browser => {
     tab = open_touch_screen(1400, 900, design: two_dogs(), browser: browser)
     tab.set_reduced_motion(true)
-    tab.tap("Poses")
+    if next == :ring { tab.tap("Poses") }
     tap_cloth(tab, 4.5, 4.5)
     if browser == "entered" { enter(tab, label, number) } else { tab.type(label, number) }
     go_on(tab, next)

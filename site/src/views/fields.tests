@@ -1,5 +1,7 @@
 import test_tabs { BrowserTab, css }
-import ../helpers { drawn, open_touch_screen, settle }
+import ../helpers {
+  drawn, lone_dog, make_history, open_touch_screen, settle, stored_design, timeline,
+}
 
 with test_tabs
 
@@ -56,4 +58,77 @@ test "a swipe down from Legs only scrolls, and a tap or a drag still sets it" {
   expect tab.value("Legs").to_int() is some(legs) and legs < 30
   tab.tap("Undo")
   expect tab.value("Legs") == "50"
+}
+
+// Opens a panel or a preview, and finds its sliders, so that any which are added later are tried.
+fn sliders_of(tab: BrowserTab, part: Str) -> List<Text> {
+  tab.click(part)
+  if part == "One tile" { choose_first_dog(tab) }
+  within = if part is "One tile" | "By the yard" { ".stage" } else { ".sidebar" }
+  var labels = tab.texts(css("{within} label:has([type='range'])"))
+  if part == "One tile" { labels.push("Turn freely") }
+  expect labels.size == tab.count(css("{within} [type='range']")) and not labels.is_empty()
+  labels
+}
+
+const parts = ["Dog", "Toss", "Print", "One tile", "By the yard"]
+
+// A part of the way along a slider that's far from where it's set.
+fn far_end(tab: BrowserTab, label: Str) -> F64 {
+  [least, most] = ["min", "max"].filter_map(name => tab.attribute(label, name)?.to_int())
+    else panic("a slider has two ends")
+  setting = tab.value(label).to_int() else panic("a slider holds a number")
+  if setting - least > most - setting { 0.05 } else { 0.95 }
+}
+
+type Gesture = swipe_up | swipe_down | lost_touch | lost_drag
+
+test "a swipe or a lost touch on any slider leaves the design, the tile, Undo and Redo alone" {
+  set_time_limit(10m)
+  tab = open_touch_screen(390, 844, design: lone_dog())
+  (history, tile) = (make_history(tab), drawn(tab))
+  for label in sliders_of(tab, each(parts)) {
+    (setting, part) = (tab.value(label), far_end(tab, label))
+    for gesture in Gesture.all {
+      (x, y) = touch(tab, label, part)
+      expect tab.count(css(".packing")) == 0
+      match gesture {
+        :swipe_up => tab.finger_move(label, x + 4.0, y - 60.0)
+        :swipe_down => tab.finger_move(label, x - 4.0, y + 60.0)
+        :lost_touch => {}
+        :lost_drag => {
+          tab.finger_move(label, x + if part < 0.5 { 20.0 } else { -20.0 }, y)
+          expect tab.value(label) != setting
+        }
+      }
+
+      if gesture is :swipe_up | :swipe_down { tab.finger_up() } else { tab.cancel_touch() }
+      settle(tab)
+      expect tab.value(label) == setting and stored_design(tab) == history.now
+    }
+  }
+
+  expect drawn(tab) == tile and timeline(tab) == history
+}
+
+test "a finger's tap or drag sets any slider, in one step" {
+  set_time_limit(10m)
+  tab = open_touch_screen(390, 844, design: lone_dog())
+  for label in sliders_of(tab, each(parts)) {
+    for is_drag in [false, true] {
+      (setting, part) = (tab.value(label), far_end(tab, label))
+      (_, y) = touch(tab, label, if is_drag { 1.0 - part } else { part })
+      if is_drag {
+        tab.finger_move(label, tab.bounding_box(label).width * part, y)
+      }
+
+      tab.finger_up()
+      settle(tab)
+      expect far_end(tab, label) != part and stored_design(tab) != lone_dog()
+      tab.click("Undo")
+      settle(tab)
+      if label == "Turn freely" { choose_first_dog(tab) }
+      expect tab.value(label) == setting and tab.is_disabled("Undo")
+    }
+  }
 }
