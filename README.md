@@ -17,7 +17,9 @@ Chromium.
 saw. The design is kept in the browser, and is the same in every tab. *Undo* and *Redo* go through
 its last 1,000 changes, including those made in another tab, until the page is reloaded. A drag
 that's canceled, by Escape or by a lost touch, leaves the design, *Undo* and *Redo* as they were. So
-a drag on a pose is saved, and reaches other tabs, only once it's let go.
+a drag on a pose, or a finger's on a slider, is saved and reaches other tabs only once it's let go.
+
+A finger sets a slider by a tap, or by a drag along it. A swipe up or down from one only scrolls.
 
 ## Borders
 

@@ -213,7 +213,10 @@ pub view Arranger(
       dog={@lifted}
       poses={@settings.poses}
       tile_inches={tile_inches}
-      on.hold={@held = value}
+      // A typed number may just have changed the dog, and `chosen` waits for the new order.
+      on.turn={@held = @picked?.turned_to(value)}
+      on.let_go={put_down(@held else return)}
+      on.give_up={@held = none}
       on.put_down={put_down(value)}
     />
   </div>

@@ -639,6 +639,7 @@ type Next =
   | preview
   | ring
   | turn_slider
+  | lost_turn
   | other_slider
 
 fn go_on(tab: BrowserTab, next: Next) {
@@ -659,6 +660,11 @@ fn go_on(tab: BrowserTab, next: Next) {
       tab.finger_up()
     }
     :turn_slider => tab.tap("Turn freely")
+    :lost_turn => {
+      tab.finger_down("Turn freely", 60.0, 10.0)
+      tab.finger_move("Turn freely", 100.0, 10.0)
+      tab.cancel_touch()
+    }
     :other_slider => {
       tab.finger_down("Legs", 90.0, 10.0)
       tab.finger_move("Legs", 30.0, 10.0)

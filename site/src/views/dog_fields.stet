@@ -3,9 +3,18 @@ import icons { Icon }
 import ../dog/pose { Nap, Pose }
 import ../packing/arrangement { Dog }
 import ../rules/grid { Cell, Position, side }
+import ./range_input { RangeInput }
 
-// `on.hold` hears each turn that the slider passes through before it's let go.
-pub view DogFields(dog: Dog?, poses: [Pose], tile_inches: Int, on.hold: Dog, on.put_down: Dog) {
+// `on.turn` hears each angle that the slider passes through, until `on.let_go` or `on.give_up`.
+pub view DogFields(
+  dog: Dog?,
+  poses: [Pose],
+  tile_inches: Int,
+  on.turn: Int,
+  on.let_go,
+  on.give_up,
+  on.put_down: Dog,
+) {
   fn turn_by(degrees: Int) {
     before = dog else return
     on.put_down(before.turned_to(before.turn.degrees + degrees))
@@ -60,15 +69,14 @@ pub view DogFields(dog: Dog?, poses: [Pose], tile_inches: Int, on.hold: Dog, on.
       <button class="small icon" aria-label="Turn back one degree" on.click={turn_by(-1)}>
         <Icon name={icons.rotate_ccw}/>
       </button>
-      <input
-        type="range"
+      <RangeInput
         aria-label="Turn freely"
         min="0"
         max="359"
-        value={dog?.turn.degrees else 0}
-        on.input={on.hold((dog else return).turned_to(value))}
-        on.change={on.put_down((dog else return).turned_to(value))}
-        on.pointercancel={on.put_down(dog else return)}
+        setting={dog?.turn.degrees else 0}
+        on.slide={on.turn(value)}
+        on.let_go={on.let_go()}
+        on.give_up={on.give_up()}
       />
       <button class="small icon" aria-label="Turn on one degree" on.click={turn_by(1)}>
         <Icon name={icons.rotate_cw}/>

@@ -4,6 +4,7 @@ import ../dog/coat { Coat, Coloring, Muzzle, Pattern }
 import ../dog/pose { Nap }
 import ./fields { DyeField, Slider, Swatch }
 import ./portrait { Portrait }
+import ./range_input { RangeInput }
 
 pub view DogPanel(edit design: Design) {
   <div class="sitter"><Portrait group="sitter" design={@design} pose={Nap.flat_out.pose()}/></div>
@@ -40,7 +41,9 @@ view BuildFields(edit build: Build) {
 }
 
 view LevelSlider(label: Str, edit level: Level) {
-  <Slider label={label}><input type="range" min="0" max="100" value={edit @level}/></Slider>
+  <Slider label={label}>
+    <RangeInput min="0" max="100" setting={@level} on.slide={@level = value}/>
+  </Slider>
 }
 
 view CoatFields(edit coat: Coat) {

@@ -12,7 +12,7 @@ pub fn leave_number_field() {
   await next_draw()
 }
 
-// A labeled slider. The caller gives the input itself, so that it keeps its own range type.
+// A labeled slider. The caller gives its RangeInput.
 pub view Slider(label: Str, reading: Str = "", children: view()) {
   <div class="slider">
     <label><span>{label}</span>children()</label>

@@ -5,6 +5,7 @@ import ../cloth/png_file { dots_per_inch }
 import ../design { Design }
 import ../downloads
 import ./fields { DyeField, Slider, Swatch }
+import ./range_input { RangeInput }
 
 // `artwork` is none while a tile is being packed, so that a download always matches the settings.
 pub view PrintPanel(edit design: Design, artwork: Artwork?) {
@@ -16,7 +17,12 @@ pub view PrintPanel(edit design: Design, artwork: Artwork?) {
   <section>
     <h2>"Round each dog"</h2>
     <Slider label="Border" reading="{@border_inches.to_fixed(2)} in">
-      <input type="range" min="0" max="3" value={edit @design.toss.border}/>
+      <RangeInput
+        min="0"
+        max="3"
+        setting={@design.toss.border}
+        on.slide={@design.toss.border = value}
+      />
     </Slider>
     <DyeField label="Border color" dye={edit @design.border_color}/>
     <p>
@@ -26,7 +32,12 @@ pub view PrintPanel(edit design: Design, artwork: Artwork?) {
   <section>
     <h2>"Print one tile"</h2>
     <Slider label="Tile size" reading="{@inches} in">
-      <input type="range" min="8" max="24" value={edit @design.printing.tile_inches}/>
+      <RangeInput
+        min="8"
+        max="24"
+        setting={@design.printing.tile_inches}
+        on.slide={@design.printing.tile_inches = value}
+      />
     </Slider>
     <p>
       "The dogs grow and shrink with the tile. Ask your printer for a basic repeat, and not a half-drop or a mirror."

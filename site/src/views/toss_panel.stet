@@ -1,5 +1,6 @@
 import ../packing/order { FillerCount, Toss }
 import ./fields { Slider }
+import ./range_input { RangeInput }
 
 pub view TossPanel(edit toss: Toss, tile_inches: Int) {
   live dog_inches = @toss.dog_inches(tile_inches)
@@ -8,13 +9,13 @@ pub view TossPanel(edit toss: Toss, tile_inches: Int) {
   <section>
     <h2>"Dogs in each tile"</h2>
     <Slider label="How many" reading="{@toss.dogs}">
-      <input type="range" min="1" max="40" value={edit @toss.dogs}/>
+      <RangeInput min="1" max="40" setting={@toss.dogs} on.slide={@toss.dogs = value}/>
     </Slider>
     <Slider label="Dog size" reading="{@dog_inches.to_fixed(1)} in">
-      <input type="range" min="20" max="50" value={edit @toss.dog_size}/>
+      <RangeInput min="20" max="50" setting={@toss.dog_size} on.slide={@toss.dog_size = value}/>
     </Slider>
     <Slider label="Spacing" reading="{@spacing_inches.to_fixed(2)} in">
-      <input type="range" min="0" max="10" value={edit @toss.spacing}/>
+      <RangeInput min="0" max="10" setting={@toss.spacing} on.slide={@toss.spacing = value}/>
     </Slider>
     <p>
       "Size is a greyhound's length from nose to rump. No two shapes come closer than the spacing."
@@ -26,7 +27,13 @@ pub view TossPanel(edit toss: Toss, tile_inches: Int) {
     <FillerSlider label="Socks" count={edit @toss.socks}/>
     <FillerSlider label="Balls" count={edit @toss.balls}/>
     <Slider label="Filler size" reading="{@toss.filler_size}%">
-      <input type="range" min="60" max="150" step="5" value={edit @toss.filler_size}/>
+      <RangeInput
+        min="60"
+        max="150"
+        step="5"
+        setting={@toss.filler_size}
+        on.slide={@toss.filler_size = value}
+      />
     </Slider>
     <p>"They take turns, and each goes into the largest gap that's left and can take it."</p>
   </section>
@@ -43,6 +50,6 @@ pub view TossPanel(edit toss: Toss, tile_inches: Int) {
 
 view FillerSlider(label: Str, edit count: FillerCount) {
   <Slider label={label} reading="{@count}">
-    <input type="range" min="0" max="40" value={edit @count}/>
+    <RangeInput min="0" max="40" setting={@count} on.slide={@count = value}/>
   </Slider>
 }

@@ -9,6 +9,7 @@ import ../dog/pose { Nap }
 import ../rules/grid { side }
 import ./drawing { Drawing }
 import ./fields { Slider }
+import ./range_input { RangeInput }
 import ./repeat { Repeat }
 
 // A greyhound is about 42 inches from its nose to its rump.
@@ -69,7 +70,7 @@ view Ruler(inches: Int) {
 
 pub view YardageFields(edit printing: Printing) {
   <Slider label="Length" reading="{@printing.yards} yd">
-    <input type="range" min="1" max="6" value={edit @printing.yards}/>
+    <RangeInput min="1" max="6" setting={@printing.yards} on.slide={@printing.yards = value}/>
   </Slider>
   <select aria-label="Cloth width" value={edit @printing.bolt}>
     for bolt in Bolt.all { <option value={bolt.name}>"{bolt.inches} in wide"</option> }
