@@ -1,7 +1,7 @@
-import test_tabs { BrowserTab, css }
+import test_tabs { BoundingBox, BrowserTab, css }
 import ../design { Design }
 import ../geometry/point { Point }
-import ../helpers { attribute, drawn, open_studio, toss_with }
+import ../helpers { attribute, drawn, open_studio, open_touch_screen, settle, toss_with }
 import ../packing/order { Toss }
 import ../packing/pack { pack }
 import ../tracing { Trail, outlines_of }
@@ -66,7 +66,7 @@ test "each of a small dog's eight lanes is marked all over the tile, and no mark
   number = each(1, 2, 3)
   tab = toss_with([("How many", 1), ("Dog size", 20), ("Bones", 0), ("Socks", 0), ("Balls", 0)])
   for _ in 1..number { tab.click("Toss again") }
-  helpers.settle(tab)
+  settle(tab)
   tab.click("Mark stripes")
   expect tab.count(css(".lane-mark")) == 8
   expect attribute(tab, ".lane-edges", "d").bytes.count(letter => letter == 'L') == 16
@@ -104,4 +104,57 @@ test "the gaps are numbered from the largest, each around its own filler" {
   }
 
   expect 25.0 > radii[0] >= radii[1] >= radii[2] > 5.0
+}
+
+// A card, a field or a preview that lies on another, as the two boxes.
+fn overlap(tab: BrowserTab) -> (BoundingBox, BoundingBox)? {
+  boxes = tab.bounding_boxes(
+    css(".preview, .notice, .findings > div, :is(button, input, select):not(.preview *)")
+  )
+  for index, box in boxes {
+    if boxes[..index].first_where(other => other.overlaps(box)) is some(other) {
+      return (other, box)
+    }
+  }
+
+  none
+}
+
+test "a phone that's turned sideways, or a short window, shows the cloth and all its controls" {
+  set_time_limit(5m)
+  (width, height, is_touch) = each(
+    (915, 412, true),
+    (932, 430, true),
+    (956, 440, true),
+    (800, 360, true),
+    (1024, 600, true),
+    (911, 433, false),
+  )
+  tab = if is_touch { open_touch_screen(width, height) } else { open_studio() }
+  tab.resize(width, height)
+  for (preview, picture) in [("By the yard", ".yardage"), ("One tile", ".tile-preview")] {
+    tab.click(preview)
+    expect tab.bounding_box(css(picture)).height >= 200.0 and overlap(tab) is none
+  }
+
+  tab.hover(css(".tile-preview"))
+  if is_touch {
+    tab.finger_down(css(".tile-preview"), 208.0, 82.0)
+    tab.finger_up()
+  } else {
+    tab.point_at(css(".tile-preview"), 208.0, 82.0)
+    tab.pointer_down()
+    tab.pointer_up()
+  }
+
+  tab.click("Across in inches")
+  tab.type("Across in inches", "9")
+  tab.press("enter")
+  settle(tab)
+  expect tab.value("Chosen dog") == "0" and tab.is_checked("Pinned")
+
+  // A step fails if its target can't be scrolled to, or is covered.
+  for card in 1..=3 { tab.hover(css(".findings > :nth-child({card}) .detail")) }
+  for label in ["Print", "Download SVG"] { tab.click(label) }
+  expect tab.downloads().size == 1
 }
