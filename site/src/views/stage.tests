@@ -158,3 +158,29 @@ test "a phone that's turned sideways, or a short window, shows the cloth and all
   for label in ["Print", "Download SVG"] { tab.click(label) }
   expect tab.downloads().size == 1
 }
+
+test "in any window from 360 px each way, both previews have room and nothing lies on anything" {
+  set_time_limit(10m)
+  tab = if each(true, false) { open_touch_screen(1400, 900) } else { open_studio() }
+
+  // Pins that are set aside make the cards long.
+  for label in ["Pin all", "Toss"] { tab.click(label) }
+  tab.type("Dog size", "40")
+  settle(tab)
+  tab.click("Poses")
+  (preview, picture) = each(("One tile", ".tile-preview"), ("By the yard", ".yardage"))
+  tab.click(preview)
+
+  // The page has one column up to 896 px, and two from there.
+  for width in [360, 600, 896, 897, 1100, 1920] {
+    for height in [360, 480, 640, 900] {
+      tab.resize(width, height)
+      expect tab.bounding_box(css(picture)).height >= 200.0 and overlap(tab) is none
+      expect not tab.overflows_horizontally(css("html, .findings > div"))
+
+      // The settings have room to scroll, and a finger can get past the editor, which doesn't.
+      expect tab.bounding_box(css(".panel")).height >= 200.0
+      expect tab.bounding_box(css(".pose-editor")).height <= 0.8 * F64(height)
+    }
+  }
+}
