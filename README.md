@@ -19,6 +19,9 @@ its last 1,000 changes, including those made in another tab, until the page is r
 that's canceled, by Escape or by a lost touch, leaves the design, *Undo* and *Redo* as they were. So
 a drag on a pose, or a finger's on a slider, is saved and reaches other tabs only once it's let go.
 
+In any window of at least 360 px each way, both previews are at least 200 px tall, and no card or
+field lies on another. The page scrolls if it needs to.
+
 A finger sets a slider by a tap, or by a drag along it. A swipe up or down from one only scrolls.
 
 ## Borders

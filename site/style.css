@@ -12,10 +12,11 @@ body { background: var(--paper) }
 
 /* The frame */
 
+/* It fills the window, and the page scrolls if the stage needs more than that. */
 .studio {
   display: grid;
-  grid-template: auto minmax(0, 1fr) / 25rem minmax(0, 1fr);
-  height: 100dvh;
+  grid-template: auto 1fr / 25rem minmax(0, 1fr);
+  min-height: 100dvh;
 }
 
 .studio > header {
@@ -38,7 +39,7 @@ hgroup p { margin: 0; color: var(--muted-foreground) }
 .stage {
   position: relative;
   display: grid;
-  grid-template: auto minmax(0, 1fr) auto / minmax(0, 1fr);
+  grid-template: auto 1fr auto / minmax(0, 1fr);
   gap: 0.75rem;
   padding: 0.5rem 1.25rem 1rem;
 }
@@ -53,6 +54,7 @@ hgroup p { margin: 0; color: var(--muted-foreground) }
 
 .preview {
   flex: 1;
+  min-height: 208px;
   container-type: size;
   border-radius: var(--radius);
   overflow: hidden;
@@ -148,7 +150,8 @@ hgroup p { margin: 0; color: var(--muted-foreground) }
 
 /* The panels */
 
-.sidebar { display: flex; flex-direction: column; padding-top: 0.5rem }
+/* It's as tall as the stage, and its panel scrolls. */
+.sidebar { display: flex; flex-direction: column; padding-top: 0.5rem; contain: size }
 .sidebar [role="tablist"] { flex: none; margin-left: 1.25rem }
 .sidebar [role="tab"] { flex: 1; justify-content: center }
 
@@ -227,7 +230,8 @@ hgroup p { margin: 0; color: var(--muted-foreground) }
   font-size: 0.7rem;
 }
 
-.pose-editor { touch-action: none; user-select: none }
+/* A finger can't scroll from the editor, so it mustn't fill a short window. */
+.pose-editor { max-width: 100dvh; margin-inline: auto; touch-action: none; user-select: none }
 .handle {
   fill: #22b8ff22;
   stroke: #22b8ff;
@@ -244,9 +248,10 @@ hgroup p { margin: 0; color: var(--muted-foreground) }
 
 /* On a narrow screen the cloth comes first, and the whole page scrolls. */
 @media (max-width: 56rem) {
-  .studio { grid-template: auto auto 1fr / minmax(0, 1fr); height: auto }
+  .studio { grid-template: auto auto 1fr / minmax(0, 1fr); min-height: 0 }
   .stage { grid-row: 2; grid-template-rows: auto auto auto }
   .preview { flex: none; height: min(90vw, 55dvh) }
+  .sidebar { contain: none }
   .panel { padding-right: 1.25rem; overflow: visible }
   .sidebar [role="tablist"] { margin-right: 1.25rem }
   .toolbar [role="tablist"] { width: 100% }
