@@ -696,3 +696,38 @@ test "whatever a finger goes on to, a typed number does just what it does after 
 
   expect left == entered
 }
+
+test "a row of pinned dogs is blamed on the pins, and one with a loose dog isn't" {
+  set_time_limit(5m)
+  tab = open_studio()
+  choose(tab, 1)
+  enter(tab, "Down in inches", "7.4")
+  expect details(tab)[2] == "Found 1 row of one pose. Try fewer dogs or another toss."
+  press_at(tab, 94, 105)
+  expect fields(tab)[..3] == ["flat_out", "6.6", "7.4"]
+  click(tab, "Pinned")
+  advice = "1 row of one pose. Try moving or unpinning a dog in the pinned row."
+  expect details(tab)[2] == "Found {advice}"
+  click(tab, "Toss again")
+  expect details(tab)[2] == "Couldn't break up {advice}"
+
+  for label in ["Undo", "Pinned", "Toss again"] { click(tab, label) }
+  expect headlines(tab)[2] == "None" and tab.count(css(".pin")) == 1
+}
+
+test "a pose that too few loose dogs are left for is blamed on the pins" {
+  set_time_limit(5m)
+  tab = open_design(Toss { ..no_fillers, dogs: 6 }, naps: [:bagel])
+  click(tab, "Pin all")
+  choose(tab, 1)
+  for label in ["Pinned", "Poses", "Roach", "Shrimp"] { click(tab, label) }
+  expect details(tab)[0] == "The tile has no Shrimp. Try unpinning a dog. 5 are pinned."
+
+  choose(
+    tab,
+    tab.texts(css("[aria-label='Chosen dog'] option")).find_where(it => it.ends_with("Bagel"))
+      else panic("there's a Bagel"),
+  )
+  for label in ["Pinned", "Toss again"] { click(tab, label) }
+  expect details(tab)[0] == "Every dog fits, and nothing overlaps. 4 are pinned."
+}
