@@ -1,9 +1,12 @@
+import random { Rng }
 import ./dog/pose { Nap }
+import ./geometry/point { Disc, Point }
+import ./packing/arrangement { Dog }
 import ./packing/helpers { arranged, dog_at, stock_order }
 import ./packing/layout { Placement }
-import ./packing/order { Toss }
+import ./packing/order { Order, Toss }
 import ./packing/pins { Pin }
-import ./packing/stripes { Band, Kind }
+import ./packing/stripes { Band, Direction, Kind, Sighting, find }
 import ./rules/grid { Cell }
 import ./rules/motif { Turn }
 
@@ -133,4 +136,113 @@ test "the page doesn't say that it tried to break up stripes that were left by h
   layout = layout_of(Toss { dogs: 2 }, 6, 0, :row(0, 2))
   by_hand = Layout { ..layout, order: arranged(layout.order, layout.dogs(), []) }
   expect stripes(by_hand).detail == "Found 1 row of one pose. Try fewer dogs or another toss."
+}
+
+// Dogs strewn over a coarse grid, so that rows are common and often share a dog. Some are pinned,
+// one pin is set aside, and some tiles have a lane.
+fn strewn(edit rng: Rng) -> Layout {
+  (count, left_out, naps) = (2 + rng.below(11), rng.below(2), Nap.all[..1 + rng.below(4)])
+  toss = Toss { dogs: count + left_out, dog_size: 20 + 5 * rng.below(7) }
+  order = stock_order(:greyhound, toss, naps: naps)
+  var dogs = List<Dog>(), pins: List<Pin> = [Pin { dog: dog_at(naps[0], 0, 0), fate: :too_close }]
+  share_pinned = rng.below(5)
+  for _ in 0..count {
+    dog = dog_at(naps[rng.below(1 + rng.below(naps.size))], 8 * rng.below(32), 8 * rng.below(32))
+    if dogs.has(dog) { continue }
+    dogs.push(dog)
+    if rng.below(4) < share_pinned { pins.push(Pin { dog, fate: :kept }) }
+  }
+
+  placements = dogs.filter_map(dog => dog.placement(order.poses))
+  fat = [Disc { center: Point {}, radius: 127.0 }]
+  sightings =
+    placements.map(dog => Sighting(dog.motif, Point(F64(dog.middle.x), F64(dog.middle.y)), fat))
+  var left = find(sightings, naps.size, toss.dog_length())
+  if rng.below(4) == 0 { left.append(layout_of(toss, 1, 0, :lane).stripes) }
+  Layout {
+    order,
+    placements,
+    dogs_left_out: toss.dogs - dogs.size,
+    gaps: [],
+    stripes: left,
+    first_stripes: left,
+    pins,
+  }
+}
+
+fn line_of(dog: Dog, direction: Direction) -> F64 {
+  F64(dog.middle.x) * direction.per_x + F64(dog.middle.y) * direction.per_y
+}
+
+fn is_in_line(dog: Dog, line: F64, direction: Direction, toss: Toss) -> Bool {
+  (line_of(dog, direction) - line).floor_mod(256.0) <= toss.dog_length() / 4.0 * direction.stretch
+}
+
+// This goes by the README's words for a row.
+fn make_a_row(dogs: [Dog], direction: Direction, toss: Toss) -> Bool {
+  direction.has_rows and dogs.any(first => {
+    line = line_of(first, direction)
+    count = dogs.count(dog => dog.nap == first.nap and is_in_line(dog, line, direction, toss))
+    count >= 2 and F64(count) * toss.dog_length() >= 128.0 * direction.stretch
+  })
+}
+
+// Whether some row's own pinned dogs wouldn't make one. A dog is in the first row that reaches it.
+fn has_loose_row(layout: Layout) -> Bool {
+  Direction.all.any(direction => {
+    var pinned = layout.kept_pins()
+    for stripe in layout.stripes.filter(stripe => stripe.direction == direction) {
+      :row(pose, _) = stripe.kind else continue
+      own = pinned.filter(dog => {
+        dog.nap == layout.order.poses[pose].nap
+          and is_in_line(dog, stripe.band.start, direction, layout.order.toss)
+      })
+
+      if not make_a_row(own, direction, layout.order.toss) { return true }
+      pinned.retain(dog => not own.has(dog))
+    }
+
+    false
+  })
+}
+
+test "the Stripes card blames pins just when they make a row, and a toss only for another stripe" {
+  var rng = random.new(1), seen = Set<(Bool, Bool, Bool)>()
+  for _ in 0..1500 {
+    layout = strewn(edit rng)
+    (toss, detail) = (layout.order.toss, stripes(layout).detail)
+    is_pinned = Direction.all.any(direction => make_a_row(layout.kept_pins(), direction, toss))
+    (is_loose, has_lane) = (has_loose_row(layout), layout.stripes.any(it => it.kind == :lane))
+    seen.add((is_pinned, is_loose, has_lane))
+    expect detail.contains("moving or unpinning a dog") == is_pinned
+    expect detail.contains("fewer dogs or another toss") == (is_loose and not has_lane)
+    expect detail.contains("more dogs or fillers") == has_lane
+    expect is_loose or not ["fewer", "toss", "more poses"].any(word => detail.contains(word))
+
+    order = Order { ..layout.order, toss: Toss { ..toss, breaks_stripes: false } }
+    expect not stripes(Layout { ..layout, order }).detail.lower_ascii().contains("try")
+  }
+
+  expect seen.size == 8
+}
+
+test "the Dogs card blames pins just when no toss could give the tile what it lacks for them" {
+  var rng = random.new(2), blamed = 0
+  for _ in 0..1500 {
+    layout = strewn(edit rng)
+    (card, wanted, poses) = (dogs(layout), layout.order.toss.dogs, layout.order.poses)
+
+    // The best that a toss could do is to give each loose dog a pose that no other has.
+    pinned = layout.kept_pins().map(dog => dog.nap)
+    most_poses = Set.of(pinned).size + wanted - pinned.size
+    is_short = most_poses < poses.size <= wanted
+    is_stuck = layout.dogs_left_out > 0 and pinned.size == layout.dog_count()
+    expect card.detail.contains("unpinning a dog") == (is_short or is_stuck)
+    if is_short and layout.dogs_left_out == 0 {
+      expect advised(card) == ["unpinning a dog"]
+      blamed += 1
+    }
+  }
+
+  expect blamed > 50
 }
