@@ -57,7 +57,13 @@ bare cloth pans, and two fingers that land together zoom, even on a dog.
   is in the way, the change is refused. Pins can't be changed while dogs are shuffling aside.
 - After a change the fillers go in afresh. Stripes are reported, and left for the next toss.
 - No toss, setting or breaking up of stripes moves a pinned dog. Pinned dogs count toward *How
-  many*. When they're all pinned, the cards advise unpinning in place of another toss.
+  many*.
+- The Dogs card advises unpinning in place of another toss when every dog is pinned. It also advises
+  unpinning when *How many* is enough for every ticked pose, but too few dogs are loose to take those
+  that no pinned dog has.
+- When pinned dogs make a row by themselves, the Stripes card advises moving or unpinning one. It
+  adds its usual advice only if there's a lane too, or a row whose own pinned dogs wouldn't make one.
+  With *Break up stripes* off, it gives no advice.
 - Loose dogs are dealt again by another toss, more dogs, or a change to the build, the poses, *Dog
   size*, *Spacing* or *Border*. Putting the setting back puts them back. Lowering *How many* takes
   loose dogs away first, and may break up stripes among the rest.
@@ -172,7 +178,13 @@ are left. The fuller a tile is, the less room those tries have.
   they were before borders.
 
 **No card advises moving a setting past the end of its range.** That's only tested, at both ends of
-each setting that a card names.
+each setting that a card names. **That a card says when pins are in the way** is only tested too, on
+1,500 made-up tiles for each of the two cards, against a plain count.
+
+**A gesture that's canceled, or that only scrolls, changes nothing.** That's only tested, in Chromium
+with emulated touch: on every slider, on drags in the pose editor, and on a dog's drag.
+
+**The page fits its window.** That's only tested, in 30 sizes from 360 px each way.
 
 **The files and the page** are only tested: the drawing, the posing, the yardage, the saving, Undo
 and Redo, and that the SVG has the preview's shapes. Those are trimmed to the tile by a clip path,

@@ -1,9 +1,10 @@
 // What the page says about a tile.
 import ./dog/pose { Nap }
+import ./geometry/point { Disc, Point }
 import ./packing/layout { Layout }
-import ./packing/order { DogCount, DogSize, FillerCount, Spacing }
+import ./packing/order { DogCount, DogSize, FillerCount, Order, Spacing }
 import ./packing/pins { Fate }
-import ./packing/stripes { Stripe }
+import ./packing/stripes { Sighting, Stripe, find, without_pinned_rows }
 import ./rules/motif { Filler }
 
 pub data Finding { key topic: Text, headline: Text, detail: Text, is_warning: Bool }
@@ -34,14 +35,15 @@ fn dogs(layout: Layout) -> Finding {
       "Every dog fits, and nothing overlaps."
     } else if layout.dogs_left_out == 0 and layout.dog_count() < layout.order.poses.size {
       "Try more dogs or fewer poses."
-    } else if layout.dogs_left_out == 0 and layout.is_all_pinned() {
+    } else if layout.dogs_left_out == 0 and layout.has_too_few_loose() {
       // More room is no help, since no dog is free to take the pose.
-      "Try {fresh_deal(layout)}."
+      "Try unpinning a dog."
     } else {
       options = any_of([
         ("smaller dogs", DogSize.of(toss.dog_size - 1) is not none),
         ("less spacing", Spacing.of(toss.spacing - 1) is not none),
-        (fresh_deal(layout), true),
+        ("another toss", not layout.is_all_pinned()),
+        ("unpinning a dog", layout.is_all_pinned() or layout.has_too_few_loose()),
       ])
 
       "Try {options}."
@@ -73,11 +75,6 @@ fn reasons(layout: Layout) -> Text {
     [(_, why, _)] => " {why}"
     else => ": {listed(counts)}"
   }
-}
-
-// A toss moves only loose dogs.
-fn fresh_deal(layout: Layout) -> Str {
-  if layout.is_all_pinned() { "unpinning a dog" } else { "another toss" }
 }
 
 fn fillers(layout: Layout) -> Finding {
@@ -117,24 +114,47 @@ fn stripes(layout: Layout) -> Finding {
   Finding { topic: "Stripes", headline, detail, is_warning: not left.is_empty() }
 }
 
-// A sentence to follow another, or nothing if no setting can be moved the way that would help.
+// Sentences to follow another. No toss or setting moves a pinned dog, so the rows that those make
+// have advice of their own.
 fn advice(layout: Layout) -> Text {
-  (order, toss) = (layout.order, layout.order.toss)
-  if layout.stripes.any(stripe => stripe.kind == :lane) {
+  (order, dog_length) = (layout.order, layout.order.toss.dog_length())
+
+  // Rows go by the dogs' middles alone.
+  pinned = layout.kept_pins().filter_map(dog => dog.placement(order.poses)).map(dog => {
+    Sighting(dog.motif, Point(F64(dog.middle.x), F64(dog.middle.y)), [
+      Disc { center: Point {}, radius: 0.0 },
+    ])
+  })
+
+  pinned_rows = find(pinned, order.poses.size, dog_length).count(stripe => stripe.kind != :lane)
+  options = remedies(order, without_pinned_rows(layout.stripes, pinned, dog_length))
+  if pinned_rows == 0 {
+    return if options.is_empty() { "" } else { " Try {options}." }
+  }
+
+  which = if pinned_rows == 1 { "the" } else { "each" }
+  also = if options.is_empty() { "" } else { " Also try {options}." }
+  " Try moving or unpinning a dog in {which} pinned row.{also}"
+}
+
+// What to try for these stripes, or nothing if no setting can be moved the way that would help.
+fn remedies(order: Order, left: [Stripe]) -> Text {
+  toss = order.toss
+  if left.is_empty() {
+    ""
+  } else if left.any(stripe => stripe.kind == :lane) {
     options = any_of([
       ("dogs", DogCount.of(toss.dogs + 1) is not none),
       ("fillers", Filler.all.any(filler => FillerCount.of(toss.wanted(filler) + 1) is not none)),
     ])
 
-    if options.is_empty() { "" } else { " Try more {options}." }
+    if options.is_empty() { "" } else { "more {options}" }
   } else {
-    options = any_of([
+    any_of([
       ("more poses", order.poses.size < Nap.all.size),
       ("fewer dogs", DogCount.of(toss.dogs - 1) is not none),
-      (fresh_deal(layout), true),
+      ("another toss", true),
     ])
-
-    " Try {options}."
   }
 }
 

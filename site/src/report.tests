@@ -1,12 +1,11 @@
 import random { Rng }
 import ./dog/pose { Nap }
-import ./geometry/point { Disc, Point }
 import ./packing/arrangement { Dog }
 import ./packing/helpers { arranged, dog_at, stock_order }
 import ./packing/layout { Placement }
-import ./packing/order { Order, Toss }
+import ./packing/order { Toss }
 import ./packing/pins { Pin }
-import ./packing/stripes { Band, Direction, Kind, Sighting, find }
+import ./packing/stripes { Band, Direction, Kind }
 import ./rules/grid { Cell }
 import ./rules/motif { Turn }
 
@@ -120,7 +119,7 @@ test "the Dogs card counts the pins, and warns of those that are set aside" {
   expect card.is_warning == is_warning
 }
 
-test "the cards advise unpinning in place of another toss just when every dog is pinned" {
+test "the Dogs card advises unpinning in place of another toss when every dog is pinned" {
   (pinned, left_out, for_dogs, last) = each(
     (2, 0, ["smaller dogs", "less spacing"][..], "another toss"),
     (3, 0, ["smaller dogs"][..0], "unpinning a dog"),
@@ -129,7 +128,9 @@ test "the cards advise unpinning in place of another toss just when every dog is
   layout = layout_of(Toss { dogs: 3 }, 2, left_out, :row(0, 2))
   cards = findings(with_fates(layout, List.filled(pinned, Fate.kept) + [:unticked]))
   expect advised(cards[0]) == for_dogs.map(words => Text(words)) + [last]
-  expect advised(cards[2]) == ["more poses", "fewer dogs", last]
+
+  // These dogs lie on one spot, so the pinned ones are in a row every way.
+  expect cards[2].detail.ends_with("pose. Try moving or unpinning a dog in each pinned row.")
 }
 
 test "the page doesn't say that it tried to break up stripes that were left by hand" {

@@ -41,6 +41,13 @@ pub fn Layout.kept_pins(self) -> List<Dog> {
 
 pub fn Layout.is_all_pinned(self) -> Bool { 0 < @dog_count() and @kept_pins().size == @dog_count() }
 
+// There are dogs enough for every pose, but too few of them are loose for those that no pin has.
+pub fn Layout.has_too_few_loose(self) -> Bool {
+  (pinned, wanted) = (@kept_pins(), @order.toss.dogs)
+  unpinned_poses = @order.poses.count(pose => not pinned.any(dog => dog.nap == pose.nap))
+  wanted >= @order.poses.size and wanted - pinned.size < unpinned_poses
+}
+
 pub fn Layout.dogs_in(self, nap: Nap) -> Int {
   pose = @order.poses.find_where(chosen => chosen.nap == nap) else return 0
   @count(:dog(pose))

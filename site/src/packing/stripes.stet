@@ -82,6 +82,33 @@ pub fn find(shapes: [Sighting], poses: Size, dog_length: F64) -> List<Stripe> {
   found
 }
 
+// What `find` found, less each row whose pinned dogs would make a row by themselves.
+pub fn without_pinned_rows(found: [Stripe], pinned: [Sighting], dog_length: F64) -> List<Stripe> {
+  var others = List<Stripe>()
+  for index, stripe in found {
+    if stripe.kind is :row(pose, _) {
+      // Bands can overlap, and a dog belongs to the first that reaches it.
+      earlier = found[..index].filter(other => other.direction == stripe.direction)
+      own = pinned.filter(
+        dog => stripe.reaches(dog, dog_length) and not earlier.any(row => row.reaches(dog, dog_length))
+      )
+      if not rows(own, pose, stripe.direction, dog_length).is_empty() { continue }
+    }
+
+    others.push(stripe)
+  }
+
+  others
+}
+
+// Whether it's a row of this dog's pose, and has the dog's middle in its band.
+fn Stripe.reaches(self, dog: Sighting, dog_length: F64) -> Bool {
+  offset = @direction.offset(dog.middle).floor_mod(side)
+  @kind is :row(pose, _)
+    and dog.motif == :dog(pose)
+    and is_within(offset, @band.start, row_breadth(@direction, dog_length))
+}
+
 // A lane runs right across the cloth, touches nothing, and is a twentieth of a dog wide or more.
 fn lanes(shapes: [Sighting], direction: Direction, dog_length: F64) -> List<Stripe> {
   shadows = shapes.map(shape => shape.shadows[Int(direction)]).sorted_by(shadow => shadow.start)
@@ -107,7 +134,7 @@ fn rows(shapes: [Sighting], pose: Size, direction: Direction, dog_length: F64) -
   }
 
   // The crowd searches after every move of every dog, so each band's dogs are counted only once.
-  breadth = dog_length / 4.0 * direction.stretch
+  breadth = row_breadth(direction, dog_length)
   var lineups = offsets.map(start => Lineup { start, dogs: count_within(offsets, start, breadth) })
   var found = List<Stripe>()
   while lineups.max_by(lineup => lineup.dogs) is some(fullest) {
@@ -121,6 +148,8 @@ fn rows(shapes: [Sighting], pose: Size, direction: Direction, dog_length: F64) -
 
   found
 }
+
+fn row_breadth(direction: Direction, dog_length: F64) -> F64 { dog_length / 4.0 * direction.stretch }
 
 // The band that starts at a dog, and how many dogs lie in it that aren't in a row yet.
 data Lineup { start: F64, dogs: Int }
