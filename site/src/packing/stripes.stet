@@ -90,7 +90,8 @@ pub fn without_pinned_rows(found: [Stripe], pinned: [Sighting], dog_length: F64)
       // Bands can overlap, and a dog belongs to the first that reaches it.
       earlier = found[..index].filter(other => other.direction == stripe.direction)
       own = pinned.filter(
-        dog => stripe.reaches(dog, dog_length) and not earlier.any(row => row.reaches(dog, dog_length))
+        dog => stripe.reaches(dog, dog_length)
+          and not earlier.any(row => row.reaches(dog, dog_length))
       )
       if not rows(own, pose, stripe.direction, dog_length).is_empty() { continue }
     }
@@ -149,7 +150,9 @@ fn rows(shapes: [Sighting], pose: Size, direction: Direction, dog_length: F64) -
   found
 }
 
-fn row_breadth(direction: Direction, dog_length: F64) -> F64 { dog_length / 4.0 * direction.stretch }
+fn row_breadth(direction: Direction, dog_length: F64) -> F64 {
+  dog_length / 4.0 * direction.stretch
+}
 
 // The band that starts at a dog, and how many dogs lie in it that aren't in a row yet.
 data Lineup { start: F64, dogs: Int }
