@@ -2,6 +2,7 @@ import test_tabs { BrowserTab, css }
 import ../helpers {
   drawn, lone_dog, make_history, open_touch_screen, settle, stored_design, timeline,
 }
+import ../packing/helpers as packing { arranged, dog_at }
 
 with test_tabs
 
@@ -131,4 +132,20 @@ test "a finger's tap or drag sets any slider, in one step" {
       expect tab.value(label) == setting and tab.is_disabled("Undo")
     }
   }
+}
+
+test "a finger that lands on Turn while it's disabled turns no dog" {
+  set_time_limit(2m)
+  var design = lone_dog()
+  design.arrangement =
+    arranged(design.order(), [dog_at(:flat_out, 128, 128, degrees: 90)], [0]).arrangement
+  tab = open_touch_screen(1400, 900, design: design)
+  choose_first_dog(tab)
+  tab.click("Toss again")
+  expect tab.is_disabled("Turn freely")
+  (slider, row) = (tab.bounding_box("Turn freely"), tab.bounding_box(css(".turning")))
+  tab.finger_down(css(".turning"), slider.x - row.x + slider.width / 2.0, row.height / 2.0)
+  settle(tab)
+  tab.finger_up()
+  expect tab.value("Turn in degrees") == "90"
 }

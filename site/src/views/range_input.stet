@@ -7,8 +7,15 @@ import ./fields { leave_number_field }
 
 const slop = 8.0
 
-// `before` is the setting when the finger landed, and `wanted` the one that's under it.
-data Finger { pointer: Int, pixel: Point, before: Int, wanted: Int, is_sliding: Bool = false }
+// `before` is the setting when the finger landed, and `wanted` the one that the browser has given
+// since. It gives none for a slider that was disabled.
+data Finger {
+  pointer: Int,
+  pixel: Point,
+  before: Int,
+  wanted: Int? = none,
+  is_sliding: Bool = false,
+}
 
 // `on.slide` hears each setting on the way, until `on.let_go`. If the drag is canceled, it hears
 // the first one again, and then comes `on.give_up`.
@@ -23,7 +30,7 @@ pub view RangeInput(setting: Int, on.slide: Int, on.let_go, on.give_up, ...input
     @is_scrolling = false
     if @finger is not none or not (event.touch or event.pen) { return }
     pixel = Point(event.client_x, event.client_y)
-    @finger = Finger { pointer: event.id, pixel, before: setting, wanted: setting }
+    @finger = Finger { pointer: event.id, pixel, before: setting }
   }
 
   fn hear(wanted: Int) {
@@ -45,14 +52,14 @@ pub view RangeInput(setting: Int, on.slide: Int, on.let_go, on.give_up, ...input
     @finger = Finger { ..held, is_sliding: true }
     await leave_number_field()
     drags.begin(event)
-    on.slide(held.wanted)
+    on.slide(held.wanted else return)
   }
 
   fn lift(event: PointerEvent) {
     if @finger?.pointer != event.id { return }
-    held = @finger.take() else return
+    wanted = @finger.take()?.wanted else return
     await leave_number_field()
-    on.slide(held.wanted)
+    on.slide(wanted)
 
     // The browser sends no change of its own if the slider was held still.
     Window.report_change("range-{@id}")
