@@ -15,14 +15,15 @@ Chromium.
 
 *By the yard* previews up to six yards. *Mark stripes* and *Number the gaps* show what the packer
 saw. The design is kept in the browser, and is the same in every tab. *Undo* and *Redo* go through
-its last 1,000 changes, including those made in another tab, until the page is reloaded. A drag
-that's canceled, by Escape or by a lost touch, leaves the design, *Undo* and *Redo* as they were. So
-a drag on a pose, or a finger's on a slider, is saved and reaches other tabs only once it's let go.
+its last 1,000 changes, including those made in another tab, until the page is reloaded.
+
+Escape cancels a drag on a dog or a pose, and a lost touch cancels one on a slider too. That leaves
+the design, *Undo* and *Redo* as they were. So a drag on a pose, or a finger's on a slider, is saved
+and reaches other tabs only once it's let go. A finger sets a slider by a tap, or by a drag along it.
+A swipe up or down from one only scrolls.
 
 In any window of at least 360 px each way, both previews are at least 200 px tall, and no card or
 field lies on another. The page scrolls if it needs to.
-
-A finger sets a slider by a tap, or by a drag along it. A swipe up or down from one only scrolls.
 
 ## Borders
 

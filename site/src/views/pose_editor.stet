@@ -32,7 +32,8 @@ pub view PoseEditor(design: Design, pose: Pose, on.adjust: Pose) {
   fn is_stray(event: PointerEvent) -> Bool { @drag is some(held) and held.pointer != event.id }
 
   fn grab(limb: Limb, event: PointerEvent) {
-    if is_stray(event) { return }
+    // Another button may open a menu, and is then never heard to lift.
+    if is_stray(event) or event.button != 0 { return }
     await leave_number_field()
     drags.begin(event)
     @drag = Drag { pointer: event.id, limb, middle: @middle, before: pose }
