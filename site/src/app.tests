@@ -1,5 +1,10 @@
 import test_tabs { BrowserTab, becomes_true, css, open_blank_tab, role }
-import ./helpers { details, drawn, drawn_counts, headlines, open_studio, settle, stored_design }
+import ./helpers {
+  choose, design_of, details, drawn, drawn_counts, headlines, load, open_saved, open_studio, settle,
+  stored_design,
+}
+import ./packing/helpers as packing { no_fillers }
+import ./packing/order { Toss }
 
 with test_tabs
 
@@ -42,10 +47,7 @@ const saved_before_borders: Str = embed "saved_before_borders.json"
 
 test "a design that was saved before borders opens with the same tile and pins, and no border" {
   set_time_limit(2m)
-  tab = open_blank_tab(browser: "another")
-  tab.store(:local, "design", saved_before_borders)
-  tab.visit("/")
-  settle(tab)
+  tab = load(open_blank_tab(browser: "another"), saved_before_borders)
   expect drawn(tab) == drawn(open_studio()) and tab.count(css(".pin")) == 3
   expect details(tab)[0] == "Every dog fits, and nothing overlaps. 3 are pinned."
   tab.click("Print")
@@ -65,10 +67,7 @@ test "two tabs keep each other's changes" {
 
 test "a saved design that breaks a limit gives way to the usual one" {
   set_time_limit(2m)
-  tab = open_blank_tab()
-  tab.store(:local, "design", each(`{"toss": {"dog_size": 900}}`, `{"poses": {"chosen": []}}`))
-  tab.visit("/")
-  settle(tab)
+  tab = load(open_blank_tab(), each(`{"toss": {"dog_size": 900}}`, `{"poses": {"chosen": []}}`))
   expect headlines(tab)[0] == "15 of 15" and tab.is_disabled("Start over")
 }
 
@@ -121,10 +120,7 @@ fn note(tab: BrowserTab, edit versions: List<Design>) {
 // It finds the controls for itself, so it also tries any that are added later.
 test "whatever a control does to the design, Undo takes back and Redo brings again" {
   set_time_limit(2m)
-  tab = open_blank_tab()
-  tab.store(:local, "design", `{"toss": {"dogs": 1, "bones": 0, "socks": 0, "balls": 0}}`)
-  tab.visit("/")
-  settle(tab)
+  tab = open_saved(design_of(Toss { ..no_fillers, dogs: 1 }))
   panel = each("Dog", "Poses", "Toss", "Print")
   tab.click(panel)
   var versions: List<Design> = [stored_design(tab)]
@@ -140,7 +136,7 @@ test "whatever a control does to the design, Undo takes back and Redo brings aga
     if label == "Pinned" {
       tab.click("One tile")
       settle(tab)
-      tab.type("Chosen dog", tab.texts(css("[aria-label='Chosen dog'] option"))[1])
+      choose(tab, 1)
     }
 
     if tab.is_enabled(label) { tab.click(label) }

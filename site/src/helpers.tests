@@ -1,37 +1,19 @@
+// What the tests of the page share: ways to open it, to work it, and to read it back.
 import json
 import test_tabs { BrowserTab, becomes_true, css, open_blank_tab, open_tab }
 import ./cloth/colorway { Scheme }
 import ./design { Design }
 import ./dog/coat { Coloring }
+import ./dog/pose { Nap }
 import ./packing/helpers as packing { arranged, dog_at, no_fillers }
 import ./packing/order { Toss }
+import ./tracing { numbers_in }
 
-pub fn open_studio() -> BrowserTab {
-  tab = open_tab("/")
-  settle(tab)
-  tab
-}
-
-pub fn open_touch_screen(
-  width: Int,
-  height: Int,
-  design: Design = Design {},
-  browser: Str = "touch",
-) -> BrowserTab {
-  tab = open_blank_tab(browser: browser)
-  tab.add_touch_screen()
-  tab.set_frame_rate(10)
-  tab.resize(width, height)
-  load(tab, design)
-}
-
-pub fn open_saved(design: Design) -> BrowserTab { load(open_blank_tab(), design) }
-
-fn load(tab: BrowserTab, design: Design) -> BrowserTab {
-  tab.store(:local, "design", json.encode(design))
-  tab.visit("/")
-  settle(tab)
-  tab
+// The usual design, with this toss and only these poses ticked.
+pub fn design_of(toss: Toss, naps: [Nap] = Nap.all) -> Design {
+  var design = Design { toss }
+  for nap in Nap.all.filter(nap => not naps.has(nap)) { design.poses.toggle(nap) }
+  design
 }
 
 // One Black tuxedo dog on Midnight, pinned in the middle of the tile.
@@ -48,17 +30,55 @@ pub fn lone_dog(toss: Toss = no_fillers) -> Design {
   }
 }
 
-// Opens the page, sets these sliders under Toss, and waits for the tile.
-pub fn toss_with(settings: [(Str, Int)]) -> BrowserTab {
-  tab = open_studio()
-  tab.click("Toss")
-  for (label, setting) in settings { tab.type(label, "{setting}") }
+// Opens whatever the browser has saved, which at first is the usual design.
+pub fn open_studio() -> BrowserTab {
+  tab = open_tab("/")
   settle(tab)
   tab
 }
 
+pub fn open_saved(design: Design) -> BrowserTab { load(open_blank_tab(), json.encode(design)) }
+
+pub fn open_touch_screen(
+  width: Int,
+  height: Int,
+  design: Design = Design {},
+  browser: Str = "touch",
+) -> BrowserTab {
+  tab = open_blank_tab(browser: browser)
+  tab.add_touch_screen()
+  tab.set_frame_rate(10)
+  tab.resize(width, height)
+  load(tab, json.encode(design))
+}
+
+// Opens the page in a blank tab, with this text as its saved design.
+pub fn load(tab: BrowserTab, saved: Str) -> BrowserTab {
+  tab.store(:local, "design", saved)
+  tab.visit("/")
+  settle(tab)
+  tab
+}
+
+// Waits for the tile to be packed.
 pub fn settle(tab: BrowserTab) {
   expect becomes_true(5s, () => tab.count(css(".packing")) == 0)
+}
+
+pub fn click(tab: BrowserTab, label: Str) {
+  tab.click(label)
+  settle(tab)
+}
+
+// Sets some sliders, and waits for just the last tile.
+pub fn slide(tab: BrowserTab, settings: [(Str, Int)]) {
+  for (label, setting) in settings { tab.type(label, "{setting}") }
+  settle(tab)
+}
+
+// Picks a dog by its number, or no dog by 0.
+pub fn choose(tab: BrowserTab, number: Int) {
+  tab.type("Chosen dog", tab.texts(css("[aria-label='Chosen dog'] option"))[number])
 }
 
 pub fn stored_design(tab: BrowserTab) -> Design {
@@ -110,15 +130,35 @@ pub fn drawn(tab: BrowserTab) -> List<(Text, Text)> {
   })
 }
 
-// How many shapes of each plate have their middles inside the tile.
+// Where a shape is drawn, going by the one copy of it whose middle is inside the tile.
+pub data Seen { plate: Text, x: Int, y: Int, degrees: Int, is_mirrored: Bool }
+
+fn seen_among(copies: [(Text, Text)]) -> List<Seen> {
+  copies
+    .map(((plate, transform)) => {
+      [x, y, degrees, x_scale, _] = numbers_in(transform) else panic("a transform has five numbers")
+      Seen { plate, x: whole(x), y: whole(y), degrees: whole(degrees), is_mirrored: x_scale < 0.0 }
+    })
+    .filter(shape => 0 <= shape.x < 256 and 0 <= shape.y < 256)
+}
+
+fn whole(number: F64) -> Int {
+  expect number == number.round()
+  number.to_int_clamped()
+}
+
+pub fn drawn_dogs(tab: BrowserTab) -> List<(Text, Text)> {
+  // The last three plates are the fillers'.
+  poses = tab.count(css("[id^='plate-']")) - 3
+  drawn(tab).filter(((plate, _)) => plate < "#plate-{poses}")
+}
+
+// Where each dog is.
+pub fn seen(tab: BrowserTab) -> List<Seen> { seen_among(drawn_dogs(tab)) }
+
+// How many shapes of each plate the tile holds.
 pub fn drawn_counts(tab: BrowserTab) -> List<Int> {
   var counts = Map<Text, Int>()
-  for (plate, transform) in drawn(tab) {
-    (middle, _) = transform["translate(".size..].cut(')')
-    if middle.words().list().all(word => 0 <= (word.to_int() else -1) < 256) {
-      counts.get_or_insert(plate, 0) += 1
-    }
-  }
-
+  for shape in seen_among(drawn(tab)) { counts.get_or_insert(shape.plate, 0) += 1 }
   counts.values()
 }

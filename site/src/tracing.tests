@@ -50,6 +50,17 @@ pub fn border_of(order: Order, motif: Motif) -> F64 {
   edge_width * order.toss.scale(motif) + dog_length * F64(order.toss.border) / 100.0
 }
 
+// The numbers in a transform, or in a list of points.
+pub fn numbers_in(text: Str) -> List<F64> {
+  text
+    .replace("(", " ")
+    .replace(")", " ")
+    .replace(",", " ")
+    .words()
+    .list()
+    .filter_map(word => word.to_float())
+}
+
 // One trail for each curve in a path.
 pub fn trails_along(path: Str) -> List<Trail> {
   path.split('M').list()[1..].map(curve => Trail(points_along(curve)))

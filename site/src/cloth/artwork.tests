@@ -5,13 +5,12 @@ import ../packing/order { Toss }
 import ../packing/shapes { Shapes }
 import ../rules/grid { Cell }
 import ../rules/motif { Turn }
-import ../tracing { border_of, outlines_of }
+import ../tracing { border_of, numbers_in, outlines_of }
 
 // Applies a transform as SVG would, going only by its text.
 fn apply(transform: Str, at: Point) -> Point {
-  words = transform.replace("(", " ").replace(")", " ")
-  [x, y, degrees, x_scale, y_scale] = words.words().list().filter_map(word => word.to_float())
-    else panic("a transform has five numbers")
+  [x, y, degrees, x_scale, y_scale] =
+    numbers_in(transform) else panic("a transform has five numbers")
   (across, down, angle) = (at.x * x_scale, at.y * y_scale, degrees.to_radians())
   Point(
     x + across * angle.cos() - down * angle.sin(),
@@ -22,7 +21,7 @@ fn apply(transform: Str, at: Point) -> Point {
 // The point where each of a path's arcs ends.
 fn corners(path: Str) -> List<Point> {
   path.replace("Z", "").split('C').list()[1..].map(arc => {
-    numbers = arc.words().list().filter_map(word => word.to_float())
+    numbers = numbers_in(arc)
     Point(numbers[4], numbers[5])
   })
 }

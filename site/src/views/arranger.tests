@@ -1,42 +1,13 @@
-import json
-import test_tabs { BrowserTab, css, open_blank_tab }
+import test_tabs { BrowserTab, css }
 import ../design { Design }
-import ../dog/pose { Nap }
-import ../dog/repertoire { Repertoire }
 import ../helpers {
-  attribute, details, drawn, headlines, lone_dog, open_saved, open_studio, open_touch_screen,
-  settle, stored_design,
+  Seen, attribute, choose, click, design_of, details, drawn, drawn_dogs, seen, slide, headlines,
+  lone_dog, open_saved, open_studio, open_touch_screen, settle, stored_design,
 }
 import ../packing/helpers as packing { arranged, dog_at, no_fillers }
 import ../packing/order { Toss }
 
 with test_tabs
-
-fn open_design(toss: Toss, naps: [Nap] = Nap.all, is_phone: Bool = false) -> BrowserTab {
-  var poses = Repertoire()
-  for nap in Nap.all.filter(nap => not naps.has(nap)) { poses.toggle(nap) }
-  tab = open_blank_tab()
-  if is_phone {
-    tab.add_touch_screen()
-    tab.resize(390, 800)
-  }
-
-  tab.store(:local, "design", json.encode(Design { toss, poses }))
-  tab.visit("/")
-  settle(tab)
-  tab
-}
-
-fn click(tab: BrowserTab, label: Str) {
-  tab.click(label)
-  settle(tab)
-}
-
-fn drawn_dogs(tab: BrowserTab) -> List<(Text, Text)> {
-  // The last three plates are the fillers'.
-  poses = tab.count(css("[id^='plate-']")) - 3
-  drawn(tab).filter(((plate, _)) => plate < "#plate-{poses}")
-}
 
 test "Pin all changes nothing on the cloth, and then a toss moves no dog" {
   set_time_limit(2m)
@@ -58,7 +29,7 @@ test "Pin all changes nothing on the cloth, and then a toss moves no dog" {
 
 test "pins are the same in every tab and after a reload, don't show by the yard, and go at Start over" {
   set_time_limit(2m)
-  one = open_design(Toss { ..no_fillers, dogs: 3 })
+  one = open_saved(design_of(Toss { ..no_fillers, dogs: 3 }))
   (other, dogs) = (open_studio(), drawn(one))
   click(one, "Pin all")
   click(other, "Toss again")
@@ -76,33 +47,11 @@ test "pins are the same in every tab and after a reload, don't show by the yard,
 
 test "nothing can be pinned while another tile is being dealt" {
   set_time_limit(2m)
-  tab = open_design(Toss { ..no_fillers, dogs: 2 })
+  tab = open_saved(design_of(Toss { ..no_fillers, dogs: 2 }))
   tab.click("Toss again")
   expect tab.is_disabled("Pin all")
   settle(tab)
   expect tab.is_enabled("Pin all")
-}
-
-// Where a dog is drawn, going by the one copy of it whose middle is inside the tile.
-data Seen { plate: Text, x: Int, y: Int, degrees: Int, is_mirrored: Bool }
-
-fn seen(tab: BrowserTab) -> List<Seen> {
-  drawn_dogs(tab).filter_map(((plate, transform)) => {
-    words = transform.replace("(", " ").replace(")", " ")
-    [x, y, degrees] = words.words().list().filter_map(word => word.to_int())
-      else panic("a transform has three whole numbers")
-    is_mirrored = transform.contains("scale(-")
-    if 0 <= x < 256 and 0 <= y < 256 {
-      some(Seen { plate, x, y, degrees, is_mirrored })
-    } else {
-      none
-    }
-  })
-}
-
-// Picks a dog by its number.
-fn choose(tab: BrowserTab, number: Int) {
-  tab.type("Chosen dog", tab.texts(css("[aria-label='Chosen dog'] option"))[number])
 }
 
 fn enter(tab: BrowserTab, label: Str, text: Str) {
@@ -116,8 +65,8 @@ fn place(tab: BrowserTab, across: F64, down: F64) {
   enter(tab, "Down in inches", "{down}")
 }
 
-fn set(tab: BrowserTab, label: Str, setting: Str) {
-  tab.type(label, setting)
+fn pose_as(tab: BrowserTab, nap: Str) {
+  tab.type("Its pose", nap)
   settle(tab)
 }
 
@@ -125,7 +74,7 @@ fn notice(tab: BrowserTab) -> Text { tab.texts(css(".notice"))[0] }
 
 test "a dog's fields move, turn, flip and pose it, and each change pins it" {
   set_time_limit(2m)
-  tab = open_design(Toss { ..no_fillers, dogs: 1 })
+  tab = open_saved(design_of(Toss { ..no_fillers, dogs: 1 }))
   before = seen(tab)[0]
   expect tab.is_disabled("Flip") and tab.is_disabled("Pinned")
   choose(tab, 1)
@@ -140,7 +89,7 @@ test "a dog's fields move, turn, flip and pose it, and each change pins it" {
       Seen { ..before, degrees: 359 }
     }
     2 => {
-      set(tab, "Turn freely", "123")
+      slide(tab, [("Turn freely", 123)])
       Seen { ..before, degrees: 123 }
     }
     3 => {
@@ -152,7 +101,7 @@ test "a dog's fields move, turn, flip and pose it, and each change pins it" {
       Seen { ..before, is_mirrored: not before.is_mirrored }
     }
     else => {
-      set(tab, "Its pose", "Shrimp")
+      pose_as(tab, "Shrimp")
       Seen { ..before, plate: "#plate-5" }
     }
   }
@@ -164,14 +113,20 @@ test "a dog's fields move, turn, flip and pose it, and each change pins it" {
 
 test "the unit after Across is set well apart from Down, on a phone too" {
   set_time_limit(2m)
-  tab = open_design(Toss { ..no_fillers, dogs: 1 }, is_phone: each(false, true))
+  design = Design { toss: Toss { ..no_fillers, dogs: 1 } }
+  tab = if each(false, true) {
+    open_touch_screen(390, 800, design: design)
+  } else {
+    open_saved(design)
+  }
+
   [across, down] = tab.bounding_boxes(css(".place label")) else panic("there are two fields")
   expect down.y == across.y and down.x - (across.x + across.width) >= 20.0
 }
 
 test "changes that come faster than the tile is packed all count" {
   set_time_limit(2m)
-  tab = open_design(Toss { ..no_fillers, dogs: 1 })
+  tab = open_saved(design_of(Toss { ..no_fillers, dogs: 1 }))
   before = seen(tab)[0]
   choose(tab, 1)
   for label in ["Turn on one degree", "Turn on one degree", "Flip", "Pinned"] { tab.click(label) }
@@ -184,7 +139,7 @@ test "changes that come faster than the tile is packed all count" {
 
 test "pins wait while a dog shuffles aside, and the next change doesn't" {
   set_time_limit(2m)
-  tab = open_design(Toss { ..no_fillers, dogs: 2 }, naps: [:bagel])
+  tab = open_saved(design_of(Toss { ..no_fillers, dogs: 2 }, naps: [:bagel]))
   under = seen(tab)[1]
   choose(tab, 1)
   for (label, cells) in [("Across in inches", under.x), ("Down in inches", under.y)] {
@@ -200,7 +155,7 @@ test "pins wait while a dog shuffles aside, and the next change doesn't" {
 
 test "a pin that a setting rules out is set aside, and comes back unless it's forgotten" {
   set_time_limit(5m)
-  tab = open_design(Toss { dogs: 2, dog_size: 20 }, naps: [:bagel])
+  tab = open_saved(design_of(Toss { dogs: 2, dog_size: 20 }, naps: [:bagel]))
   choose(tab, 2)
   place(tab, 4.0, 9.0)
   choose(tab, 1)
@@ -209,22 +164,22 @@ test "a pin that a setting rules out is set aside, and comes back unless it's fo
   expect (older.x, older.y, newer.x, newer.y) == (57, 128, 100, 128)
 
   tab.click("Toss")
-  set(tab, "Dog size", "50")
+  slide(tab, [("Dog size", 50)])
   expect headlines(tab)[0] == "2 of 2" and seen(tab).has(older) and not seen(tab).has(newer)
   expect details(tab)[0]
     .ends_with("1 is pinned. 1 pin is set aside for being too close to an older pin.")
   expect tab.texts(css(".needs-attention dt")).has("Dogs")
   tab.reload()
   tab.click("Toss")
-  set(tab, "Dog size", "20")
+  slide(tab, [("Dog size", 20)])
   expect seen(tab) == [newer, older] and details(tab)[0].ends_with("2 are pinned.")
 
-  set(tab, "How many", "1")
+  slide(tab, [("How many", 1)])
   expect seen(tab) == [older]
   expect details(tab)[0].ends_with("1 pin is set aside because older pins fill How many.")
   choose(tab, 1)
   click(tab, "Pinned")
-  set(tab, "How many", "2")
+  slide(tab, [("How many", 2)])
   expect details(tab)[0] == "Every dog fits, and nothing overlaps." and tab.count(css(".pin")) == 0
 }
 
@@ -232,18 +187,18 @@ test "pins that are all set aside for one reason are counted once" {
   set_time_limit(2m)
   tab = open_studio()
   for label in ["Pin all", "Toss"] { click(tab, label) }
-  set(tab, "How many", "10")
+  slide(tab, [("How many", 10)])
   expect details(tab)[0]
     .ends_with("10 are pinned. 5 pins are set aside because older pins fill How many.")
 }
 
 test "a row and a missing pose that are made by hand are reported, and left alone" {
   set_time_limit(5m)
-  tab = open_design(Toss { dogs: 2 }, naps: [:bagel, :shrimp])
+  tab = open_saved(design_of(Toss { dogs: 2 }, naps: [:bagel, :shrimp]))
   choose(tab, 1)
   place(tab, 4.0, 9.0)
   choose(tab, 2)
-  set(tab, "Its pose", "Bagel")
+  pose_as(tab, "Bagel")
   place(tab, 13.0, 9.0)
   bagels = seen(tab)
   expect details(tab)[0] == "The tile has no Shrimp. Try unpinning a dog. 2 are pinned."
@@ -251,7 +206,7 @@ test "a row and a missing pose that are made by hand are reported, and left alon
   click(tab, "Toss again")
   expect seen(tab) == bagels and details(tab).all(detail => not detail.contains("toss"))
 
-  set(tab, "Its pose", "Shrimp")
+  pose_as(tab, "Shrimp")
   both = seen(tab)
   expect both == [bagels[0], Seen { ..bagels[1], plate: "#plate-1" }]
   expect details(tab).all(detail => not detail.contains("Shrimp") and not detail.contains("1 row"))
@@ -265,7 +220,7 @@ test "a row and a missing pose that are made by hand are reported, and left alon
 
 test "a typed change that a pinned dog is in the way of is refused, and the field goes back" {
   set_time_limit(2m)
-  tab = open_design(Toss { ..no_fillers, dogs: 2, dog_size: 20 }, naps: [:bagel])
+  tab = open_saved(design_of(Toss { ..no_fillers, dogs: 2, dog_size: 20 }, naps: [:bagel]))
   choose(tab, 1)
   place(tab, 4.0, 9.0)
   choose(tab, 2)
@@ -299,11 +254,18 @@ fn press_at(tab: BrowserTab, x: Int, y: Int) {
   tab.pointer_up()
 }
 
-const one_small_dog = Toss { ..no_fillers, dogs: 1, dog_size: 20 }
+const one_small_dog = Design { toss: Toss { ..no_fillers, dogs: 1, dog_size: 20 } }
+
+// It has all of a phone's frames, so that a flick can send the cloth gliding.
+fn open_phone() -> BrowserTab {
+  tab = open_touch_screen(390, 800, design: one_small_dog)
+  tab.set_frame_rate(60)
+  tab
+}
 
 test "a dog dragged past an edge comes in at the other, in one step" {
   set_time_limit(5m)
-  tab = open_design(one_small_dog)
+  tab = open_saved(one_small_dog)
   before = seen(tab)[0]
   carry(tab, before, 200, 100)
   expect attribute(tab, ".lifted", "transform").starts_with("translate(200 100)")
@@ -362,15 +324,15 @@ test "pins that a border leaves too close are set aside, and come back without i
   tab = open_studio()
   before = drawn(tab)
   for label in ["Pin all", "Print"] { click(tab, label) }
-  set(tab, "Border", "3")
+  slide(tab, [("Border", 3)])
   expect details(tab)[0].ends_with("set aside for being too close to an older pin.")
-  set(tab, "Border", "0")
+  slide(tab, [("Border", 0)])
   expect drawn(tab) == before and details(tab)[0].ends_with("15 are pinned.")
 }
 
 test "pressing on a dog chooses it for the arrow keys, and doesn't pin it" {
   set_time_limit(5m)
-  tab = open_design(Toss { ..no_fillers, dogs: 3 }, naps: [:big_stretch])
+  tab = open_saved(design_of(Toss { ..no_fillers, dogs: 3 }, naps: [:big_stretch]))
   for number, dog in seen(tab) {
     press_at(tab, dog.x, dog.y)
     expect tab.value("Chosen dog") == "{number}" and tab.is_disabled("Undo")
@@ -384,7 +346,7 @@ test "pressing on a dog chooses it for the arrow keys, and doesn't pin it" {
 
 test "a drag onto a pinned dog shows that it can't go there, is refused, and is no step" {
   set_time_limit(5m)
-  tab = open_design(Toss { dogs: 2, dog_size: 20 }, naps: [:bagel])
+  tab = open_saved(design_of(Toss { dogs: 2, dog_size: 20 }, naps: [:bagel]))
   start = drawn(tab)
   drag(tab, seen(tab)[0], 4, 128)
   before = drawn(tab)
@@ -402,7 +364,7 @@ test "a drag onto a pinned dog shows that it can't go there, is refused, and is 
 
 test "a drag that's interrupted changes nothing" {
   set_time_limit(5m)
-  tab = open_design(one_small_dog)
+  tab = open_saved(one_small_dog)
   before = seen(tab)
   carry(tab, before[0], 128, 128)
   if each(true, false) { tab.press("escape") } else { tab.fire_event(css(cloth), "pointercancel") }
@@ -413,7 +375,7 @@ test "a drag that's interrupted changes nothing" {
 
 test "zoomed in, bare cloth pans and a dog doesn't" {
   set_time_limit(5m)
-  tab = open_design(one_small_dog)
+  tab = open_saved(one_small_dog)
   drag(tab, seen(tab)[0], 128, 128)
   tab.click("Zoom in")
   test_tabs.wait(1s)
@@ -436,7 +398,7 @@ fn go_to(tab: BrowserTab, label: Str, key: Str = "tab") {
 
 test "the keyboard alone can choose, move, turn, flip, pose and unpin a dog" {
   set_time_limit(5m)
-  tab = open_design(one_small_dog)
+  tab = open_saved(one_small_dog)
   before = seen(tab)[0]
   go_to(tab, "Chosen dog")
   tab.press("down")
@@ -467,7 +429,7 @@ test "the keyboard alone can choose, move, turn, flip, pose and unpin a dog" {
 
 test "a finger can do the same on a phone, and the page doesn't scroll as it drags" {
   set_time_limit(5m)
-  tab = open_design(one_small_dog, is_phone: true)
+  tab = open_phone()
   (before, frame) = (seen(tab)[0], tab.bounding_box(css(cloth)))
   tab.finger_down(css(cloth), F64(before.x), F64(before.y))
   tab.finger_move(css(cloth), F64(before.x), 250.0)
@@ -476,7 +438,7 @@ test "a finger can do the same on a phone, and the page doesn't scroll as it dra
   settle(tab)
   expect tab.bounding_box(css(cloth)) == frame and seen(tab) == [Seen { ..before, y: 10 }]
   for label in ["Turn on one degree", "Flip"] { tab.tap(label) }
-  set(tab, "Its pose", "Roach")
+  pose_as(tab, "Roach")
   tab.tap("Pinned")
   settle(tab)
   expect tab.count(css(".pin")) == 0
@@ -503,7 +465,7 @@ test "a finger can do the same on a phone, and the page doesn't scroll as it dra
 
 test "a second finger doesn't disturb a drag, and two that land together pinch" {
   set_time_limit(5m)
-  tab = open_design(one_small_dog, is_phone: true)
+  tab = open_phone()
   (before, frame) = (seen(tab)[0], tab.bounding_box(css(cloth)))
   tab.finger_down(css(cloth), F64(before.x), F64(before.y))
   tab.finger_move(css(cloth), 128.0, 128.0)
@@ -527,7 +489,7 @@ test "a second finger doesn't disturb a drag, and two that land together pinch" 
 
 test "a finger that flicks a dog leaves the zoomed cloth still" {
   set_time_limit(5m)
-  tab = open_design(one_small_dog, is_phone: true)
+  tab = open_phone()
   choose(tab, 1)
   place(tab, 9.0, 11.0)
   tab.tap("Zoom in")
@@ -546,7 +508,7 @@ test "a finger that flicks a dog leaves the zoomed cloth still" {
 
 test "a dog that's dropped where only fillers are moves no other, and the gaps are numbered afresh" {
   set_time_limit(5m)
-  tab = open_design(Toss { ..no_fillers, dogs: 8, balls: 12 })
+  tab = open_saved(design_of(Toss { ..no_fillers, dogs: 8, balls: 12 }))
   [first, second, ..] = seen(tab) else panic("there are eight dogs")
   drag(tab, first, second.x, second.y)
   expect seen(tab).has(Seen { ..first, x: second.x, y: second.y }) and headlines(tab)[0] == "8 of 8"
@@ -612,7 +574,7 @@ test "a typed number that's refused as a finger taps another dog moves nothing, 
   set_time_limit(5m)
   tab = open_touch_screen(390, 844)
   for label in ["Pin all", "Toss"] { click(tab, label) }
-  set(tab, "How many", "10")
+  slide(tab, [("How many", 10)])
   before = drawn(tab)
   tap_cloth(tab, 14.6, 5.8)
   tab.type("Across in inches", "9")
@@ -717,7 +679,7 @@ test "a row of pinned dogs is blamed on the pins, and one with a loose dog isn't
 
 test "a pose that too few loose dogs are left for is blamed on the pins" {
   set_time_limit(5m)
-  tab = open_design(Toss { ..no_fillers, dogs: 6 }, naps: [:bagel])
+  tab = open_saved(design_of(Toss { ..no_fillers, dogs: 6 }, naps: [:bagel]))
   click(tab, "Pin all")
   choose(tab, 1)
   for label in ["Pinned", "Poses", "Roach", "Shrimp"] { click(tab, label) }

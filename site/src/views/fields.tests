@@ -1,14 +1,10 @@
 import test_tabs { BrowserTab, css }
 import ../helpers {
-  drawn, lone_dog, make_history, open_touch_screen, settle, stored_design, timeline,
+  choose, drawn, lone_dog, make_history, open_touch_screen, settle, stored_design, timeline,
 }
 import ../packing/helpers as packing { arranged, dog_at }
 
 with test_tabs
-
-fn choose_first_dog(tab: BrowserTab) {
-  tab.type("Chosen dog", tab.texts(css("[aria-label='Chosen dog'] option"))[1])
-}
 
 // Scrolls a slider toward the middle of the window, puts a finger this much of the way along it,
 // and returns where that is.
@@ -34,7 +30,7 @@ fn swipe(tab: BrowserTab, label: Str, down: F64) -> F64 {
 test "a swipe up from Turn scrolls, and neither turns nor pins the dog" {
   set_time_limit(2m)
   tab = open_touch_screen(390, 844)
-  choose_first_dog(tab)
+  choose(tab, 1)
   expect swipe(tab, "Turn freely", -150.0) < -100.0
   expect tab.value("Turn in degrees") == "181" and tab.value("Turn freely") == "181"
   expect not tab.is_checked("Pinned") and tab.is_disabled("Undo")
@@ -64,7 +60,7 @@ test "a swipe down from Legs only scrolls, and a tap or a drag still sets it" {
 // Opens a panel or a preview, and finds its sliders, so that any which are added later are tried.
 fn sliders_of(tab: BrowserTab, part: Str) -> List<Text> {
   tab.click(part)
-  if part == "One tile" { choose_first_dog(tab) }
+  if part == "One tile" { choose(tab, 1) }
   within = if part is "One tile" | "By the yard" { ".stage" } else { ".sidebar" }
   var labels = tab.texts(css("{within} label:has([type='range'])"))
   if part == "One tile" { labels.push("Turn freely") }
@@ -128,7 +124,7 @@ test "a finger's tap or drag sets any slider, in one step" {
       expect far_end(tab, label) != part and stored_design(tab) != lone_dog()
       tab.click("Undo")
       settle(tab)
-      if label == "Turn freely" { choose_first_dog(tab) }
+      if label == "Turn freely" { choose(tab, 1) }
       expect tab.value(label) == setting and tab.is_disabled("Undo")
     }
   }
@@ -140,7 +136,7 @@ test "a finger that lands on Turn while it's disabled turns no dog" {
   design.arrangement =
     arranged(design.order(), [dog_at(:flat_out, 128, 128, degrees: 90)], [0]).arrangement
   tab = open_touch_screen(1400, 900, design: design)
-  choose_first_dog(tab)
+  choose(tab, 1)
   tab.click("Toss again")
   expect tab.is_disabled("Turn freely")
   (slider, row) = (tab.bounding_box("Turn freely"), tab.bounding_box(css(".turning")))

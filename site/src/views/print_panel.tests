@@ -1,6 +1,8 @@
 import crc
 import test_tabs { BrowserTab, css }
-import ../helpers { attribute, drawn, drawn_counts, lone_dog, open_saved, open_studio, settle }
+import ../helpers {
+  attribute, drawn, drawn_counts, lone_dog, open_saved, open_studio, settle, slide,
+}
 import ../packing/order { Toss }
 
 with test_tabs
@@ -96,12 +98,6 @@ test "the usual design gives the SVG file that it always has, whatever the borde
 
 fn border_reading(tab: BrowserTab) -> Text { tab.texts(css(".panel .reading"))[0] }
 
-fn set_border(tab: BrowserTab, percent: Int) {
-  tab.click("Print")
-  tab.type("Border", "{percent}")
-  settle(tab)
-}
-
 // The color and width of the line that's behind a pose's picture.
 fn border_line(tab: BrowserTab, pose: Int = 0) -> (Text, Text) {
   line = "#plate-{pose} > g > .dog-border:first-child"
@@ -111,8 +107,9 @@ fn border_line(tab: BrowserTab, pose: Int = 0) -> (Text, Text) {
 test "Border reads in inches, and follows Dog size and Tile size" {
   set_time_limit(2m)
   tab = open_saved(lone_dog())
+  tab.click("Print")
   for (percent, reading) in [(1, "0.05 in"), (3, "0.16 in"), (2, "0.11 in")] {
-    set_border(tab, percent)
+    slide(tab, [("Border", percent)])
     expect border_reading(tab) == reading
   }
 
@@ -129,7 +126,8 @@ test "both previews and the SVG file have the same border, along all of each pos
   set_time_limit(2m)
   tab = open_saved(lone_dog())
   (percent, width) = each((1, "3.2"), (2, "5.2"), (3, "7.2"))
-  set_border(tab, percent)
+  tab.click("Print")
+  slide(tab, [("Border", percent)])
   tab.click("Download SVG")
   text = tab.downloads()[0].text()
   expect text.contains("stroke-linejoin='round'")
@@ -151,7 +149,8 @@ test "both previews and the SVG file have the same border, along all of each pos
 test "only the dogs on the cloth have a border" {
   set_time_limit(2m)
   tab = open_saved(lone_dog(toss: Toss { bones: 1, socks: 1, balls: 1 }))
-  set_border(tab, 3)
+  tab.click("Print")
+  slide(tab, [("Border", 3)])
   tab.type("Border color", "#ff0000")
   expect drawn_counts(tab) == [1, 1, 1, 1]
   tab.click("Download SVG")
@@ -166,7 +165,8 @@ test "only the dogs on the cloth have a border" {
 test "a border outlasts a scheme and a reload, is the same in every tab, and goes at Start over" {
   set_time_limit(2m)
   (one, other) = (open_saved(lone_dog()), open_studio())
-  set_border(one, 3)
+  one.click("Print")
+  slide(one, [("Border", 3)])
   before = drawn(one)
   one.type("Border color", "#ff0000")
   one.click("Plum")
@@ -188,7 +188,8 @@ test "a border outlasts a scheme and a reload, is the same in every tab, and goe
 test "Undo and Redo take the border's width and color a step at a time" {
   set_time_limit(2m)
   tab = open_saved(lone_dog())
-  set_border(tab, 3)
+  tab.click("Print")
+  slide(tab, [("Border", 3)])
   tab.type("Border color", "#ff0000")
   for (button, percent, dye) in [
     ("Undo", "3", "#fbf5e9"), ("Undo", "0", "#fbf5e9"), ("Redo", "3", "#fbf5e9"),
@@ -202,7 +203,8 @@ test "Undo and Redo take the border's width and color a step at a time" {
 test "until the tile has caught up with a wider border, it keeps the one that it was packed for" {
   set_time_limit(2m)
   tab = open_saved(lone_dog())
-  set_border(tab, 1)
+  tab.click("Print")
+  slide(tab, [("Border", 1)])
   tab.type("Border", "3")
   expect border_line(tab) == ("#fbf5e9", "3.2") and tab.is_disabled("Download PNG")
   settle(tab)

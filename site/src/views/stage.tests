@@ -1,10 +1,11 @@
 import test_tabs { BoundingBox, BrowserTab, css }
 import ../design { Design }
 import ../geometry/point { Point }
-import ../helpers { attribute, drawn, open_studio, open_touch_screen, settle, toss_with }
+import ../helpers { attribute, drawn, open_studio, open_touch_screen, open_saved, settle, slide }
+import ../packing/helpers as packing { no_fillers }
 import ../packing/order { Toss }
 import ../packing/pack { pack }
-import ../tracing { Trail, outlines_of }
+import ../tracing { Trail, numbers_in, outlines_of }
 
 with test_tabs
 
@@ -26,19 +27,9 @@ test "the yardage shows the same tile, repeated at its real size" {
   expect tab.is_visible("About 280 printed dogs,")
 }
 
-fn numbers_in(text: Str) -> List<F64> {
-  text
-    .replace("(", " ")
-    .replace(")", " ")
-    .replace(",", " ")
-    .words()
-    .list()
-    .filter_map(word => word.to_float())
-}
-
 test "a lane's mark runs right across the tile, clear of the only dog" {
   set_time_limit(2m)
-  tab = toss_with([("How many", 1), ("Bones", 0), ("Socks", 0), ("Balls", 0)])
+  tab = open_saved(Design { toss: Toss { ..no_fillers, dogs: 1 } })
   expect tab.count(css(".lane-mark")) == 0
   tab.click("Mark stripes")
   expect tab.count(css(".lane-mark")) == 8 and tab.count(css(".row-mark")) == 0
@@ -64,15 +55,16 @@ fn copies_of_mark(tab: BrowserTab, number: Int) -> List<Trail> {
 test "each of a small dog's eight lanes is marked all over the tile, and no mark covers the dog" {
   set_time_limit(2m)
   number = each(1, 2, 3)
-  tab = toss_with([("How many", 1), ("Dog size", 20), ("Bones", 0), ("Socks", 0), ("Balls", 0)])
+  tab = open_saved(Design { toss: no_fillers })
+  tab.click("Toss")
+  slide(tab, [("How many", 1), ("Dog size", 20)])
   for _ in 1..number { tab.click("Toss again") }
   settle(tab)
   tab.click("Mark stripes")
   expect tab.count(css(".lane-mark")) == 8
   expect attribute(tab, ".lane-edges", "d").bytes.count(letter => letter == 'L') == 16
 
-  order =
-    Design { toss: Toss { number, dogs: 1, dog_size: 20, bones: 0, socks: 0, balls: 0 } }.order()
+  order = Design { toss: Toss { ..no_fillers, number, dogs: 1, dog_size: 20 } }.order()
   dog = outlines_of(order, pack(order).placements[0]).flat_map(outline => outline.points)
   slants = [(1, 0), (0, 1), (1, -1), (1, 1), (2, -1), (2, 1), (1, -2), (1, 2)]
   for index, (across, down) in slants {
@@ -92,7 +84,7 @@ test "each of a small dog's eight lanes is marked all over the tile, and no mark
 
 test "the gaps are numbered from the largest, each around its own filler" {
   set_time_limit(2m)
-  tab = toss_with([("Bones", 0), ("Socks", 0), ("Balls", 3)])
+  tab = open_saved(Design { toss: Toss { ..no_fillers, balls: 3 } })
   tab.click("Number the gaps")
   expect tab.count(css(".gap-mark")) == 3
   var radii = List<F64>()
@@ -165,8 +157,7 @@ test "in any window from 360 px each way, both previews have room and nothing li
 
   // Pins that are set aside make the cards long.
   for label in ["Pin all", "Toss"] { tab.click(label) }
-  tab.type("Dog size", "40")
-  settle(tab)
+  slide(tab, [("Dog size", 40)])
   tab.click("Poses")
   (preview, picture) = each(("One tile", ".tile-preview"), ("By the yard", ".yardage"))
   tab.click(preview)

@@ -1,7 +1,17 @@
-import test_tabs { css }
-import ../helpers { details, drawn, drawn_counts, headlines, toss_with }
+import test_tabs { BrowserTab, css }
+import ../design { Design }
+import ../helpers { click, details, drawn, drawn_counts, headlines, open_saved, settle, slide }
+import ../packing/helpers as packing { no_fillers }
 
 with test_tabs
+
+// Opens the Toss panel on a saved toss, and sets these sliders.
+fn toss_with(settings: [(Str, Int)], saved: Toss = Toss {}) -> BrowserTab {
+  tab = open_saved(Design { toss: saved })
+  tab.click("Toss")
+  slide(tab, settings)
+  tab
+}
 
 test "dogs that don't fit are reported, and the rest are drawn" {
   set_time_limit(2m)
@@ -36,21 +46,20 @@ test "the stripes that were broken up come back when that's switched off" {
   set_time_limit(2m)
   tab = toss_with([])
   broken = details(tab)[2].strip_prefix("Broke up ") else panic("the first toss has a stripe")
-  tab.click("Break up stripes")
-  helpers.settle(tab)
+  click(tab, "Break up stripes")
   expect details(tab)[2] == "Found {broken}" and headlines(tab)[2] != "None"
 }
 
 test "one dog alone leaves lanes that can't be broken up" {
   set_time_limit(2m)
-  tab = toss_with([("How many", 1), ("Bones", 0), ("Socks", 0), ("Balls", 0)])
+  tab = toss_with([("How many", 1)], saved: no_fillers)
   expect headlines(tab) == ["1 of 1", "0 of 0", "8"]
   expect details(tab)[2] == "Couldn't break up 8 empty lanes. Try more dogs or fillers."
 }
 
 test "one small dog leaves a lane in each of the eight directions" {
   set_time_limit(2m)
-  tab = toss_with([("How many", 1), ("Dog size", 20), ("Bones", 0), ("Socks", 0), ("Balls", 0)])
+  tab = toss_with([("How many", 1), ("Dog size", 20)], saved: no_fillers)
   expect headlines(tab) == ["1 of 1", "0 of 0", "8"]
   expect details(tab)[2] == "Couldn't break up 8 empty lanes. Try more dogs or fillers."
 }
@@ -59,7 +68,7 @@ test "a ticked pose that gave way to a second dog in another is reported" {
   set_time_limit(2m)
   tab = toss_with([("How many", 6), ("Dog size", 50), ("Spacing", 10)])
   for _ in 0..2 { tab.click("Toss again") }
-  helpers.settle(tab)
+  settle(tab)
   tab.click("Poses")
   expect tab.texts(css(".tally")) == ["×1", "×1", "×2", "×1", "×0", "×1"]
   expect headlines(tab)[0] == "6 of 6"
@@ -76,8 +85,7 @@ test "with fewer dogs than poses, the poses that are missing are named" {
   tab.click("Poses")
   for label in ["Flat out", "Roach", "Chin on paws"] { tab.click(label) }
   tab.click("Toss")
-  tab.type("How many", "2")
-  helpers.settle(tab)
+  slide(tab, [("How many", 2)])
   expect details(tab)[0] == "The tile has no Shrimp. Try more dogs or fewer poses."
 }
 
