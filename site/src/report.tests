@@ -1,7 +1,7 @@
 import random { Rng }
 import ./dog/pose { Nap }
 import ./packing/arrangement { Dog }
-import ./packing/helpers { arranged, dog_at, stock_order }
+import ./packing/helpers { arranged, bare_layout, dog_at, stock_order }
 import ./packing/layout { Placement }
 import ./packing/order { Toss }
 import ./packing/pins { Pin }
@@ -13,14 +13,8 @@ import ./rules/motif { Turn }
 fn layout_of(toss: Toss, poses: Size, dogs_left_out: Size, stripe: Kind) -> Layout {
   dog = Placement { motif: :dog(0), turn: Turn {}, middle: Cell { x: 0, y: 0 } }
   left = [Stripe { kind: stripe, direction: :level, band: Band { start: 0.0, end: 9.0 } }]
-  Layout {
-    order: stock_order(:greyhound, toss, naps: Nap.all[..poses]),
-    placements: List.filled(toss.dogs - dogs_left_out, dog),
-    dogs_left_out,
-    gaps: [],
-    stripes: left,
-    first_stripes: left,
-  }
+  order = stock_order(:greyhound, toss, naps: Nap.all[..poses])
+  bare_layout(order, List.filled(toss.dogs - dogs_left_out, dog), stripes: left)
 }
 
 // Each thing that a card says to try.
@@ -160,15 +154,7 @@ fn strewn(edit rng: Rng) -> Layout {
     placements.map(dog => Sighting(dog.motif, Point(F64(dog.middle.x), F64(dog.middle.y)), fat))
   var left = find(sightings, naps.size, toss.dog_length())
   if rng.below(4) == 0 { left.append(layout_of(toss, 1, 0, :lane).stripes) }
-  Layout {
-    order,
-    placements,
-    dogs_left_out: toss.dogs - dogs.size,
-    gaps: [],
-    stripes: left,
-    first_stripes: left,
-    pins,
-  }
+  Layout { ..bare_layout(order, placements, stripes: left), pins }
 }
 
 fn line_of(dog: Dog, direction: Direction) -> F64 {

@@ -1,6 +1,6 @@
 import ../design { Design }
 import ../geometry/point { Point }
-import ../packing/helpers { stock_order }
+import ../packing/helpers { bare_layout, stock_order }
 import ../packing/order { Toss }
 import ../packing/shapes { Shapes }
 import ../rules/grid { Cell }
@@ -33,15 +33,7 @@ test "each point of a shape is drawn in the tile just once, on a cell that was k
   (x, y, degrees, is_mirrored) =
     each((128, 128, 0, false), (2, 253, 70, true), (215, 40, 135, false))
   placement = Placement { motif, turn: Turn { degrees, is_mirrored }, middle: Cell { x, y } }
-  layout = Layout {
-    order: design.order(),
-    placements: [placement],
-    dogs_left_out: 0,
-    gaps: [],
-    stripes: [],
-    first_stripes: [],
-  }
-
+  layout = bare_layout(design.order(), [placement])
   stamp = Shapes(layout.order).stamp(motif, placement.turn)
   kept = Set.of(stamp.footprint.map(offset => placement.middle.plus(offset)))
 
@@ -65,16 +57,7 @@ test "a dog is drawn again across an edge that only its border reaches" {
 
     // The border ends within a cell past the right edge.
     x = 257 - (tip + border_of(order, :dog(0))).ceil().to_int_clamped()
-    placements = [Placement { ..centered, middle: Cell { x, y: 128 } }]
-    layout = Layout {
-      order,
-      placements,
-      dogs_left_out: 0,
-      gaps: [],
-      stripes: [],
-      first_stripes: [],
-    }
-
+    layout = bare_layout(order, [Placement { ..centered, middle: Cell { x, y: 128 } }])
     drawn = Artwork(layout, Design {}.coat, Design {}.colorway, "#ff0000").plates[0]
     expect drawn.spots.map(spot => spot.x) == [x, x - 256]
   }

@@ -4,7 +4,9 @@ import ../dog/pose { Joint, Nap, Pose }
 import ../rules/grid { Cell }
 import ../rules/motif { Turn }
 import ./arrangement { Arrangement, Dog }
+import ./layout { Layout, Placement }
 import ./order { Order, Toss }
+import ./stripes { Stripe }
 
 pub const no_fillers = Toss { bones: 0, socks: 0, balls: 0 }
 
@@ -22,6 +24,12 @@ pub fn arranged(order: Order, dogs: [Dog], pins: [Size]) -> Order {
 pub fn with_pins(order: Order, dogs: [Dog]) -> Order {
   earlier = Order { ..order, toss: Toss { number: 9999, dogs: 40 } }
   Order { ..arranged(earlier, dogs, List.filled_by(dogs.size, at => Size(at))), toss: order.toss }
+}
+
+// A layout that was never packed. It has just these dogs or fillers, and these stripes.
+pub fn bare_layout(order: Order, placements: [Placement], stripes: [Stripe] = []) -> Layout {
+  dogs_left_out = order.toss.dogs - placements.count(placement => placement.motif is :dog(_))
+  Layout { order, placements, dogs_left_out, gaps: [], stripes, first_stripes: stripes }
 }
 
 // So many dogs each way, evenly spaced, which leaves the most awkward room between them.

@@ -3,7 +3,7 @@ import ../dog/build { Build }
 import ../dog/figure { Figure }
 import ../dog/pose { Joint, Nap, Pose }
 import ../tracing { closest_approach, outlines_of }
-import ./helpers { arranged, dog_at, lattice, mongrel_order, stock_order, with_pins }
+import ./helpers { arranged, dog_at, lattice, mongrel_order, no_fillers, stock_order, with_pins }
 
 fn greyhounds(toss: Toss, naps: [Nap] = Nap.all) -> Layout {
   pack(stock_order(:greyhound, toss, naps: naps))
@@ -45,7 +45,7 @@ fn held_along_slider(order: Order, counts: [DogCount]) -> List<Int> {
 
 test "the number of large dogs held never falls along the slider" {
   set_time_limit(5m)
-  toss = Toss { dog_size: 44, bones: 0, socks: 0, balls: 0, breaks_stripes: each(true, false) }
+  toss = Toss { ..no_fillers, dog_size: 44, breaks_stripes: each(true, false) }
   held = held_along_slider(mongrel_order(toss, naps: [:roach, :shrimp]), [6, 7, 8, 9, 10, 40])
   expect held[0] == 6 and held[5] < 40
 }
@@ -101,7 +101,7 @@ test "borders keep the spacing from each other and from the fillers, even across
 
 test "each filler of a kind gets a gap no larger than the one before" {
   set_time_limit(2m)
-  layout = greyhounds(Toss { dogs: 5, dog_size: 45, bones: 0, socks: 0, balls: 30 })
+  layout = greyhounds(Toss { ..no_fillers, dogs: 5, dog_size: 45, balls: 30 })
   expect layout.gaps.size == 30 and layout.gaps == layout.gaps.sorted().reversed()
 }
 
@@ -113,7 +113,7 @@ test "the kinds of filler take turns" {
 
 test "stripes are broken up only if that's asked for" {
   set_time_limit(2m)
-  toss = Toss { dogs: 9, bones: 0, socks: 0, balls: 0 }
+  toss = Toss { ..no_fillers, dogs: 9 }
   left = greyhounds(Toss { ..toss, breaks_stripes: false }, naps: [:bagel])
   broken = greyhounds(toss, naps: [:bagel])
   expect left.stripes.any(stripe => stripe.kind == :lane)
@@ -160,16 +160,7 @@ fn stretched(nap: Nap, seed: Int) -> Pose {
 
 test "the longest dog can be packed at its fullest stretch and largest size" {
   set_time_limit(2m)
-  toss = Toss {
-    dogs: 1,
-    dog_size: 50,
-    spacing: 10,
-    border: each(0, 3),
-    bones: 0,
-    socks: 0,
-    balls: 0,
-  }
-
+  toss = Toss { ..no_fillers, dogs: 1, dog_size: 50, spacing: 10, border: each(0, 3) }
   pose = stretched(each(:big_stretch, :roach, :flat_out), each(1, 2))
   expect pack(Order { build: longest, poses: [pose], toss }).dog_count() == 1
   expect reach(pose) < most_reach

@@ -1,5 +1,5 @@
 import ../tracing { border_of, outlines_of }
-import ./helpers { mongrel_order, stock_order }
+import ./helpers { mongrel_order, no_fillers, stock_order }
 import ./layout { Layout }
 import ./order { Order, Toss }
 import ./pack
@@ -224,7 +224,7 @@ fn packed_and_recounted(order: Order) -> Layout {
   layout
 }
 
-const bare = Toss { bones: 0, socks: 0, balls: 0, breaks_stripes: false }
+const bare = Toss { ..no_fillers, breaks_stripes: false }
 
 test "a first toss reports just the stripes that a fresh count finds" {
   set_time_limit(2m)
