@@ -6,6 +6,27 @@ import ../packing/helpers as packing { arranged, dog_at }
 
 with test_tabs
 
+const parts = ["Dog", "Toss", "Print", "One tile", "By the yard"]
+
+// Opens a panel or a preview, and finds its sliders, so that any which are added later are tried.
+fn sliders_of(tab: BrowserTab, part: Str) -> List<Text> {
+  tab.click(part)
+  if part == "One tile" { choose(tab, 1) }
+  within = if part is "One tile" | "By the yard" { ".stage" } else { ".sidebar" }
+  var labels = tab.texts(css("{within} label:has([type='range'])"))
+  if part == "One tile" { labels.push("Turn freely") }
+  expect labels.size == tab.count(css("{within} [type='range']")) and not labels.is_empty()
+  labels
+}
+
+// A part of the way along a slider that's far from where it's set.
+fn far_end(tab: BrowserTab, label: Str) -> F64 {
+  [least, most] = ["min", "max"].filter_map(name => tab.attribute(label, name)?.to_int())
+    else panic("a slider has two ends")
+  setting = tab.value(label).to_int() else panic("a slider holds a number")
+  if setting - least > most - setting { 0.05 } else { 0.95 }
+}
+
 // Scrolls a slider toward the middle of the window, puts a finger this much of the way along it,
 // and returns where that is.
 fn touch(tab: BrowserTab, label: Str, part: F64) -> (F64, F64) {
@@ -26,6 +47,8 @@ fn swipe(tab: BrowserTab, label: Str, down: F64) -> F64 {
   settle(tab)
   tab.bounding_box(label).y - before
 }
+
+type Gesture = swipe_up | swipe_down | lost_touch | lost_drag
 
 test "a swipe up from Turn scrolls, and neither turns nor pins the dog" {
   set_time_limit(2m)
@@ -56,29 +79,6 @@ test "a swipe down from Legs only scrolls, and a tap or a drag still sets it" {
   tab.tap("Undo")
   expect tab.value("Legs") == "50"
 }
-
-// Opens a panel or a preview, and finds its sliders, so that any which are added later are tried.
-fn sliders_of(tab: BrowserTab, part: Str) -> List<Text> {
-  tab.click(part)
-  if part == "One tile" { choose(tab, 1) }
-  within = if part is "One tile" | "By the yard" { ".stage" } else { ".sidebar" }
-  var labels = tab.texts(css("{within} label:has([type='range'])"))
-  if part == "One tile" { labels.push("Turn freely") }
-  expect labels.size == tab.count(css("{within} [type='range']")) and not labels.is_empty()
-  labels
-}
-
-const parts = ["Dog", "Toss", "Print", "One tile", "By the yard"]
-
-// A part of the way along a slider that's far from where it's set.
-fn far_end(tab: BrowserTab, label: Str) -> F64 {
-  [least, most] = ["min", "max"].filter_map(name => tab.attribute(label, name)?.to_int())
-    else panic("a slider has two ends")
-  setting = tab.value(label).to_int() else panic("a slider holds a number")
-  if setting - least > most - setting { 0.05 } else { 0.95 }
-}
-
-type Gesture = swipe_up | swipe_down | lost_touch | lost_drag
 
 test "a swipe or a lost touch on any slider leaves the design, the tile, Undo and Redo alone" {
   set_time_limit(10m)
