@@ -1,7 +1,7 @@
 import test_tabs { BrowserTab, becomes_true, css, open_blank_tab, role }
 import ./helpers {
-  choose, design_of, details, drawn, drawn_counts, headlines, load, open_saved, open_studio, settle,
-  stored_design,
+  choose, click, design_of, details, drawn, drawn_counts, headlines, load, open_laptop, open_saved,
+  open_studio, settle, stored_design,
 }
 import ./packing/helpers as packing { no_fillers }
 import ./packing/order { Toss }
@@ -28,6 +28,16 @@ test "tossing again gives another tile, and going back gives the first" {
   tab.click("Previous toss")
   settle(tab)
   expect drawn(tab) == first
+}
+
+test "the toss after the last is the first" {
+  set_time_limit(2m)
+  usual = drawn(open_studio())
+  tab = open_laptop(design: design_of(Toss { number: 9999 }))
+  click(tab, "Toss again")
+  expect tab.is_visible("Toss 1") and drawn(tab) == usual and tab.is_disabled("Previous toss")
+  tab.click("Undo")
+  expect tab.is_visible("Toss 9999")
 }
 
 test "a reload brings back the same design and the same tile" {

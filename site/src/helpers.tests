@@ -39,6 +39,13 @@ pub fn open_studio() -> BrowserTab {
 
 pub fn open_saved(design: Design) -> BrowserTab { load(open_blank_tab(), json.encode(design)) }
 
+// A design in a larger window than a test usually has.
+pub fn open_laptop(design: Design = Design {}) -> BrowserTab {
+  tab = open_saved(design)
+  tab.resize(1400, 900)
+  tab
+}
+
 pub fn open_touch_screen(
   width: Int,
   height: Int,

@@ -1,7 +1,8 @@
 // What comes of a change by hand: when it counts, when it's refused, and what else moves.
 import test_tabs { css }
 import ../helpers {
-  Seen, attribute, choose, click, design_of, drawn, headlines, open_saved, seen, settle,
+  Seen, attribute, choose, click, design_of, drawn, headlines, open_laptop, open_saved, seen,
+  settle, slide,
 }
 import ../packing/helpers as packing { no_fillers }
 import ../packing/order { Toss }
@@ -75,4 +76,28 @@ test "a drag onto a pinned dog shows that it can't go there, is refused, and is 
   expect notice(tab) == "Not changed: a pinned dog is in the way." and drawn(tab) == before
   click(tab, "Undo")
   expect drawn(tab) == start and tab.is_disabled("Undo")
+}
+
+test "a setting that shapes the dogs deals the loose ones again, and putting it back restores all" {
+  set_time_limit(5m)
+  tab = open_laptop()
+  choose(tab, 1)
+  enter(tab, "Across in inches", "9")
+  (tile, dogs) = (drawn(tab), seen(tab))
+  pinned = dogs.filter(dog => (dog.x, dog.y) == (128, 82))
+  expect dogs.size == 15 and pinned.size == 1
+  for (panel, label, changed, usual) in [("Toss", "Spacing", 2, 1), ("Dog", "Legs", 70, 80)] {
+    tab.click(panel)
+    slide(tab, [(label, changed)])
+    expect seen(tab).filter(dog => dogs.has(dog)) == pinned
+    slide(tab, [(label, usual)])
+    expect drawn(tab) == tile
+  }
+
+  for label in ["Poses", "Shrimp"] { click(tab, label) }
+  expect seen(tab).filter(dog => dogs.has(dog)) == pinned
+  for label in ["Shrimp", "Print"] { click(tab, label) }
+  expect drawn(tab) == tile
+  slide(tab, [("Tile size", 12)])
+  expect drawn(tab) == tile
 }

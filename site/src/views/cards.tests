@@ -1,7 +1,8 @@
 // What the cards say about pins, on the page. report.tests tries their words on made-up tiles.
 import test_tabs { css }
 import ../helpers {
-  Seen, choose, click, design_of, details, drawn, headlines, open_saved, open_studio, seen, slide,
+  Seen, choose, click, design_of, details, drawn, headlines, open_laptop, open_saved, open_studio,
+  seen, slide,
 }
 import ../packing/helpers as packing { no_fillers }
 import ../packing/order { Toss }
@@ -59,6 +60,18 @@ test "pins that a border leaves too close are set aside, and come back without i
   expect drawn(tab) == before and details(tab)[0].ends_with("15 are pinned.")
 }
 
+test "pins that are set aside for three reasons are counted by reason" {
+  set_time_limit(2m)
+  tab = open_laptop()
+  for label in ["Pin all", "Poses", "Shrimp", "Print"] { click(tab, label) }
+  slide(tab, [("Border", 3)])
+  tab.click("Toss")
+  slide(tab, [("How many", 6)])
+  expect headlines(tab)[0] == "6 of 6"
+  expect details(tab)[0]
+    == "The tile has no Big stretch. Try unpinning a dog. 6 are pinned. 9 pins are set aside: 2 for a pose that's unticked, 5 because older pins fill How many and 2 for being too close to an older pin."
+}
+
 test "a row and a missing pose that are made by hand are reported, and left alone" {
   set_time_limit(5m)
   tab = open_saved(design_of(Toss { dogs: 2 }, naps: [:bagel, :shrimp]))
@@ -101,6 +114,20 @@ test "a row of pinned dogs is blamed on the pins, and one with a loose dog isn't
 
   for label in ["Undo", "Pinned", "Toss again"] { click(tab, label) }
   expect headlines(tab)[2] == "None" and tab.count(css(".pin")) == 1
+}
+
+test "a pinned row among lanes gets both kinds of advice, unless Break up stripes is off" {
+  set_time_limit(2m)
+  tab = open_laptop()
+  choose(tab, 1)
+  enter(tab, "Down in inches", "7.4")
+  press_at(tab, 94, 105)
+  for label in ["Pinned", "Toss"] { click(tab, label) }
+  slide(tab, [("Bones", 0), ("Socks", 0), ("Balls", 0), ("How many", 2)])
+  expect details(tab)[2]
+    == "Couldn't break up 8 empty lanes and 1 row of one pose. Try moving or unpinning a dog in the pinned row. Also try more dogs or fillers."
+  click(tab, "Break up stripes")
+  expect details(tab)[2] == "Found 8 empty lanes and 1 row of one pose."
 }
 
 test "a pose that too few loose dogs are left for is blamed on the pins" {

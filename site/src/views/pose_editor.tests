@@ -1,6 +1,10 @@
 import test_tabs { BrowserTab, css }
+import ../design { Design }
 import ../dog/pose { Nap }
-import ../helpers { drawn, lone_dog, make_history, open_saved, open_studio, settle, timeline }
+import ../helpers {
+  drawn, lone_dog, make_history, open_laptop, open_saved, open_studio, settle, stored_design,
+  timeline,
+}
 
 with test_tabs
 
@@ -107,6 +111,20 @@ test "a whole drag is one step to undo, and so is a reset" {
   expect tab.attribute("Nose", "cy") == dropped and tab.is_enabled("Reset pose")
   tab.click("Undo")
   expect tab.is_disabled("Reset pose") and tab.is_disabled("Undo")
+}
+
+test "a drag is saved only once it's let go" {
+  set_time_limit(2m)
+  tab = open_laptop()
+  tab.set_reduced_motion(true)
+  tab.click("Poses")
+  pull(tab, "Nose")
+  settle(tab)
+  expect tab.is_enabled("Reset pose") and stored_design(tab) == Design {}
+  tab.pointer_up()
+  expect stored_design(tab).poses.pose(:roach) != Nap.roach.pose()
+  tab.click("Undo")
+  expect stored_design(tab) == Design {} and tab.is_disabled("Undo")
 }
 
 test "a second finger on the picture doesn't pull the limb that the first is holding" {

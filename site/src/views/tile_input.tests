@@ -1,11 +1,14 @@
 // A mouse, fingers and keys on the cloth.
 import test_tabs { BrowserTab, css }
 import ../helpers {
-  Seen, attribute, choose, click, design_of, drawn, open_saved, open_touch_screen, seen, settle,
+  Seen, attribute, choose, click, design_of, drawn, open_laptop, open_saved, open_touch_screen,
+  seen, settle,
 }
 import ../packing/helpers as packing { no_fillers }
 import ../packing/order { Toss }
-import ./helpers as arranging { carry, cloth, drag, one_small_dog, place, pose_as, press_at }
+import ./helpers as arranging {
+  carry, cloth, drag, enter, fields, one_small_dog, place, pose_as, press_at,
+}
 
 with test_tabs
 
@@ -28,6 +31,42 @@ test "pressing on a dog chooses it for the arrow keys, and doesn't pin it" {
   tab.press("down")
   settle(tab)
   expect seen(tab)[2] == Seen { ..last, y: (last.y + 1) % 256 }
+}
+
+test "a press that slips a little only chooses a dog, and a finger may slip further than a mouse" {
+  set_time_limit(5m)
+  (is_touch, pixels, across) =
+    each((false, 2.0, "14.6"), (false, 6.0, "14.8"), (true, 6.0, "14.6"), (true, 20.0, "15.4"))
+  tab = if is_touch { open_touch_screen(1400, 900) } else { open_laptop() }
+
+  // The preview is 300 cells high, and Dog 1 is on the cell at 208 and 82.
+  x = 208.0 + pixels * 300.0 / tab.bounding_box(css(cloth)).height
+  if is_touch {
+    tab.finger_down(css(cloth), 208.0, 82.0)
+    tab.finger_move(css(cloth), x, 82.0)
+    tab.finger_up()
+  } else {
+    tab.point_at(css(cloth), 208.0, 82.0)
+    tab.pointer_down()
+    tab.point_at(css(cloth), x, 82.0)
+    tab.pointer_up()
+  }
+
+  settle(tab)
+  has_moved = across != "14.6"
+  expect fields(tab) == ["flat_out", across, "5.8", "181"]
+  expect tab.is_checked("Pinned") == has_moved and tab.is_enabled("Undo") == has_moved
+}
+
+test "an arrow key with Alt, Ctrl or Meta moves no dog, and nor does an emptied field" {
+  set_time_limit(2m)
+  tab = open_laptop()
+  press_at(tab, 208, 82)
+  expect tab.is_focused("Move the chosen dog with the arrow keys")
+  for key in ["alt+down", "ctrl+down", "meta+down"] { tab.press(key) }
+  enter(tab, "Across in inches", "")
+  expect fields(tab) == ["flat_out", "14.6", "5.8", "181"]
+  expect not tab.is_checked("Pinned") and tab.is_disabled("Undo")
 }
 
 test "a dog dragged past an edge comes in at the other, in one step" {
