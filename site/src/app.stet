@@ -30,7 +30,7 @@ live border_color = @design.border_color
 live artwork = @layout.map(layout => Artwork(layout, @coat, @colorway, @border_color))
 
 task save {
-  run while not drags.is_under_way
+  run while not drags.is_provisional
   restart on @design
 
   if @design != @saved.value { @saved.set(@design) }
@@ -45,16 +45,6 @@ live is_mid_step = @design != @last_step
 
 fn end_step() {
   if @is_mid_step { @history.record(replace(edit @last_step, @design)) }
-}
-
-// A stray key or finger doesn't cut a drag in two.
-fn end_input() {
-  if not drags.is_under_way { end_step() }
-}
-
-fn end_press(event: PointerEvent) {
-  drags.end(event)
-  end_input()
 }
 
 // Another tab's change is a step here too, so that Undo can't skip over it and lose it.
@@ -87,14 +77,7 @@ task repack {
 
 view Page() {
   // Every control's events end up here, so none can change the design without a way back.
-  <div
-    class="studio"
-    on.click={end_input()}
-    on.change={end_input()}
-    on.pointerup={end_press(event)}
-    on.pointercancel={end_press(event)}
-    on.keyup={end_input()}
-  >
+  <drags.Inputs class="studio" on.finish={end_step()}>
     <header>
       <hgroup><h1>"Sleeping Dogs"</h1><p>"Your own hound, by the yard"</p></hgroup>
       <div class="row end">
@@ -133,7 +116,7 @@ view Page() {
     </main>
     <toasts.ToastList/>
     <tooltips.Tooltips/>
-  </div>
+  </drags.Inputs>
 }
 
 // A toss's number is its seed, so going back brings back the same tile.

@@ -2,6 +2,7 @@
 import browser
 import extra/zoomable { Zoom, Zoomable }
 import ../cloth/artwork { Artwork }
+import ../drags { Drag, finger_slop, mouse_slop }
 import ../geometry/point { Point }
 import ../packing/arrangement { Arrangement, Dog }
 import ../packing/hand
@@ -9,17 +10,13 @@ import ../packing/layout { Layout }
 import ../packing/order { Order }
 import ../packing/shapes { Shapes }
 import ./dog_fields { DogFields }
-import ./fields { leave_number_field }
 import ./hand_marks { LeftBehind, Lifted, Pins }
 import ./pin_fields { DogPicker, PinButtons }
 import ./tile_preview { TilePreview, place_of }
+import ./typing { leave_number_field }
 
-// A press becomes a drag once it has gone this many pixels, so that choosing a dog doesn't pin it.
-const mouse_slop = 3.0
-const finger_slop = 8.0
-
-// The pointer that's on the chosen dog, where it came down, and how the cloth lay in its frame.
-data Grip { pointer: Int, pixel: Point, place: Point, zoom: Zoom }
+// Where on the cloth the pointer came down, and how the cloth lay in its frame.
+data Grip { place: Point, zoom: Zoom }
 
 table nudge(key: Str) -> (Int, Int)? {
   "ArrowLeft"  => (-1, 0)
@@ -99,17 +96,17 @@ pub view Arranger(
     on.arrange(arrangement)
   }
 
-  var grip: Grip? = none
+  var drag: Drag<Grip>? = none
   var zoom = Zoom()
 
-  fn press(event: PointerEvent) {
+  fn begin(event: PointerEvent) {
     if not is_first_pointer(event) {
       // A second finger makes a pinch, unless the dog is already on its way.
-      if @held is none { @grip = none } else { event.stop_propagation() }
+      if @held is none { @drag = none } else { event.stop_propagation() }
       return
     }
 
-    let_go()
+    cancel()
     if event.button != 0 { return }
     place = place_of(event) else return
     dog = hand.dog_under(@shapes, @at_hand else return, place) else return
@@ -119,44 +116,39 @@ pub view Arranger(
     await leave_number_field()
     choose(if was_chosen { @picked } else { dog })
     focus_chosen_dog()
-    @grip = Grip {
-      pointer: event.id,
-      pixel: Point(event.client_x, event.client_y),
-      place,
-      zoom: @zoom,
-    }
+    @drag = Drag(event, Grip { place, zoom: @zoom })
   }
 
   fn follow(event: PointerEvent) {
-    began = @grip else return
+    began = @drag else return
 
     // The frame has to hear every press, in case a pinch follows. So it has just panned, too.
-    @zoom = began.zoom
-    if event.id != began.pointer { return }
-    pixels = (Point(event.client_x, event.client_y) - began.pixel).length()
+    @zoom = began.grip.zoom
+    if not began.is_by(event) { return }
+    pixels = began.way_to(event).length()
     if @held is none and pixels < (if event.touch { finger_slop } else { mouse_slop }) { return }
-    way = (place_of(event) else return) - began.place
+    way = (place_of(event) else return) - began.grip.place
     @held = @chosen?.moved_by(way.x.round().to_int_clamped(), way.y.round().to_int_clamped())
   }
 
-  fn lift(event: PointerEvent) {
-    if @grip?.pointer != event.id { return }
-    @grip = none
+  fn finish(event: PointerEvent) {
+    if @drag is not some(drag) or not drag.is_by(event) { return }
+    @drag = none
     if @held is some(dog) { put_down(dog) }
   }
 
-  fn let_go() {
-    @grip = none
+  fn cancel() {
+    @drag = none
     @held = none
   }
 
   fn press_key(event: KeyEvent) {
-    if event.key == "Escape" { return let_go() }
+    if event.key == "Escape" { return cancel() }
     (across, down) = nudge(event.key) else return
     if event.alt or event.ctrl or event.meta { return }
     event.prevent_default()
     cells = if event.shift { 10 } else { 1 }
-    if @grip is none {
+    if @drag is none {
       put_down((@chosen else return).moved_by(across * cells, down * cells))
     }
   }
@@ -164,17 +156,17 @@ pub view Arranger(
   <div
     class="preview"
     on.pointermove={follow(event)}
-    on.pointerup={lift(event)}
-    on.pointercancel={let_go()}
+    on.pointerup={finish(event)}
+    on.pointercancel={cancel()}
   >
     <Zoomable label="Fabric" fills={true} zoom={edit @zoom}>
       <TilePreview
         artwork={artwork}
         has_chosen_dog={@chosen is not none}
-        on.pointerdown={await press(event)}
+        on.pointerdown={await begin(event)}
         // On a dog, a finger doesn't scroll the page and a mouse doesn't focus the frame.
-        on.touchstart={if @grip is not none { event.prevent_default() }}
-        on.mousedown={if @grip is not none { event.prevent_default() }}
+        on.touchstart={if @drag is not none { event.prevent_default() }}
+        on.mousedown={if @drag is not none { event.prevent_default() }}
         on.keydown={press_key(event)}
       >
         for at, dog in layout.dogs() key at {
@@ -215,8 +207,8 @@ pub view Arranger(
       tile_inches={tile_inches}
       // A typed number may just have changed the dog, and `chosen` waits for the new order.
       on.turn={@held = @picked?.turned_to(value)}
-      on.let_go={put_down(@held else return)}
-      on.give_up={@held = none}
+      on.finish_turn={put_down(@held else return)}
+      on.cancel_turn={@held = none}
       on.put_down={put_down(value)}
     />
   </div>

@@ -5,14 +5,14 @@ import ../packing/arrangement { Dog }
 import ../rules/grid { Cell, Position, side }
 import ./range_input { RangeInput }
 
-// `on.turn` hears each angle that the slider passes through, until `on.let_go` or `on.give_up`.
+// `on.turn` hears each angle that the slider passes through, until it's finished or canceled.
 pub view DogFields(
   dog: Dog?,
   poses: [Pose],
   tile_inches: Int,
   on.turn: Int,
-  on.let_go,
-  on.give_up,
+  on.finish_turn,
+  on.cancel_turn,
   on.put_down: Dog,
 ) {
   fn turn_by(degrees: Int) {
@@ -75,8 +75,8 @@ pub view DogFields(
         max="359"
         setting={dog?.turn.degrees else 0}
         on.slide={on.turn(value)}
-        on.let_go={on.let_go()}
-        on.give_up={on.give_up()}
+        on.finish={on.finish_turn()}
+        on.cancel={on.cancel_turn()}
       />
       <button class="small icon" aria-label="Turn on one degree" on.click={turn_by(1)}>
         <Icon name={icons.rotate_cw}/>

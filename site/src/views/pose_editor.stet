@@ -4,16 +4,16 @@ import ../design { Design }
 import ../dog/figure { Figure }
 import ../dog/pose { Limb, Pose }
 import ../dog/posing
-import ../drags
+import ../drags { Drag }
 import ../geometry/point { Point }
 import ./drawing { Drawing }
-import ./fields { leave_number_field }
+import ./typing { leave_number_field }
 
 const width = 176.0
 const height = 126.0
 
 // The picture stays centered on `middle` during a drag, or it would slide from under the pointer.
-data Drag { pointer: Int, limb: Limb, middle: Point, before: Pose }
+data Grip { limb: Limb, middle: Point, before: Pose }
 
 table nudge(key: Str) -> Point? {
   "ArrowLeft"  => Point(-4.0, 0.0)
@@ -24,34 +24,37 @@ table nudge(key: Str) -> Point? {
 }
 
 pub view PoseEditor(design: Design, pose: Pose, on.adjust: Pose) {
-  var drag: Drag? = none
+  var drag: Drag<Grip>? = none
   live figure = Figure(design.build, pose)
-  live middle = @drag?.middle else @figure.middle()
+  live middle = @drag?.grip.middle else @figure.middle()
 
-  // A drag belongs to the pointer that began it, and a stray finger has no say.
-  fn is_stray(event: PointerEvent) -> Bool { @drag is some(held) and held.pointer != event.id }
+  fn is_stray(event: PointerEvent) -> Bool { @drag is some(drag) and not drag.is_by(event) }
 
-  fn grab(limb: Limb, event: PointerEvent) {
+  fn begin(limb: Limb, event: PointerEvent) {
     // Another button may open a menu, and is then never heard to lift.
     if is_stray(event) or event.button != 0 { return }
     await leave_number_field()
-    drags.begin(event)
-    @drag = Drag { pointer: event.id, limb, middle: @middle, before: pose }
+    drags.make_provisional(event)
+    @drag = Drag(event, Grip { limb, middle: @middle, before: pose })
   }
 
   fn follow(event: PointerEvent) {
-    held = @drag else return
+    grip = @drag?.grip else return
     if is_stray(event) { return }
     target =
-      held.middle + Point(event.x, event.y) * (width / event.width) - Point(width, height) * 0.5
-    on.adjust(posing.pull(design.build, pose, held.limb, target))
+      grip.middle + Point(event.x, event.y) * (width / event.width) - Point(width, height) * 0.5
+    on.adjust(posing.pull(design.build, pose, grip.limb, target))
+  }
+
+  fn finish(event: PointerEvent) {
+    if not is_stray(event) { @drag = none }
   }
 
   fn cancel() {
-    if @drag.take() is some(held) { on.adjust(held.before) }
+    if @drag.take() is some(drag) { on.adjust(drag.grip.before) }
   }
 
-  fn press(limb: Limb, event: KeyEvent) {
+  fn press_key(limb: Limb, event: KeyEvent) {
     step = nudge(event.key) else return
     event.prevent_default()
     on.adjust(posing.pull(design.build, pose, limb, posing.handle(@figure, limb) + step))
@@ -64,7 +67,7 @@ pub view PoseEditor(design: Design, pose: Pose, on.adjust: Pose) {
     aria-label="Pose editor"
     style.background-color="{color_of(design.colorway.ground)}"
     on.pointermove={follow(event)}
-    on.pointerup={if not is_stray(event) { @drag = none }}
+    on.pointerup={finish(event)}
     on.pointercancel={cancel()}
     on.keydown.escape={cancel()}
   >
@@ -81,9 +84,11 @@ pub view PoseEditor(design: Design, pose: Pose, on.adjust: Pose) {
           role="button"
           aria-label={limb.label}
           aria-describedby="posing-hint"
-          on.pointerdown={await grab(limb, event)}
+          on.pointerdown={await begin(limb, event)}
+          // With both handlers, a ring keeps its pointer even outside the window. The moves bubble
+          // up to the picture, which follows them.
           on.pointermove={}
-          on.keydown={press(limb, event)}
+          on.keydown={press_key(limb, event)}
         />
       }
     </g>
