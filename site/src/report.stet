@@ -22,46 +22,57 @@ fn dogs(layout: Layout) -> Finding {
   spec keeps_every_pin = every pin in layout.pins { pin.fate == :kept }
   claim result.is_warning == (layout.dogs_left_out > 0 or not has_every_pose or not keeps_every_pin)
 
-  (toss, missing) = (layout.order.toss, layout.missing_poses())
-  var sentences = List<Text>()
-  if layout.dogs_left_out > 0 { sentences.push("{layout.dogs_left_out} didn't fit.") }
-  if not missing.is_empty() {
-    sentences.push("The tile has no {joined(missing.map(pose => Text(pose.nap.label)), "or")}.")
-  }
-
-  lacks_dogs = not sentences.is_empty()
-  sentences.push(
-    if not lacks_dogs {
-      "Every dog fits, and nothing overlaps."
-    } else if layout.dogs_left_out == 0 and layout.dog_count() < layout.order.poses.size {
-      "Try more dogs or fewer poses."
-    } else if layout.dogs_left_out == 0 and layout.has_too_few_loose() {
-      // More room is no help, since no dog is free to take the pose.
-      "Try unpinning a dog."
-    } else {
-      options = any_of([
-        ("smaller dogs", DogSize.of(toss.dog_size - 1) is not none),
-        ("less spacing", Spacing.of(toss.spacing - 1) is not none),
-        ("another toss", not layout.is_all_pinned()),
-        ("unpinning a dog", layout.is_all_pinned() or layout.has_too_few_loose()),
-      ])
-
-      "Try {options}."
-    }
-  )
-
-  (pinned, set_aside) = (layout.kept_pins().size, layout.pins.count(pin => pin.fate != :kept))
-  if pinned > 0 { sentences.push("{pinned.with_noun("is", "are")} pinned.") }
-  if set_aside > 0 {
-    sentences.push("{set_aside.with_noun("pin is", "pins are")} set aside{reasons(layout)}.")
+  lacks = shortfalls(layout)
+  verdict = if lacks.is_empty() {
+    "Every dog fits, and nothing overlaps."
+  } else {
+    "{lacks.join(" ")} Try {dog_remedies(layout)}."
   }
 
   Finding {
     topic: "Dogs",
-    headline: "{layout.dog_count()} of {toss.dogs}",
-    detail: sentences.join(" "),
-    is_warning: lacks_dogs or set_aside > 0,
+    headline: "{layout.dog_count()} of {layout.order.toss.dogs}",
+    detail: ([verdict] + pin_counts(layout)).join(" "),
+    is_warning: not lacks.is_empty() or layout.pins.any(pin => pin.fate != :kept),
   }
+}
+
+// A sentence on the dogs that were left out, and one on the poses that are missing.
+fn shortfalls(layout: Layout) -> List<Text> {
+  missing = layout.missing_poses().map(pose => Text(pose.nap.label))
+  var sentences = List<Text>()
+  if layout.dogs_left_out > 0 { sentences.push("{layout.dogs_left_out} didn't fit.") }
+  if not missing.is_empty() { sentences.push("The tile has no {joined(missing, "or")}.") }
+  sentences
+}
+
+// What to try for a tile that lacks a dog or a pose.
+fn dog_remedies(layout: Layout) -> Text {
+  (toss, all_fit) = (layout.order.toss, layout.dogs_left_out == 0)
+  if all_fit and layout.dog_count() < layout.order.poses.size { return "more dogs or fewer poses" }
+
+  // More room is no help if every dog fits already, and none is free to take a missing pose.
+  (lacks_loose, is_all_pinned) = (layout.has_too_few_loose(), layout.is_all_pinned())
+  wants_room = not (all_fit and lacks_loose)
+  any_of([
+    ("smaller dogs", wants_room and DogSize.of(toss.dog_size - 1) is not none),
+    ("less spacing", wants_room and Spacing.of(toss.spacing - 1) is not none),
+    ("another toss", wants_room and not is_all_pinned),
+    ("unpinning a dog", lacks_loose or is_all_pinned),
+  ])
+}
+
+// A sentence on the pins that are kept, and one on those that are set aside.
+fn pin_counts(layout: Layout) -> List<Text> {
+  kept = layout.kept_pins().size
+  set_aside = layout.pins.size - kept
+  var sentences = List<Text>()
+  if kept > 0 { sentences.push("{kept.with_noun("is", "are")} pinned.") }
+  if set_aside > 0 {
+    sentences.push("{set_aside.with_noun("pin is", "pins are")} set aside{reasons(layout)}.")
+  }
+
+  sentences
 }
 
 // The words that follow "set aside". A reason has its own number only if there's another.
@@ -70,10 +81,10 @@ fn reasons(layout: Layout) -> Text {
     (Fate.unticked, "for a pose that's unticked"),
     (Fate.too_many, "because older pins fill How many"),
     (Fate.too_close, "for being too close to an older pin"),
-  ].map(((fate, why)) => (layout.pins.count(pin => pin.fate == fate), Text(why), Text(why)))
-  match counts.filter(((count, _, _)) => count > 0) {
-    [(_, why, _)] => " {why}"
-    else => ": {listed(counts)}"
+  ].map(((fate, why)) => (layout.pins.count(pin => pin.fate == fate), Text(why)))
+  match counts.filter(((count, _)) => count > 0) {
+    [(_, why)] => " {why}"
+    several => ": {joined(several.map(((count, why)) => "{count} {why}"), "and")}"
   }
 }
 
