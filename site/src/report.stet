@@ -1,10 +1,10 @@
 // What the page says about a tile.
 import ./dog/pose { Nap }
-import ./geometry/point { Disc, Point }
 import ./packing/layout { Layout }
 import ./packing/order { DogCount, DogSize, FillerCount, Order, Spacing }
+import ./packing/pinned_rows
 import ./packing/pins { Fate }
-import ./packing/stripes { Sighting, Stripe, find, without_pinned_rows }
+import ./packing/stripes { Stripe }
 import ./rules/motif { Filler }
 
 pub data Finding { key topic: Text, headline: Text, detail: Text, is_warning: Bool }
@@ -116,7 +116,7 @@ fn stripes(layout: Layout) -> Finding {
     "Broke up {kinds(found)}."
   } else if layout.order.toss.breaks_stripes {
     verb = if layout.order.is_as_left() { "Found" } else { "Couldn't break up" }
-    "{verb} {kinds(left)}.{advice(layout)}"
+    (["{verb} {kinds(left)}."] + stripe_advice(layout)).join(" ")
   } else {
     "Found {kinds(left)}."
   }
@@ -125,31 +125,25 @@ fn stripes(layout: Layout) -> Finding {
   Finding { topic: "Stripes", headline, detail, is_warning: not left.is_empty() }
 }
 
-// Sentences to follow another. No toss or setting moves a pinned dog, so the rows that those make
-// have advice of their own.
-fn advice(layout: Layout) -> Text {
-  (order, dog_length) = (layout.order, layout.order.toss.dog_length())
-
-  // Rows go by the dogs' middles alone.
-  pinned = layout.kept_pins().filter_map(dog => dog.placement(order.poses)).map(dog => {
-    Sighting(dog.motif, Point(F64(dog.middle.x), F64(dog.middle.y)), [
-      Disc { center: Point {}, radius: 0.0 },
-    ])
-  })
-
-  pinned_rows = find(pinned, order.poses.size, dog_length).count(stripe => stripe.kind != :lane)
-  options = remedies(order, without_pinned_rows(layout.stripes, pinned, dog_length))
-  if pinned_rows == 0 {
-    return if options.is_empty() { "" } else { " Try {options}." }
+// A sentence on the rows that pinned dogs make, and one on any other stripes.
+fn stripe_advice(layout: Layout) -> List<Text> {
+  rows = pinned_rows.count(layout)
+  options = stripe_remedies(layout.order, pinned_rows.other_stripes(layout))
+  var sentences = List<Text>()
+  if rows > 0 {
+    which = if rows == 1 { "the" } else { "each" }
+    sentences.push("Try moving or unpinning a dog in {which} pinned row.")
   }
 
-  which = if pinned_rows == 1 { "the" } else { "each" }
-  also = if options.is_empty() { "" } else { " Also try {options}." }
-  " Try moving or unpinning a dog in {which} pinned row.{also}"
+  if not options.is_empty() {
+    sentences.push(if rows > 0 { "Also try {options}." } else { "Try {options}." })
+  }
+
+  sentences
 }
 
 // What to try for these stripes, or nothing if no setting can be moved the way that would help.
-fn remedies(order: Order, left: [Stripe]) -> Text {
+fn stripe_remedies(order: Order, left: [Stripe]) -> Text {
   toss = order.toss
   if left.is_empty() {
     ""

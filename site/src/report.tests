@@ -1,13 +1,17 @@
 import random { Rng }
 import ./dog/pose { Nap }
+import ./geometry/point { Disc, Point }
 import ./packing/arrangement { Dog }
 import ./packing/helpers { arranged, bare_layout, dog_at, stock_order }
 import ./packing/layout { Placement }
 import ./packing/order { Toss }
 import ./packing/pins { Pin }
-import ./packing/stripes { Band, Direction, Kind }
+import ./packing/stripes { Band, Direction, Kind, Sighting, find }
 import ./rules/grid { Cell }
 import ./rules/motif { Turn }
+
+// Two of the dogs that `layout_of` lays.
+const a_row = Kind.row(0, [Point {}, Point {}])
 
 // The report only counts, so the dogs needn't be packed. They're all in the first pose.
 fn layout_of(toss: Toss, poses: Size, dogs_left_out: Size, stripe: Kind) -> Layout {
@@ -54,7 +58,7 @@ test "each card gives just that part of its advice which can be followed" {
     balls,
   }
 
-  (poses, left_out, stripe) = (each(1, 2, 5, 6), each(0, 1), each(Kind.lane, Kind.row(0, 2)))
+  (poses, left_out, stripe) = (each(1, 2, 5, 6), each(0, 1), each(Kind.lane, a_row))
 
   for_dogs: List<Text> = if left_out == 0 and poses == 1 {
     []
@@ -82,7 +86,7 @@ test "advice that has lost some of its parts still reads well" {
     (full, Kind.lane, "1 empty lane."),
     (Toss { ..full, dogs: 39 }, Kind.lane, "1 empty lane. Try more dogs."),
     (Toss { ..full, socks: 39 }, Kind.lane, "1 empty lane. Try more fillers."),
-    (full, Kind.row(0, 2), "1 row of one pose. Try fewer dogs or another toss."),
+    (full, a_row, "1 row of one pose. Try fewer dogs or another toss."),
   ] {
     expect stripes(layout_of(toss, 6, 0, stripe)).detail == "Couldn't break up {detail}"
   }
@@ -119,7 +123,7 @@ test "the Dogs card advises unpinning in place of another toss when every dog is
     (3, 0, ["smaller dogs"][..0], "unpinning a dog"),
     (2, 1, ["smaller dogs", "less spacing"][..], "unpinning a dog"),
   )
-  layout = layout_of(Toss { dogs: 3 }, 2, left_out, :row(0, 2))
+  layout = layout_of(Toss { dogs: 3 }, 2, left_out, a_row)
   cards = findings(with_fates(layout, List.filled(pinned, Fate.kept) + [:unticked]))
   expect advised(cards[0]) == for_dogs.map(words => Text(words)) + [last]
 
@@ -128,7 +132,7 @@ test "the Dogs card advises unpinning in place of another toss when every dog is
 }
 
 test "the page doesn't say that it tried to break up stripes that were left by hand" {
-  layout = layout_of(Toss { dogs: 2 }, 6, 0, :row(0, 2))
+  layout = layout_of(Toss { dogs: 2 }, 6, 0, a_row)
   by_hand = Layout { ..layout, order: arranged(layout.order, layout.dogs(), []) }
   expect stripes(by_hand).detail == "Found 1 row of one pose. Try fewer dogs or another toss."
 }

@@ -297,6 +297,6 @@ fn Crowd.stripes_among(self, sightings: [Sighting]) -> List<Stripe> {
 fn Crowd.penalty(self, stripe: Stripe) -> F64 {
   match stripe.kind {
     :lane => 4.0 + (stripe.width() / @scale).pow(1.5) / 4.0
-    :row(_, dogs) => 8.0 * F64(dogs)
+    :row(_, dogs) => 8.0 * F64(dogs.size)
   }
 }

@@ -10,7 +10,8 @@ test "a tile is kept as it was left, with its stripes, whichever dogs are pinned
   dogs = [10, 70, 130, 190].map(x => dog_at(:bagel, x, 40))
   pins: List<Size> = each([], [3], [2, 0])
   layout = pack(arranged(bagels(4), dogs, pins))
-  expect layout.dogs() == dogs and layout.stripes.any(stripe => stripe.kind == :row(0, 4))
+  expect layout.dogs() == dogs
+    and layout.stripes.any(stripe => stripe.kind is :row(0, row) and row.size == 4)
 }
 
 test "a loose dog in the way shuffles just aside, even across an edge, and no other moves" {

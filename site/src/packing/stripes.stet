@@ -31,7 +31,8 @@ fn Band.new(from: F64, to: F64) -> Band {
   Band { start, end: start + to - from }
 }
 
-pub type Kind = lane | row(pose: Size, dogs: Int)
+// A row lists its dogs by their middles.
+pub type Kind = lane | row(pose: Size, dogs: List<Point>)
 
 pub data Stripe { kind: Kind, direction: Direction, band: Band }
 
@@ -72,42 +73,19 @@ pub fn Sighting.new(motif: Motif, middle: Point, discs: [Disc]) -> Sighting {
 
 // The eye judges a stripe against the size of the dogs, so both searches do too.
 pub fn find(shapes: [Sighting], poses: Size, dog_length: F64) -> List<Stripe> {
+  var middles = List.filled(poses, List<Point>())
+  for shape in shapes {
+    if shape.motif is :dog(pose) { middles[pose].push(shape.middle) }
+  }
+
   var found = List<Stripe>()
   for direction in Direction.all {
     found.append(lanes(shapes, direction, dog_length))
     if not direction.has_rows { continue }
-    for pose in 0..poses { found.append(rows(shapes, pose, direction, dog_length)) }
+    for pose, dogs in middles { found.append(rows(dogs, pose, direction, dog_length)) }
   }
 
   found
-}
-
-// What `find` found, less each row whose pinned dogs would make a row by themselves.
-pub fn without_pinned_rows(found: [Stripe], pinned: [Sighting], dog_length: F64) -> List<Stripe> {
-  var others = List<Stripe>()
-  for index, stripe in found {
-    if stripe.kind is :row(pose, _) {
-      // Bands can overlap, and a dog belongs to the first that reaches it.
-      earlier = found[..index].filter(other => other.direction == stripe.direction)
-      own = pinned.filter(
-        dog => stripe.reaches(dog, dog_length)
-          and not earlier.any(row => row.reaches(dog, dog_length))
-      )
-      if not rows(own, pose, stripe.direction, dog_length).is_empty() { continue }
-    }
-
-    others.push(stripe)
-  }
-
-  others
-}
-
-// Whether it's a row of this dog's pose, and has the dog's middle in its band.
-fn Stripe.reaches(self, dog: Sighting, dog_length: F64) -> Bool {
-  offset = @direction.offset(dog.middle).floor_mod(side)
-  @kind is :row(pose, _)
-    and dog.motif == :dog(pose)
-    and is_within(offset, @band.start, row_breadth(@direction, dog_length))
 }
 
 // A lane runs right across the cloth, touches nothing, and is a twentieth of a dog wide or more.
@@ -128,21 +106,22 @@ fn lanes(shapes: [Sighting], direction: Direction, dog_length: F64) -> List<Stri
 
 // A row is two or more dogs in one pose, whose middles lie in a band a quarter of a dog wide, and
 // which would fill at least half of that band if they were laid nose to rump.
-fn rows(shapes: [Sighting], pose: Size, direction: Direction, dog_length: F64) -> List<Stripe> {
-  var offsets = List<F64>()
-  for shape in shapes {
-    if shape.motif == :dog(pose) { offsets.push(direction.offset(shape.middle).floor_mod(side)) }
+pub fn rows(middles: [Point], pose: Size, direction: Direction, dog_length: F64) -> List<Stripe> {
+  // The crowd searches after every move of every dog, so each band's dogs are counted only once.
+  breadth = dog_length / 4.0 * direction.stretch
+  var lineups =
+    middles.map(middle => Lineup { middle, start: direction.offset(middle).floor_mod(side) })
+  for at in 0..lineups.size {
+    lineups[at].dogs = count_within(lineups, lineups[at].start, breadth)
   }
 
-  // The crowd searches after every move of every dog, so each band's dogs are counted only once.
-  breadth = row_breadth(direction, dog_length)
-  var lineups = offsets.map(start => Lineup { start, dogs: count_within(offsets, start, breadth) })
   var found = List<Stripe>()
   while lineups.max_by(lineup => lineup.dogs) is some(fullest) {
-    Lineup { start, dogs } = fullest
+    Lineup { start, dogs, .. } = fullest
     if dogs < 2 or F64(dogs) * dog_length < side * direction.stretch / 2.0 { break }
-    found.push(Stripe { kind: :row(pose, dogs), direction, band: Band(start, start + breadth) })
-    in_row = lineups.map(lineup => lineup.start).filter(offset => is_within(offset, start, breadth))
+    in_row = lineups.filter(lineup => is_within(lineup.start, start, breadth))
+    kind = Kind.row(pose, in_row.map(lineup => lineup.middle))
+    found.push(Stripe { kind, direction, band: Band(start, start + breadth) })
     lineups.retain(lineup => not is_within(lineup.start, start, breadth))
     for edit lineup in lineups { lineup.dogs -= count_within(in_row, lineup.start, breadth) }
   }
@@ -150,15 +129,11 @@ fn rows(shapes: [Sighting], pose: Size, direction: Direction, dog_length: F64) -
   found
 }
 
-fn row_breadth(direction: Direction, dog_length: F64) -> F64 {
-  dog_length / 4.0 * direction.stretch
-}
+// A dog, the band that starts at it, and how many dogs lie in that band that aren't in a row yet.
+data Lineup { middle: Point, start: F64, dogs: Int = 0 }
 
-// The band that starts at a dog, and how many dogs lie in it that aren't in a row yet.
-data Lineup { start: F64, dogs: Int }
-
-fn count_within(offsets: [F64], start: F64, breadth: F64) -> Int {
-  offsets.count(offset => is_within(offset, start, breadth))
+fn count_within(lineups: [Lineup], start: F64, breadth: F64) -> Int {
+  lineups.count(lineup => is_within(lineup.start, start, breadth))
 }
 
 // Both offsets are within the tile.

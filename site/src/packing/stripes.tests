@@ -8,10 +8,14 @@ fn round_shape(motif: Motif, x: F64, y: F64, radius: F64) -> Sighting {
   Sighting(motif, Point(x, y), [Disc { center: Point {}, radius }])
 }
 
-// These dogs are so fat that they leave no lanes.
-fn rows_among(dogs: [(Size, F64, F64)], dog_length: F64) -> List<(Kind, Direction)> {
+// Each row's pose, how many dogs it has, and its direction. These are so fat that they leave no
+// lanes.
+fn rows_among(dogs: [(Size, F64, F64)], dog_length: F64) -> List<(Size, Size, Direction)> {
   shapes = dogs.map(((pose, x, y)) => round_shape(:dog(pose), x, y, 127.0))
-  find(shapes, 2, dog_length).map(stripe => (stripe.kind, stripe.direction))
+  find(shapes, 2, dog_length).map(stripe => {
+    :row(pose, middles) = stripe.kind else panic("there's no lane")
+    (pose, middles.size, stripe.direction)
+  })
 }
 
 test "one small shape leaves a lane in every direction" {
@@ -32,21 +36,21 @@ test "a filler blocks a lane, even from across the edge, unless it leaves a twen
 }
 
 test "dogs in line make a row only if their poses match" {
-  expect rows_among([(1, 20.0, 50.0), (1, 150.0, 69.0)], 80.0) == [(:row(1, 2), :level)]
+  expect rows_among([(1, 20.0, 50.0), (1, 150.0, 69.0)], 80.0) == [(1, 2, :level)]
   expect rows_among([(0, 20.0, 50.0), (1, 150.0, 69.0)], 80.0) == []
   expect rows_among([(1, 20.0, 50.0), (1, 150.0, 71.0)], 80.0) == []
 }
 
 test "a row is found where it straddles the tile's edge" {
-  expect rows_among([(0, 250.0, 20.0), (0, 4.0, 150.0)], 80.0) == [(:row(0, 2), :upright)]
+  expect rows_among([(0, 250.0, 20.0), (0, 4.0, 150.0)], 80.0) == [(0, 2, :upright)]
 }
 
 test "a diagonal is longer, so it takes more dogs to make a row" {
   expect rows_among([(0, 10.0, 10.0), (0, 95.0, 95.0)], 80.0) == []
   expect rows_among([(0, 10.0, 10.0), (0, 95.0, 95.0), (0, 180.0, 180.0)], 80.0)
-    == [(:row(0, 3), :falling)]
+    == [(0, 3, :falling)]
   expect rows_among([(0, 10.0, 180.0), (0, 95.0, 95.0), (0, 180.0, 10.0)], 80.0)
-    == [(:row(0, 3), :rising)]
+    == [(0, 3, :rising)]
 }
 
 test "dogs in line at a slant of two to one aren't a row" {
@@ -201,8 +205,9 @@ fn expect_true_rows(layout: Layout, slant: Point, pose: Size) {
     if row_pose != pose or not runs_at(stripe, slant) { continue }
     band = lines_of(stripe, slant)
     expect ((band.end - band.start) / slant.length()).is_near(length_of_dog(layout) / 4.0, 0.001)
-    expect dogs >= 2 and dogs == fullest_row(layout, slant, lines)
-    expect dogs == lines.count(line => lies_in(line, band))
+    expect dogs.size >= 2 and dogs.size == fullest_row(layout, slant, lines)
+    expect dogs.map(middle => line_through(middle, slant).floor_mod(256.0))
+      == lines.filter(line => lies_in(line, band))
     lines.retain(line => not lies_in(line, band))
   }
 
