@@ -71,12 +71,13 @@ fn plate(
   outlines: [Curve],
   border_color: Dye,
 ) -> Plate {
-  (scale, reach) = (layout.order.toss.scale(motif), layout.order.toss.border_reach(motif))
+  toss = layout.order.toss
+  (scale, reach) = (toss.scale(motif), toss.paint_reach(motif))
   farthest = outlines.flat_map(outline => outline.trace(2.0)).map(at => at.length()).max() else 0.0
-  radius = ((farthest + 1.0 + (reach else edge_width)) * scale).ceil().to_int_clamped()
+  radius = ((farthest + 1.0 + reach) * scale).ceil().to_int_clamped()
   placements = layout.placements.filter(placement => placement.motif == motif)
   Plate {
-    border: reach.map(half => lines(outlines, border_color, 2.0 * half)),
+    border: if toss.has_border(motif) { lines(outlines, border_color, 2.0 * reach) } else { none },
     picture,
     spots: placements.flat_map(placement => repeats(placement, scale, radius)),
   }

@@ -45,7 +45,7 @@ pub fn dog_under(shapes: Shapes, arrangement: Arrangement, at: Point) -> Dog? {
 fn cells_away(shapes: Shapes, arrangement: Arrangement, dog: Dog, at: Point) -> F64 {
   :dog(pose) = dog.placement(arrangement.poses)?.motif else return F64.infinity()
   scale = arrangement.toss.scale(:dog(pose))
-  border = arrangement.toss.border_reach(:dog(pose)) else 0.0
+  border = arrangement.toss.border_reach(:dog(pose))
   apart =
     Point(to_nearest_repeat(at.x - F64(dog.middle.x)), to_nearest_repeat(at.y - F64(dog.middle.y)))
   on_dog = apart.turned(heading(F64(-dog.turn.degrees))).mirrored_if(dog.turn.is_mirrored)

@@ -61,10 +61,23 @@ pub fn Toss.scale(self, motif: Motif) -> F64 {
   @dog_length() / 100.0 * F64(percent) / 100.0
 }
 
-// How far a motif's border reaches past its outline, in the units that it's drawn in. A dog is 100
-// of those long. This is none if it has no border.
-pub fn Toss.border_reach(self, motif: Motif) -> F64? {
-  if motif is :dog(_) and @border > 0 { edge_width + F64(@border) } else { none }
+pub fn Toss.has_border(self, motif: Motif) -> Bool { motif is :dog(_) and @border > 0 }
+
+// How far a motif's paint reaches past its outline, in the units that it's drawn in. A dog is 100
+// of those long. Nothing may overlap any of it, not even the hairline of an inked edge.
+pub fn Toss.paint_reach(self, motif: Motif) -> F64 {
+  if @has_border(motif) { edge_width + F64(@border) } else { edge_width }
+}
+
+// How far past its outline a motif ends to the eye, which is what lanes and presses go by. A border
+// counts, but a hairline alone doesn't.
+pub fn Toss.border_reach(self, motif: Motif) -> F64 {
+  if @has_border(motif) { @paint_reach(motif) } else { 0.0 }
+}
+
+// Loose dogs are dealt again if any of these changes: the toss's number, or a dog's footprint.
+fn Toss.deal(self) -> (TossNumber, DogSize, Spacing, BorderWidth) {
+  (@number, @dog_size, @spacing, @border)
 }
 
 pub data Order { build: Build, poses: List<Pose>, toss: Toss, arrangement: Arrangement? = none }
@@ -73,24 +86,23 @@ pub data Order { build: Build, poses: List<Pose>, toss: Toss, arrangement: Arran
 // Oldest first, and including any that will be set aside.
 pub fn Order.pinned(self) -> List<Dog> { @arrangement?.pinned() else [] }
 
-// The arrangement, if its loose dogs still have their places. They lose them to another toss, or to
-// any setting that changes a dog's footprint.
+// The arrangement, if its loose dogs still have their places.
 pub fn Order.in_force(self) -> read Arrangement? {
   arrangement = try @arrangement
-  Toss { number, dog_size, spacing, border, .. } = arrangement.toss
-  is_same = (number, dog_size, spacing, border)
-    == (@toss.number, @toss.dog_size, @toss.spacing, @toss.border)
-  if is_same and arrangement.build == @build and arrangement.poses == @poses {
-    arrangement
-  } else {
-    none
-  }
+  is_same = arrangement.toss.deal() == @toss.deal()
+    and arrangement.build == @build
+    and arrangement.poses == @poses
+  if is_same { arrangement } else { none }
 }
 
 // Whether the dogs are to be just as a person left them, stripes and all.
 pub fn Order.is_as_left(self) -> Bool { @in_force()?.toss.dogs == @toss.dogs }
 
 pub fn Order.settings(self) -> Order { Order { ..self, arrangement: none } }
+
+// The same order, whatever How many is. What's made from this plainly can't depend on How many, and
+// the proof that asking for more dogs never holds fewer rests on that.
+pub fn Order.uncounted(self) -> Order { Order { ..self, toss: Toss { ..@toss, dogs: 1 } } }
 
 // The loose dogs that still have the places where they were left.
 pub fn Order.loose(self) -> List<Placement> {

@@ -1,6 +1,5 @@
 // Packs an order into a tile. The crowd proposes where the dogs go, and the rules decide.
 import random
-import ../art/picture { edge_width }
 import ../geometry/point { Disc, Point }
 import ../rules/fill { dog_count }
 import ../rules/gaps { GapSize }
@@ -30,6 +29,10 @@ const most_coverage = 0.7
 
 // Once more dogs than this are left out, there's little hope of squeezing another in.
 const most_to_squeeze = 3
+
+// A cushion is only roughly a dog's shape. So the crowd keeps dogs this many of their units further
+// apart than their footprints need, or the tile would refuse more of the places that it proposes.
+const cushion_slack = 1.5
 
 const tries_at_stripes = 3
 
@@ -142,9 +145,9 @@ fn better_of(before: Layout, after: Layout) -> Layout {
 
 fn empty_crowd(toss: Toss, shapes: Shapes) -> Crowd {
   scale = toss.scale(:dog(0))
-  border = toss.border_reach(:dog(0))
-  spacing = F64(toss.spacing) + 2.0 * ((border else edge_width) + footprint.allowance / scale) + 1.5
-  Crowd(shapes.cushions, scale, spacing, toss.number, border: border else 0.0)
+  margin = toss.paint_reach(:dog(0)) + footprint.allowance / scale
+  spacing = F64(toss.spacing) + 2.0 * margin + cushion_slack
+  Crowd(shapes.cushions, scale, spacing, toss.number, border: toss.border_reach(:dog(0)))
 }
 
 // The dogs on a tile, and the crowd that goes on proposing places for them.
@@ -161,11 +164,11 @@ type Start {
 }
   claim begins_with(@tile, @board.tile) and @tile.pieces.size <= @asked
 
+// Asking for more dogs has to start from the very same place, so `start_of` isn't told how many.
 fn Start.new(order: Order, shapes: Shapes) -> Start {
   claim is_start_of(order, shapes, result)
 
-  Toss { number, dog_size, spacing, border, .. } = order.toss
-  start_of(Order { ..order, toss: Toss { number, dog_size, spacing, border } }, shapes)
+  start_of(order.uncounted(), shapes)
 }
 
 fn start_of(order: Order, shapes: Shapes) -> Start {
@@ -395,7 +398,7 @@ fn filler_queue(toss: Toss) -> List<Filler> {
 fn find_stripes(placements: [Placement], order: Order, shapes: Shapes) -> List<Stripe> {
   sightings = placements.map(placement => {
     loops = shapes.silhouette(placement.motif).turned(placement.turn)
-    radius = (order.toss.border_reach(placement.motif) else 0.0) * order.toss.scale(placement.motif)
+    radius = order.toss.border_reach(placement.motif) * order.toss.scale(placement.motif)
     dots = loops.flat_map(points => points.map(center => Disc { center, radius }))
     Sighting(placement.motif, Point(F64(placement.middle.x), F64(placement.middle.y)), dots)
   })

@@ -1,4 +1,5 @@
 import crc
+import ../art/picture { edge_width }
 import ../dog/build { Build }
 import ../dog/figure { Figure }
 import ../dog/pose { Joint, Nap, Pose }

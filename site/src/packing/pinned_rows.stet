@@ -26,8 +26,7 @@ pub fn other_stripes(layout: Layout) -> List<Stripe> {
 }
 
 fn pinned_middles(layout: Layout, pose: Size) -> List<Point> {
-  layout
-    .kept_pins()
+  layout.kept_pins()
     .filter(dog => dog.nap == layout.order.poses[pose].nap)
     .map(dog => Point(F64(dog.middle.x), F64(dog.middle.y)))
 }

@@ -1,9 +1,6 @@
 // An order's dogs and fillers, in the forms that packing needs.
 import ../art/filler_picture
-import ../art/picture { edge_width }
-import ../dog/build { Build }
 import ../dog/figure { Figure }
-import ../dog/pose { Pose }
 import ../geometry/curve { Curve }
 import ../rules/motif { Filler, Motif, Turn }
 import ../rules/tile { Stamp }
@@ -13,15 +10,13 @@ import ./order { Order, Toss }
 
 pub data Shapes { dogs: List<Silhouette>, fillers: List<Silhouette>, cushions: List<Cushion> }
 
-// Of the toss, only the sizes, the spacing and the border shape anything.
-pub fn Shapes.new(order: Order) -> Shapes {
-  Toss { dog_size, spacing, border, filler_size, .. } = order.toss
-  shapes_of(order.build, order.poses, Toss { dog_size, spacing, border, filler_size })
-}
+// Asking for more dogs has to give the very same shapes, so `shapes_of` isn't told how many.
+pub fn Shapes.new(order: Order) -> Shapes { shapes_of(order.uncounted()) }
 
-fn shapes_of(build: Build, poses: [Pose], toss: Toss) -> Shapes {
-  claim result.dogs.size == poses.size
+fn shapes_of(order: Order) -> Shapes {
+  claim result.dogs.size == order.poses.size
 
+  Order { build, poses, toss, .. } = order
   figures = poses.map(pose => Figure(build, pose).centered())
   Shapes {
     dogs: List.filled_by(
@@ -51,7 +46,7 @@ pub fn Shapes.stamp(self, motif: Motif, turn: Turn) -> Stamp {
 // Each shape keeps clear its own inked edge and border, and half of the room between it and a
 // neighbor.
 fn silhouette(toss: Toss, motif: Motif, outlines: [Curve]) -> Silhouette {
-  painted = toss.border_reach(motif) else edge_width
-  margin = painted * toss.scale(motif) + toss.dog_length() * F64(toss.spacing) / 200.0
+  margin =
+    toss.paint_reach(motif) * toss.scale(motif) + toss.dog_length() * F64(toss.spacing) / 200.0
   Silhouette(outlines, toss.scale(motif), margin)
 }

@@ -1,3 +1,4 @@
+import ../art/picture { edge_width }
 import ../dog/build { Build }
 import ../dog/pose { Joint, Nap }
 import ../geometry/point { Point }
