@@ -1,26 +1,23 @@
 // Packs an order into a tile. The crowd proposes where the dogs go, and the rules decide.
-import random
-import ../geometry/point { Disc, Point }
 import ../rules/fill { dog_count }
-import ../rules/gaps { GapSize }
-import ../rules/grid { Cell, Offset }
-import ../rules/motif { Filler, Motif, Turn }
-import ../rules/tile { Piece, Stamp, Tile, begins_with }
-import ../rules/tuck { Opening }
+import ../rules/grid
+import ../rules/motif { Turn }
+import ../rules/tile { Piece, Tile, begins_with }
 import ./crowd { Crowd }
+import ./fillers { add_fillers }
 import ./footprint
 import ./layout { Layout, Placement }
 import ./order { DogCount, Order, Toss }
 import ./pins { Pin, Pinboard, has_first }
-import ./placing { are_true, has_only_dogs, is_true, placed, placement_of, same_cells, stamp_fits }
+import ./placing { has_only_dogs, is_true, no_room_is_gained, placed, placement_of }
 import ./promises {
-  are_honored, clear_pins, is_on_cloth, loses_no_pin, stay_put, are_apart, are_tucked, can_take,
-  count_of, dogs_among, fits_nowhere, has_room, is_clear, is_gap, is_taken, lies_on,
-  took_largest_gap, turns_no_dog_away, turns_no_filler_away, usual_turn,
+  are_apart, are_honored, are_tucked, clear_pins, dogs_among, fits_nowhere, loses_no_pin, stay_put,
+  turns_no_dog_away, turns_no_filler_away,
 }
 import ./shapes { Shapes }
 import ./shuffle
-import ./stripes { Sighting, Stripe }
+import ./sightings { find_stripes }
+import ./turns { every_dog, full_tile }
 
 part proofs/pack
 
@@ -309,99 +306,4 @@ fn proposals(shapes: Shapes, dogs: [Placement]) -> List<Piece> {
   }
 
   dogs.map(dog => Piece { stamp: shapes.stamp(dog.motif, dog.turn), middle: dog.middle })
-}
-
-// The turns that are tried in a gap are 15 degrees apart, and every other one is mirrored.
-fn every_turn(shapes: Shapes, motif: Motif) -> List<Stamp> {
-  claim are_turns_of(shapes, result, motif)
-
-  List.filled_by(24, step => shapes.stamp(motif, Turn {
-    degrees: 7 + 15 * step,
-    is_mirrored: step % 2 == 1,
-  }))
-}
-
-fn every_dog(shapes: Shapes, poses: Size) -> List<Stamp> {
-  claim every stamp in result { is_true(shapes, stamp) and stamp.motif is :dog(_) }
-  claim every pose in 0..poses { has_every_turn(result, :dog(pose)) }
-
-  var stamps = List<Stamp>()
-  for pose in 0..poses { stamps.append(every_turn(shapes, :dog(pose))) }
-
-  stamps
-}
-
-// The kinds of filler take turns, so that no kind gets all the large gaps.
-fn add_fillers(edit tile: Tile, toss: Toss, shapes: Shapes) -> List<GapSize> {
-  proved require are_true(shapes, tile.pieces) and are_tucked(shapes, placed(tile), [])
-  claim are_true(shapes, tile.pieces) and are_tucked(shapes, placed(tile), result)
-  claim turns_no_filler_away(shapes, placed(tile), toss)
-  claim dog_count(tile) == dog_count(old tile)
-  claim dogs_among(placed(tile)) == dogs_among(placed(old tile))
-
-  var turns = Filler.all.map(filler => every_turn(shapes, :filler(filler)))
-  var gaps = List<GapSize>(), out_of_room = Set<Filler>(), rng = random.new(toss.number)
-  queue = filler_queue(toss)
-  proof no_fillers_yet(shapes, placed(tile))
-  for done, filler in queue {
-    invariant turns.size == Filler.all.size
-    invariant every kind: Filler { are_turns_of(shapes, turns[Int(kind)], :filler(kind)) }
-    invariant are_true(shapes, tile.pieces)
-    invariant are_tucked(shapes, placed(tile), gaps)
-    invariant dogs_among(placed(tile)) == dogs_among(placed(old tile))
-    invariant every kind: Filler {
-      if out_of_room.has(kind) {
-        count_of(placed(tile), kind) < times_in(queue[..done], kind)
-      } else {
-        count_of(placed(tile), kind) == times_in(queue[..done], kind)
-      }
-    }
-
-    invariant every kind: Filler {
-      if out_of_room.has(kind) { fits_nowhere(shapes, placed(tile), :filler(kind)) }
-    }
-
-    if out_of_room.has(filler) { continue }
-    spec unshuffled = turns[Int(filler)]
-    rng.shuffle(edit turns[Int(filler)])
-    proof shuffled_turns(shapes, unshuffled, turns[Int(filler)], :filler(filler))
-    spec before = tile
-    match fill.add_filler(edit tile, turns[Int(filler)]) {
-      some(opening) => {
-        proof filler_added(shapes, before, tile, turns[Int(filler)], filler, opening, gaps)
-        gaps.push(opening.size)
-      }
-      none => {
-        proof full_tile(shapes, tile, turns[Int(filler)], :filler(filler))
-        out_of_room.add(filler)
-      }
-    }
-  }
-
-  gaps
-}
-
-fn filler_queue(toss: Toss) -> List<Filler> {
-  claim every kind: Filler { times_in(result, kind) == toss.wanted(kind) }
-
-  rounds = max(toss.bones, max(toss.socks, toss.balls))
-  var queue = List<Filler>()
-  for round in 0..rounds {
-    invariant every kind: Filler { times_in(queue, kind) == min(round, toss.wanted(kind)) }
-
-    queue.append(Filler.all.filter(filler => round < toss.wanted(filler)))
-  }
-
-  queue
-}
-
-fn find_stripes(placements: [Placement], order: Order, shapes: Shapes) -> List<Stripe> {
-  sightings = placements.map(placement => {
-    loops = shapes.silhouette(placement.motif).turned(placement.turn)
-    radius = order.toss.border_reach(placement.motif) * order.toss.scale(placement.motif)
-    dots = loops.flat_map(points => points.map(center => Disc { center, radius }))
-    Sighting(placement.motif, Point(F64(placement.middle.x), F64(placement.middle.y)), dots)
-  })
-
-  stripes.find(sightings, order.poses.size, order.toss.dog_length())
 }

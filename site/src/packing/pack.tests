@@ -1,8 +1,12 @@
 import crc
+import random
 import ../art/picture { edge_width }
 import ../dog/build { Build }
 import ../dog/figure { Figure }
 import ../dog/pose { Joint, Nap, Pose }
+import ../geometry/point { Point }
+import ../rules/grid { Cell }
+import ../rules/motif { Filler, Motif, Turn }
 import ../tracing { closest_approach, outlines_of }
 import ./helpers { arranged, dog_at, lattice, mongrel_order, no_fillers, stock_order, with_pins }
 

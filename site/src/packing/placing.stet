@@ -1,8 +1,9 @@
 // Goes between a tile's pieces, which have footprints, and the placements that a layout lists.
 import ../rules/grid { Cell }
+import ../rules/motif { Motif }
 import ../rules/tile { Piece, Stamp, Tile, begins_with }
 import ./layout { Placement }
-import ./promises { has_room, is_taken, lies_on }
+import ./promises { fits_nowhere, has_room, is_taken, lies_on }
 import ./shapes { Shapes }
 
 pub fn placement_of(piece: Piece) -> Placement {
@@ -58,4 +59,15 @@ pub proof fn stamp_fits(shapes: Shapes, tile: Tile, stamp: Stamp, middle: Cell) 
 
   same_cells(shapes, tile)
   prove every offset in stamp.footprint { lies_on(shapes, newcomer, middle.plus(offset)) }
+}
+
+pub proof fn no_room_is_gained(
+  shapes: Shapes,
+  before: [Placement],
+  after: [Placement],
+  motif: Motif,
+) {
+  require every placement in before { after.has(placement) }
+  require fits_nowhere(shapes, before, motif)
+  claim fits_nowhere(shapes, after, motif)
 }
