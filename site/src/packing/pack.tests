@@ -9,6 +9,7 @@ import ../rules/grid { Cell }
 import ../rules/motif { Filler, Motif, Turn }
 import ../tracing { closest_approach, outlines_of }
 import ./helpers { arranged, dog_at, lattice, mongrel_order, no_fillers, stock_order, with_pins }
+import ./layout { Placement }
 
 fn greyhounds(toss: Toss, naps: [Nap] = Nap.all) -> Layout {
   pack(stock_order(:greyhound, toss, naps: naps))
