@@ -30,7 +30,7 @@ fn Rgb.new(dye: Dye) -> Rgb {
 // The inside of some trails, or a line along them if it has a width.
 data Area { trails: List<Trail>, width: F64? = none }
 
-// A canvas softens a border, so this is none within `blur` of one.
+// A canvas softens the rim of an area, so this is none within `blur` of that.
 fn Area.has(self, at: Point, blur: F64) -> Bool? {
   reach = (@width else 0.0) / 2.0
   apart = distance_to(@trails, at, reach + 2.0 * blur)
@@ -78,7 +78,7 @@ fn Shape.new(design: Design, placement: Placement) -> Shape {
   }
 }
 
-// The color of the endless cloth at a point, or none if that's too near a border to say.
+// The color of the endless cloth at a point, or none if that's too near a change of color to say.
 fn cloth_color(shapes: [Shape], ground: Rgb, point: Point, blur: F64) -> Rgb? {
   var color: Rgb? = ground
   for shape in shapes {

@@ -1,5 +1,5 @@
-// The second rule: a tile holds exactly the dogs that were asked for, or says how many didn't fit.
-// The dogs go in first and the fillers last, so a filler never takes a dog's place.
+// A tile holds exactly the dogs that were asked for, or says how many didn't fit. The dogs go in
+// first and the fillers last, so a filler never takes a dog's place.
 import ./tile { Piece, Stamp, Tile, begins_with }
 import ./tuck { Opening, is_full, is_tucked }
 

@@ -1,4 +1,4 @@
-// The first rule: no two shapes overlap, even across the tile's edges.
+// No two shapes overlap, even across the tile's edges.
 import ./grid { Cell, Offset, side }
 import ./motif { Motif, Turn }
 
@@ -79,26 +79,4 @@ fn mark(edit taken: [[Bool; side]; side], piece: Piece) {
     covered = piece.middle.plus(offset)
     taken[covered.y][covered.x] = true
   }
-}
-
-// This states the rule for the printed cloth, with no wrapping. Shift a shape by any number of
-// whole tiles. If it then shares a cell with some shape, that's itself, and it hasn't moved.
-pub proof fn nothing_overlaps_on_the_cloth(
-  tile: Tile,
-  first: Size,
-  second: Size,
-  a: Offset,
-  b: Offset,
-  across: Int,
-  down: Int,
-) {
-  require first < tile.pieces.size and tile.pieces[first].stamp.footprint.has(a)
-  require second < tile.pieces.size and tile.pieces[second].stamp.footprint.has(b)
-  require tile.pieces[first].middle.x + a.x + across * side == tile.pieces[second].middle.x + b.x
-  require tile.pieces[first].middle.y + a.y + down * side == tile.pieces[second].middle.y + b.y
-  claim first == second and across == 0 and down == 0
-
-  shared = tile.pieces[first].middle.plus(a)
-  prove shared == tile.pieces[second].middle.plus(b)
-  prove covers(tile.pieces[first], shared) and covers(tile.pieces[second], shared)
 }

@@ -1,5 +1,5 @@
-// The third rule: a shape goes into the largest remaining gap that can take it. A gap can take a
-// shape if that fits at one of its turns, with its middle at the gap's center.
+// A shape goes into the largest remaining gap that can take it. A gap can take a shape if that fits
+// at one of its turns, with its middle at the gap's center.
 import ./gaps { GapSize, is_gap }
 import ./grid { Cell, side }
 import ./tile { Piece, Stamp, Tile }

@@ -5,16 +5,17 @@ import ../rules/grid { side }
 import ./overlays { Copies }
 import ./repeat { Repeat }
 
-const border = 22
+// At least this many cells of the neighbors show on each side of the tile.
+const margin = 22
 
 // The neighbors go on this far each way, which is enough to fill a frame of any likely shape.
 const beyond = F64(4 * side)
 
 // Where a pointer is on the cloth, in cells. The tile is in the middle of the preview, and with its
-// border it fills the shorter way.
+// margin it fills the shorter way.
 pub fn place_of(event: PointerEvent) -> Point? {
   box = try page.rect(".tile-preview")
-  cells_a_pixel = F64(side + 2 * border) / min(box.width, box.height)
+  cells_a_pixel = F64(side + 2 * margin) / min(box.width, box.height)
   middle = Point(box.x + box.width / 2.0, box.y + box.height / 2.0)
   (Point(event.client_x, event.client_y) - middle) * cells_a_pixel
     + Point(F64(side), F64(side)) * 0.5
@@ -25,7 +26,7 @@ pub fn place_of(event: PointerEvent) -> Point? {
 pub view TilePreview(artwork: Artwork, has_chosen_dog: Bool, children: view(), ...svg) {
   <svg
     class="tile-preview"
-    viewBox="{-border} {-border} {side + 2 * border} {side + 2 * border}"
+    viewBox="{-margin} {-margin} {side + 2 * margin} {side + 2 * margin}"
     role="group"
     aria-label="One tile among its neighbors"
     ...
