@@ -1,7 +1,7 @@
 import test_tabs { BrowserTab, becomes_true, css, open_blank_tab, role }
 import ./helpers {
   choose, click, design_of, details, drawn, drawn_counts, headlines, load, open_laptop, open_saved,
-  open_studio, settle, stored_design,
+  open_studio, settle, slide, stored_design,
 }
 import ./packing/helpers as packing { no_fillers }
 import ./packing/order { Toss }
@@ -14,6 +14,28 @@ test "the first tile draws just what its report says" {
   expect headlines(tab) == ["15 of 15", "42 of 42", "None"]
   expect details(tab)[1] == "12 bones, 10 socks and 20 balls."
   expect drawn_counts(tab) == [3, 3, 3, 2, 2, 2, 12, 10, 20]
+}
+
+test "the README's first tile comes out as it says" {
+  set_time_limit(2m)
+  tab = open_studio()
+  for label in ["Blue", "Poses", "Big stretch", "Toss"] { tab.click(label) }
+  slide(tab, [("How many", 12)])
+  for label in ["Print", "Blush"] { tab.click(label) }
+  slide(tab, [("Tile size", 12)])
+  expect headlines(tab) == ["12 of 12", "42 of 42", "None"]
+  expect details(tab) == [
+    "Every dog fits, and nothing overlaps.",
+    "12 bones, 10 socks and 20 balls.",
+    "Broke up 3 rows of one pose.",
+  ]
+
+  tab.click("Download PNG")
+  expect becomes_true(30s, () => tab.downloads().size == 1)
+  tab.click("Download SVG")
+  expect tab.downloads().map(file => file.name)
+    == ["sleeping-dogs-12in-150dpi.png", "sleeping-dogs-12in.svg"]
+  expect tab.downloads()[0].body.be32(16) == 1800
 }
 
 test "tossing again gives another tile, and going back gives the first" {
